@@ -1,0 +1,21 @@
+# Notes
+
+## Open questions
+- **How large is "a small grid"?** Here it's 3 by 3 up to 8 by 8, so that a grid fits one 64-bit
+  word. No smaller grid has a pattern that differs from all of its mirror images. A printed border
+  isn't part of the grid.
+- **Does the distance cover mirror images too?** Here it does, in full. That halves the number of
+  markers that fit, but a worn reflection is refused as surely as a clean one.
+- **What about a sample that's outside the promised limit?** Here it's refused, even if one marker
+  is much the nearest, since a robot is better off looking again than guessing.
+
+## Rules that must always hold
+1. A pallet gets its own identity and rotation whenever twice its wrong squares plus its hidden
+   squares is less than the dictionary's distance.
+2. A clean reflection is never accepted as a real marker, however much of it is hidden.
+3. Markers that are already printed keep working: extending a dictionary never changes a pattern,
+   its number or the promised distance.
+4. Any two markers differ in at least the promised number of squares, however each is turned or
+   mirrored, and so do any two forms of one marker.
+5. The robot is never told more than is known: an answer fits the visible squares within the limit,
+   and its margin is what's really left.
