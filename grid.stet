@@ -1,0 +1,102 @@
+// The geometry of a square grid whose squares are the bits of a word.
+
+pub type Side = Int where 3 <= it <= 8
+
+// A set of squares, such as a marker's dark ones, is a u64. The square in row r and column c,
+// counted from the top left, is bit r * side + c.
+pub data Grid { side: Side }
+
+// How far a marker has been turned clockwise from the way that it was printed.
+pub table Rotation | degrees: Int {
+  upright          | 0
+  clockwise        | 90
+  upside_down      | 180
+  counterclockwise | 270
+}
+
+// A pattern has a form for each rotation, and as many again for its mirror image.
+pub const form_count = 8
+
+pub fn Grid.area(self) -> Int { @side * @side }
+
+pub fn Grid.all_squares(self) -> u64 { u64.max_value() >> (64 - @area()) }
+
+// Returns the set that has just this square.
+pub fn Grid.square(self, row: Int, column: Int) -> u64 {
+  require 0 <= row < @side, 0 <= column < @side
+
+  u64(1) << (row * @side + column)
+}
+
+// Whether every set bit stands for one of the grid's squares.
+pub fn Grid.holds(self, squares: u64) -> Bool { squares & ~@all_squares() == 0 }
+
+// Swaps left and right.
+pub fn Grid.mirror(self, squares: u64) -> u64 {
+  require @holds(squares)
+
+  @from_board(@mirror_board(@to_board(squares)))
+}
+
+pub fn Grid.turn(self, squares: u64, rotation: Rotation) -> u64 {
+  require @holds(squares)
+
+  @forms(squares)[Int(rotation)]
+}
+
+// Returns the pattern at each Rotation in order, and then its mirror image at each.
+pub fn Grid.forms(self, pattern: u64) -> [u64; form_count] {
+  require @holds(pattern)
+
+  var forms = [pattern; form_count], board = @to_board(pattern)
+  for turns in 0..4 {
+    forms[turns] = @from_board(board)
+
+    // Mirroring a pattern that's turned one way gives its mirror image turned the other way.
+    forms[4 + (4 - turns) % 4] = @from_board(@mirror_board(board))
+    board = @mirror_board(transpose(board))
+  }
+
+  forms
+}
+
+// Counts the squares that are in just one of two sets.
+pub inline fn difference(a: u64, b: u64) -> Int { (a ^ b).count_ones() }
+
+// A board has a byte for each row, whatever the side, so one set of masks serves every grid.
+fn Grid.to_board(self, squares: u64) -> u64 {
+  var board: u64 = 0
+  for row in 0..8 {
+    board |= ((squares >> (row * @side)) & @top_row()) <<% (row * 8)
+  }
+
+  board
+}
+
+fn Grid.from_board(self, board: u64) -> u64 {
+  var squares: u64 = 0
+  for row in 0..8 {
+    squares |= ((board >> (row * 8)) & @top_row()) <<% (row * @side)
+  }
+
+  squares
+}
+
+fn Grid.top_row(self) -> u64 { u64(0xff) >> (8 - @side) }
+
+fn Grid.mirror_board(self, board: u64) -> u64 { board.reverse_bits().swap_bytes() >> (8 - @side) }
+
+// Swaps rows with columns, in blocks of 4 by 4, then 2 by 2, and then single squares.
+fn transpose(board: u64) -> u64 {
+  by_fours = swap_bits(board, 0x0000_0000_f0f0_f0f0, 28)
+  by_twos = swap_bits(by_fours, 0x0000_cccc_0000_cccc, 14)
+  swap_bits(by_twos, 0x00aa_00aa_00aa_00aa, 7)
+}
+
+// Swaps each bit of the mask with the one that's `gap` places above it.
+inline fn swap_bits(word: u64, mask: u64, gap: Int) -> u64 {
+  require 0 <= gap < 64
+
+  changed = (word ^ (word >> gap)) & mask
+  word ^ changed ^ (changed <<% gap)
+}

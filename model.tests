@@ -1,0 +1,41 @@
+// A slow and plain version of the spec, which works on rows of squares and calls nothing of the
+// package's.
+
+pub type Picture = List<List<Bool>>
+
+// Ignores any bits beyond the grid.
+pub fn picture(side: Int, bits: u64) -> Picture {
+  List.filled_by(
+    side,
+    row => List.filled_by(side, column => (bits >> (row * side + column)) & 1 == 1),
+  )
+}
+
+pub fn bits(rows: Picture) -> u64 {
+  var word: u64 = 0
+  for row in reverse rows {
+    for is_set in reverse row {
+      word = word * 2 + if is_set { 1 } else { 0 }
+    }
+  }
+
+  word
+}
+
+// After a clockwise turn, each row is one of the old columns, read from the bottom up.
+pub fn turned(rows: Picture, quarter_turns: Int) -> Picture {
+  var now = copy rows
+  for _ in 0..quarter_turns {
+    now = List.filled_by(now.size, column => now.reversed().map(row => row[column]))
+  }
+
+  now
+}
+
+pub fn mirrored(rows: Picture) -> Picture { rows.map(row => row.reversed()) }
+
+// The four rotations, and then those of the mirror image.
+pub fn forms(side: Int, pattern: u64) -> List<u64> {
+  rows = picture(side, pattern)
+  [rows, mirrored(rows)].flat_map(face => List.filled_by(4, turns => bits(turned(face, turns))))
+}
