@@ -3,8 +3,80 @@
 
 pub module
 
-import ./grid as geometry
+import ./grid as geometry { difference, form_count }
+import ./lookup { Lookup, Query }
 
 pub type Side = geometry.Side
 pub type Grid = geometry.Grid
 pub type Rotation = geometry.Rotation
+
+// A number of squares that differ. No grid has more than 64.
+pub type Distance = Int where 1 <= it <= 64
+
+// A list of markers. Any two of them differ in at least `distance` squares, however each is turned
+// or mirrored, and so do any two forms of one marker. A marker's id is its position in the list.
+pub type Dictionary {
+  pub readonly grid: Grid,
+  pub readonly distance: Distance,
+  // Holds each marker's forms in a row, in the order of Grid.forms.
+  forms: Lookup,
+}
+
+// Why a pattern can't be a marker. `too_close` has the id of a marker that it's too much like.
+pub type Flaw = outside_grid | too_symmetric | too_close(Size)
+pub data UnfitPattern { pattern: u64, flaw: Flaw }
+
+UnfitPattern is Shown {
+  fn text(self) -> Text {
+    name = "pattern 0x{@pattern.hex(1)}"
+    match @flaw {
+      :outside_grid => "{name} has a square outside the grid"
+      :too_symmetric => "{name} is too much like its own turned or mirrored form"
+      :too_close(id) => "{name} is too much like marker {id}"
+    }
+  }
+}
+
+// Returns a dictionary with no markers yet, for a grid of `side` by `side` squares.
+pub fn Dictionary.new(side: Side, distance: Distance) -> Dictionary {
+  Dictionary { grid: Grid { side }, distance, forms: Lookup.new() }
+}
+
+// Rebuilds a dictionary from what `patterns` returned, and checks that they keep the distance.
+pub fn Dictionary.of(side: Side, distance: Distance, patterns: [u64]) -> Dictionary
+    fails UnfitPattern {
+  var dictionary = Dictionary.new(side, distance)
+  for pattern in patterns { _ = dictionary.add(pattern) }
+  dictionary
+}
+
+pub fn Dictionary.size(self) -> Size { @forms.words.size / form_count }
+
+// Returns a marker's dark squares, as it's printed.
+pub fn Dictionary.pattern(self, id: Int) -> u64? {
+  if 0 <= id < @size() { @forms.words[id * form_count] } else { none }
+}
+
+// Returns every marker's pattern, in the order of their ids.
+pub fn Dictionary.patterns(self) -> List<u64> {
+  List.filled_by(@size(), id => @forms.words[id * form_count])
+}
+
+// Adds a pattern of your own, and returns its id. If it's unfit, nothing changes.
+pub fn Dictionary.add(edit self, pattern: u64) -> Size fails UnfitPattern {
+  if @flaw(pattern) is some(flaw) { fail UnfitPattern { pattern, flaw } }
+  @forms.extend(@grid.forms(pattern))
+  @size() - 1
+}
+
+// Turning or mirroring two patterns together doesn't change their difference. So it's enough to
+// compare one form of the new pattern with every form of the others.
+fn Dictionary.flaw(self, pattern: u64) -> Flaw? {
+  if not @grid.holds(pattern) { return :outside_grid }
+  if @grid.forms(pattern)[1..].any(form => difference(form, pattern) < @distance) {
+    return :too_symmetric
+  }
+
+  nearby = Query { bits: pattern, visible: @grid.all_squares(), max_wrong: @distance - 1 }
+  :too_close((try @forms.find(nearby)) / form_count)
+}

@@ -39,3 +39,23 @@ pub fn forms(side: Int, pattern: u64) -> List<u64> {
   rows = picture(side, pattern)
   [rows, mirrored(rows)].flat_map(face => List.filled_by(4, turns => bits(turned(face, turns))))
 }
+
+// Counts the squares that differ, leaving out the hidden ones.
+pub fn wrong_squares(a: u64, b: u64, hidden: u64 = 0) -> Int {
+  var count = 0
+  for bit in 0..64 {
+    if (hidden >> bit) & 1 == 0 and (a >> bit) & 1 != (b >> bit) & 1 { count += 1 }
+  }
+
+  count
+}
+
+// Compares every form of every pattern with every other.
+pub fn are_apart(side: Int, distance: Int, patterns: [u64]) -> Bool {
+  all = patterns.flat_map(pattern => forms(side, pattern))
+  for i, form in all {
+    if all[..i].any(earlier => wrong_squares(form, earlier) < distance) { return false }
+  }
+
+  true
+}
