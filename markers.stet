@@ -37,6 +37,25 @@ UnfitPattern is Shown {
   }
 }
 
+// What the camera saw. It doesn't matter what `dark` says of a square that's hidden.
+pub data Sample { dark: u64, hidden: u64 = 0 }
+
+// `wrong` counts the visible squares that differ from the marker's. `margin` is how many more could
+// be hidden with the marker still identified, and each further wrong square uses up two of those.
+pub data Match { id: Size, rotation: Rotation, wrong: Int, margin: Int }
+
+// Why a sample wasn't identified.
+pub table Refusal | message: Str {
+  outside_grid    | "the sample has a square outside the grid"
+  too_hidden      | "too many squares are hidden to tell markers apart"
+  mirrored        | "the sample is a marker's mirror image"
+  unknown         | "no marker is close enough to the sample"
+}
+
+Refusal is Shown {
+  fn text(self) -> Text { @message }
+}
+
 // Returns a dictionary with no markers yet, for a grid of `side` by `side` squares.
 pub fn Dictionary.new(side: Side, distance: Distance) -> Dictionary {
   Dictionary { grid: Grid { side }, distance, forms: Lookup.new() }
@@ -79,4 +98,21 @@ fn Dictionary.flaw(self, pattern: u64) -> Flaw? {
 
   nearby = Query { bits: pattern, visible: @grid.all_squares(), max_wrong: @distance - 1 }
   :too_close((try @forms.find(nearby)) / form_count)
+}
+
+// Finds the marker and rotation for which twice the wrong squares plus the hidden ones is less than
+// the distance. There can't be two.
+pub fn Dictionary.identify(self, sample: Sample) -> Match fails Refusal {
+  // A stray bit suggests another size or layout of grid, whose squares would all be misread.
+  if not @grid.holds(sample.dark | sample.hidden) { fail :outside_grid }
+
+  allowance = @distance - 1 - sample.hidden.count_ones()
+  if allowance < 0 { fail :too_hidden }
+
+  visible = @grid.all_squares() & ~sample.hidden
+  query = Query { bits: sample.dark, visible, max_wrong: allowance / 2 }
+  at = @forms.find(query) else fail :unknown
+  rotation = Rotation.all.get(at % form_count) else fail :mirrored
+  wrong = query.wrong_bits(@forms.words[at])
+  Match { id: at / form_count, rotation, wrong, margin: allowance - 2 * wrong }
 }

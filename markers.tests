@@ -49,3 +49,123 @@ test "a pattern is added exactly when all the forms stay apart" (side: Side, see
     expect dictionary.patterns() == kept and dictionary.distance == distance
   }
 }
+
+// Adds whichever of some random patterns fit, which leaves them at distances of all kinds.
+fn random_dictionary(edit rng: random.Rng, side: Side) -> Dictionary {
+  var dictionary = Dictionary.new(side, rng.between(1, side * side / 3))
+  for _ in 0..rng.between(1, 40) {
+    _ = dictionary.add(rng.next() & dictionary.grid.all_squares()) catch _ { continue }
+  }
+
+  dictionary
+}
+
+// Flips some squares, and hides others under random colors.
+fn damaged(edit rng: random.Rng, grid: Grid, form: u64, wrong: Size, hidden: Size) -> Sample {
+  squares = rng.sample(List.filled_by(grid.area(), bit => u64(1) << bit), wrong + hidden)
+  covered = squares[wrong..].sum()
+  Sample { dark: form ^ squares[..wrong].sum() ^ (rng.next() & covered), hidden: covered }
+}
+
+// A 6 by 6 dictionary with distance 11.
+const printed: List<u64> = [0x9_d2c5_680b, 0x9_2265_b1f5]
+
+test "a worn and covered marker gives its id, rotation and margin" {
+  dictionary = Dictionary.of(6, 11, printed)
+  seen = dictionary.grid.turn(printed[1], :counterclockwise)
+  expect dictionary.identify(Sample { dark: seen })
+    == Match { id: 1, rotation: :counterclockwise, wrong: 0, margin: 10 }
+
+  // The top row is hidden, and two other squares are wrong. One more of either is too many.
+  expect dictionary.identify(Sample { dark: seen ^ 0x33f, hidden: 0x3f })
+    == Match { id: 1, rotation: :counterclockwise, wrong: 2, margin: 0 }
+  expect dictionary.identify(Sample { dark: seen ^ 0x33f, hidden: 0x7f }) fails :unknown
+  expect dictionary.identify(Sample { dark: seen ^ 0x73f, hidden: 0x3f }) fails :unknown
+}
+
+test "a refusal says why" {
+  dictionary = Dictionary.of(6, 11, printed)
+  expect dictionary.identify(Sample { dark: dictionary.grid.mirror(printed[0]) }) fails :mirrored
+  expect dictionary.identify(Sample { dark: printed[0], hidden: 0x7ff }) fails :too_hidden
+  expect dictionary.identify(Sample { dark: printed[0] | (1 << 36) }) fails :outside_grid
+  expect dictionary.identify(Sample { dark: printed[0], hidden: 1 << 63 }) fails :outside_grid
+  expect dictionary.identify(Sample { dark: each(0, 0xf_ffff_ffff) }) fails :unknown
+  expect Dictionary.new(6, 11).identify(Sample { dark: printed[0] }) fails :unknown
+  expect "{Refusal.mirrored}" == "the sample is a marker's mirror image"
+}
+
+test "a marker is identified under any damage within the limit" (side: Side, seed: u64) {
+  var rng = random.new(seed)
+  dictionary = random_dictionary(edit rng, side)
+  for id, pattern in dictionary.patterns() {
+    rotation = Rotation.all[rng.below(4)]
+    hidden = rng.below(dictionary.distance)
+    most_wrong = (dictionary.distance - 1 - hidden) / 2
+    wrong = if rng.chance(0.5) { most_wrong } else { rng.between(0, most_wrong) }
+    form = model.forms(side, pattern)[rotation.degrees / 90]
+    expect dictionary.identify(damaged(edit rng, dictionary.grid, form, wrong, hidden))
+      == Match { id, rotation, wrong, margin: dictionary.distance - 1 - 2 * wrong - hidden }
+  }
+}
+
+test "a clean reflection is refused, however much is hidden" (side: Side, seed: u64) {
+  var rng = random.new(seed)
+  dictionary = random_dictionary(edit rng, side)
+  for pattern in dictionary.patterns() {
+    reflection = model.forms(side, pattern)[rng.between(4, 7)]
+    hidden = rng.between(0, dictionary.distance + 1)
+    sample = damaged(edit rng, dictionary.grid, reflection, 0, hidden)
+    if hidden < dictionary.distance {
+      expect dictionary.identify(sample) fails :mirrored
+    } else {
+      expect dictionary.identify(sample) fails :too_hidden
+    }
+  }
+}
+
+// Tries every form of every marker, as the spec words it.
+fn expect_plain_answer(dictionary: Dictionary, forms: [u64], sample: Sample) {
+  hidden = model.wrong_squares(sample.hidden, 0)
+  for at, form in forms {
+    wrong = model.wrong_squares(form, sample.dark, sample.hidden)
+    if 2 * wrong + hidden >= dictionary.distance { continue }
+    if at % 8 >= 4 {
+      expect dictionary.identify(sample) fails :mirrored
+    } else {
+      margin = dictionary.distance - 1 - 2 * wrong - hidden
+      expect dictionary.identify(sample)
+        == Match { id: at / 8, rotation: Rotation.all[at % 8], wrong, margin }
+    }
+
+    return
+  }
+
+  if hidden >= dictionary.distance {
+    expect dictionary.identify(sample) fails :too_hidden
+  } else {
+    expect dictionary.identify(sample) fails :unknown
+  }
+}
+
+test "damage on either side of the limit gets the plain answer" (side: Side, seed: u64) {
+  var rng = random.new(seed)
+  dictionary = random_dictionary(edit rng, side)
+  forms = dictionary.patterns().flat_map(pattern => model.forms(side, pattern))
+  for _ in 0..4 {
+    form = rng.choice(forms) else 0
+    wrong = rng.between(0, dictionary.distance)
+    sample = damaged(edit rng, dictionary.grid, form, wrong, rng.between(0, dictionary.distance))
+    expect_plain_answer(dictionary, forms, sample)
+  }
+}
+
+test "every sample of a 3 by 3 grid gets the plain answer" {
+  pattern: u64 = 0b111_111_100
+  dictionary = Dictionary.of(3, 2, [flag, pattern])
+  forms = model.forms(3, flag) + model.forms(3, pattern)
+  for dark in 0..512 {
+    for hidden in [0, 1, 2, 4, 8, 16, 32, 64, 128, 256, 3] {
+      expect_plain_answer(dictionary, forms, Sample { dark: u64(dark), hidden: u64(hidden) })
+    }
+  }
+}
