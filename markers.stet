@@ -3,7 +3,9 @@
 
 pub module
 
-import ./grid as geometry { difference, form_count }
+import random
+import ./design
+import ./grid as geometry { form_count }
 import ./lookup { Lookup, Query }
 
 pub type Side = geometry.Side
@@ -34,6 +36,15 @@ UnfitPattern is Shown {
       :too_symmetric => "{name} is too much like its own turned or mirrored form"
       :too_close(id) => "{name} is too much like marker {id}"
     }
+  }
+}
+
+// The search gave up when the dictionary had `size` markers. That doesn't show that no more fit.
+pub data NoRoom { size: Size }
+
+NoRoom is Shown {
+  fn text(self) -> Text {
+    "found no room after {@size.with_noun("marker", "markers")}: try more effort or another seed"
   }
 }
 
@@ -88,16 +99,25 @@ pub fn Dictionary.add(edit self, pattern: u64) -> Size fails UnfitPattern {
   @size() - 1
 }
 
-// Turning or mirroring two patterns together doesn't change their difference. So it's enough to
-// compare one form of the new pattern with every form of the others.
 fn Dictionary.flaw(self, pattern: u64) -> Flaw? {
   if not @grid.holds(pattern) { return :outside_grid }
-  if @grid.forms(pattern)[1..].any(form => difference(form, pattern) < @distance) {
-    return :too_symmetric
-  }
+  if not design.is_lopsided(@grid, @distance, pattern) { return :too_symmetric }
+  :too_close((try design.find_clash(@grid, @distance, @forms, pattern)) / form_count)
+}
 
-  nearby = Query { bits: pattern, visible: @grid.all_squares(), max_wrong: @distance - 1 }
-  :too_close((try @forms.find(nearby)) / form_count)
+// Designs new markers until there are at least `size`. If it fails, it keeps those that it found.
+//
+// The same seed gives the same markers, whether they're grown at once or a few at a time. `effort`
+// limits the steps of the search for each one.
+pub fn Dictionary.grow_to(edit self, size: Size, seed: u64 = 0, effort: Size = 20_000)
+    fails NoRoom {
+  while @size() < size {
+    var rng = random.stream(seed, @size())
+    pattern = design.find_pattern(@grid, @distance, @forms, edit rng, effort)
+      else fail NoRoom { size: @size() }
+
+    @forms.extend(@grid.forms(pattern))
+  }
 }
 
 // Finds the marker and rotation for which twice the wrong squares plus the hidden ones is less than

@@ -169,3 +169,53 @@ test "every sample of a 3 by 3 grid gets the plain answer" {
     }
   }
 }
+
+// Grows as far as a short search goes.
+fn grow_briefly(edit dictionary: Dictionary, size: Size, seed: u64) {
+  dictionary.grow_to(size, seed, effort: 50) catch e {
+    expect e.size == dictionary.size() and e.size < size
+    return
+  }
+
+  expect dictionary.size() >= size
+}
+
+test "growing keeps the old markers, and the distance" (side: Side, seed: u64) {
+  var rng = random.new(seed)
+  distance = rng.between(1, side * side / 2)
+  var dictionary = Dictionary.new(side, distance)
+  for _ in 0..3 {
+    before = dictionary.patterns()
+    size = rng.between(0, 6)
+    grow_briefly(edit dictionary, size, rng.next())
+    expect dictionary.patterns()[..before.size] == before
+    expect dictionary.size() <= max(size, before.size) and dictionary.distance == distance
+  }
+
+  expect dictionary.patterns().all(pattern => dictionary.grid.holds(pattern))
+  expect model.are_apart(side, distance, dictionary.patterns())
+}
+
+test "a dictionary that's saved and grown later is the same as one grown at once" {
+  var at_once = Dictionary.new(6, 9), first = Dictionary.new(6, 9), other = Dictionary.new(6, 9)
+  at_once.grow_to(60, seed: 7)
+  first.grow_to(25, seed: 7)
+  var later = Dictionary.of(6, 9, first.patterns())
+  later.grow_to(60, seed: 7)
+  expect later.size() == 60 and later.patterns() == at_once.patterns()
+
+  other.grow_to(1, seed: 8)
+  expect other.pattern(0) != at_once.pattern(0)
+}
+
+test "a full dictionary says so, and keeps what it found" {
+  var dictionary = Dictionary.new(4, 6)
+  expect dictionary.grow_to(1000, effort: 500) fails NoRoom { .. }
+  expect dictionary.size() >= 5 and model.are_apart(4, 6, dictionary.patterns())
+}
+
+test "a distance that no pattern can keep gives no markers" {
+  var dictionary = Dictionary.new(3, each(7, 64))
+  expect dictionary.grow_to(1, effort: 100) fails NoRoom { size: 0 }
+  expect "{NoRoom { size: 1 }}" == "found no room after 1 marker: try more effort or another seed"
+}
