@@ -69,7 +69,7 @@ Refusal is Shown {
 
 // Returns a dictionary with no markers yet, for a grid of `side` by `side` squares.
 pub fn Dictionary.new(side: Side, distance: Distance) -> Dictionary {
-  Dictionary { grid: Grid { side }, distance, forms: Lookup.new() }
+  Dictionary { grid: Grid { side }, distance, forms: Lookup.new(side * side) }
 }
 
 // Rebuilds a dictionary from what `patterns` returned, and checks that they keep the distance.

@@ -219,3 +219,16 @@ test "a distance that no pattern can keep gives no markers" {
   expect dictionary.grow_to(1, effort: 100) fails NoRoom { size: 0 }
   expect "{NoRoom { size: 1 }}" == "found no room after 1 marker: try more effort or another seed"
 }
+
+test "a dictionary that's large enough for tables gets the plain answers" {
+  (side, distance) = each((4, 3), (6, 9), (8, 13))
+  var dictionary = Dictionary.new(side, distance), rng = random.new(side)
+  dictionary.grow_to(130)
+  forms = dictionary.patterns().flat_map(pattern => model.forms(side, pattern))
+  for _ in 0..10 {
+    hidden = rng.below(distance)
+    wrong = (distance - 1 - hidden) / 2 + rng.below(2)
+    sample = damaged(edit rng, dictionary.grid, forms[rng.below(forms.size)], wrong, hidden)
+    expect_plain_answer(dictionary, forms, sample)
+  }
+}

@@ -12,6 +12,8 @@ const cases = [
   Case { side: 7, distance: 14, size: 1_000 },
   Case { side: 6, distance: 7, size: 5_000 },
   Case { side: 8, distance: 17, size: 5_000 },
+  Case { side: 8, distance: 13, size: 100_000 },
+  Case { side: 8, distance: 9, size: 1_000_000 },
 ]
 
 // Hides a run of squares, as a band of wrap would, and flips some of the others.
