@@ -183,7 +183,8 @@ inline fn lowest_bits(mask: u64, count: Int) -> u64 {
   mask ^ rest
 }
 
-inline fn scan(words: [u64], query: Query) -> Size? {
+// Returns the position of the first word that the query accepts. A `simd` caller gets vector code.
+pub inline fn scan(words: [u64], query: Query) -> Size? {
   for at, word in words {
     if query.accepts(word) { return at }
   }

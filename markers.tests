@@ -232,3 +232,10 @@ test "a dictionary that's large enough for tables gets the plain answers" {
     expect_plain_answer(dictionary, forms, sample)
   }
 }
+
+// Random patterns alone reach about 25 here, in a million tries each.
+test "the search fills a crowded dictionary" {
+  var dictionary = Dictionary.new(6, 14)
+  dictionary.grow_to(28)
+  expect model.are_apart(6, 14, dictionary.patterns())
+}
