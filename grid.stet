@@ -34,6 +34,7 @@ pub fn Grid.holds(self, squares: u64) -> Bool { squares & ~@all_squares() == 0 }
 // Swaps left and right.
 pub fn Grid.mirror(self, squares: u64) -> u64 {
   require @holds(squares)
+  claim is_mirror_image(@side, squares, result) by { cases @side }
 
   @from_board(@mirror_board(@to_board(squares)))
 }
@@ -47,6 +48,14 @@ pub fn Grid.turn(self, squares: u64, rotation: Rotation) -> u64 {
 // Returns the pattern at each Rotation in order, and then its mirror image at each.
 pub fn Grid.forms(self, pattern: u64) -> [u64; form_count] {
   require @holds(pattern)
+  claim result[0] == pattern by { cases @side }
+  claim is_mirror_image(@side, pattern, result[4]) by { cases @side }
+  claim every i in 1..4 {
+    is_quarter_turn(@side, result[i - 1], result[i])
+      and is_quarter_turn(@side, result[i + 3], result[i + 4])
+  } by {
+    cases @side
+  }
 
   var forms = [pattern; form_count], board = @to_board(pattern)
   for turns in 0..4 {
@@ -99,4 +108,27 @@ inline fn swap_bits(word: u64, mask: u64, gap: Int) -> u64 {
 
   changed = (word ^ (word >> gap)) & mask
   word ^ changed ^ (changed <<% gap)
+}
+
+// The claims above are written in these terms, which go square by square.
+
+pub spec fn is_dark(side: Side, squares: u64, row: Int, column: Int) -> Bool {
+  0 <= row < side and 0 <= column < side and (squares >> (row * side + column)) & 1 == 1
+}
+
+pub spec fn is_mirror_image(side: Side, before: u64, after: u64) -> Bool {
+  every row in 0..8 {
+    every column in 0..8 {
+      is_dark(side, after, row, column) == is_dark(side, before, row, side - 1 - column)
+    }
+  }
+}
+
+// After a clockwise turn, each row is one of the old columns, read from the bottom up.
+pub spec fn is_quarter_turn(side: Side, before: u64, after: u64) -> Bool {
+  every row in 0..8 {
+    every column in 0..8 {
+      is_dark(side, after, row, column) == is_dark(side, before, side - 1 - column, row)
+    }
+  }
 }

@@ -41,6 +41,8 @@ type Bucket { words: List<u64> = [], positions: List<u32> = [] }
 pub fn Lookup.new(width: Width) -> Lookup { Lookup { width, words: [], tables: [] } }
 
 pub fn Lookup.extend(edit self, words: [u64]) {
+  claim @words == old @words + words
+
   start = @words.size
   @words.extend(words)
 

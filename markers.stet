@@ -23,6 +23,13 @@ pub type Dictionary {
   // Holds each marker's forms in a row, in the order of Grid.forms.
   forms: Lookup,
 }
+  claim @forms.words.size % form_count == 0
+  // What's already printed keeps working, whichever method is called.
+  claim every pub method {
+    @grid == old @grid
+      and @distance == old @distance
+      and every id in 0..(old self).size() { @pattern(id) == (old self).pattern(id) }
+  }
 
 // Why a pattern can't be a marker. `too_close` has the id of a marker that it's too much like.
 pub type Flaw = outside_grid | too_symmetric | too_close(Size)
@@ -94,6 +101,12 @@ pub fn Dictionary.patterns(self) -> List<u64> {
 
 // Adds a pattern of your own, and returns its id. If it's unfit, nothing changes.
 pub fn Dictionary.add(edit self, pattern: u64) -> Size fails UnfitPattern {
+  claim if succeeds {
+    result == (old self).size() and @size() == result + 1 and @pattern(result) == pattern
+  } else {
+    identical(self, old self)
+  }
+
   if @flaw(pattern) is some(flaw) { fail UnfitPattern { pattern, flaw } }
   @forms.extend(@grid.forms(pattern))
   @size() - 1
@@ -111,6 +124,8 @@ fn Dictionary.flaw(self, pattern: u64) -> Flaw? {
 // limits the steps of the search for each one.
 pub fn Dictionary.grow_to(edit self, size: Size, seed: u64 = 0, effort: Size = 20_000)
     fails NoRoom {
+  claim if succeeds { @size() == max(size, (old self).size()) } else { @size() < size }
+
   while @size() < size {
     var rng = random.stream(seed, @size())
     pattern = design.find_pattern(@grid, @distance, @forms, edit rng, effort)
