@@ -14,8 +14,8 @@ pub fn is_lopsided(grid: Grid, distance: Int, pattern: u64) -> Bool {
 
 // Returns the position of a form that's less than `distance` from the pattern. Turning or mirroring
 // two patterns together doesn't change their difference, so this covers the pattern's forms too.
-pub fn find_clash(grid: Grid, distance: Int, taken: Lookup, pattern: u64) -> Size? {
-  taken.find(Query { bits: pattern, visible: grid.all_squares(), max_wrong: distance - 1 })
+pub fn find_clash(distance: Int, taken: Lookup, pattern: u64) -> Size? {
+  taken.find(Query { bits: pattern, visible: u64.max_value(), max_wrong: distance - 1 })
 }
 
 // A random pattern is the cheapest to try while there's plenty of room. When few of those fit, a
@@ -31,7 +31,7 @@ pub fn find_pattern(
   for _ in 0..16 + taken.words.size / 512 {
     var pattern = rng.next() & grid.all_squares()
     if not has_good_parity(distance, pattern) { pattern ^= 1 }
-    if is_lopsided(grid, distance, pattern) and find_clash(grid, distance, taken, pattern) is none {
+    if is_lopsided(grid, distance, pattern) and find_clash(distance, taken, pattern) is none {
       return pattern
     }
   }

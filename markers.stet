@@ -5,7 +5,7 @@ pub module
 
 import random
 import ./design
-import ./grid as geometry { form_count }
+import ./grid as geometry { difference, form_count }
 import ./lookup { Lookup, Query }
 
 pub type Side = geometry.Side
@@ -24,6 +24,10 @@ pub type Dictionary {
   forms: Lookup,
 }
   claim @forms.words.size % form_count == 0
+  claim every id in 0..@size() {
+    @grid.holds(@form(id, 0))
+      and every nth in 0..form_count { @form(id, nth) == @grid.forms(@form(id, 0))[nth] }
+  }
   // What's already printed keeps working, whichever method is called.
   claim every pub method {
     @grid == old @grid
@@ -60,7 +64,7 @@ pub data Sample { dark: u64, hidden: u64 = 0 }
 
 // `wrong` counts the visible squares that differ from the marker's. `margin` is how many more could
 // be hidden with the marker still identified, and each further wrong square uses up two of those.
-pub data Match { id: Size, rotation: Rotation, wrong: Int, margin: Int }
+pub data Match { id: Size, rotation: Rotation, wrong: Size, margin: Size }
 
 // Why a sample wasn't identified.
 pub table Refusal | message: Str {
@@ -91,6 +95,8 @@ pub fn Dictionary.size(self) -> Size { @forms.words.size / form_count }
 
 // Returns a marker's dark squares, as it's printed.
 pub fn Dictionary.pattern(self, id: Int) -> u64? {
+  claim if 0 <= id < @size() { result == @form(id, 0) } else { result is none }
+
   if 0 <= id < @size() { @forms.words[id * form_count] } else { none }
 }
 
@@ -115,7 +121,7 @@ pub fn Dictionary.add(edit self, pattern: u64) -> Size fails UnfitPattern {
 fn Dictionary.flaw(self, pattern: u64) -> Flaw? {
   if not @grid.holds(pattern) { return :outside_grid }
   if not design.is_lopsided(@grid, @distance, pattern) { return :too_symmetric }
-  :too_close((try design.find_clash(@grid, @distance, @forms, pattern)) / form_count)
+  :too_close((try design.find_clash(@distance, @forms, pattern)) / form_count)
 }
 
 // Designs new markers until there are at least `size`. If it fails, it keeps those that it found.
@@ -138,16 +144,39 @@ pub fn Dictionary.grow_to(edit self, size: Size, seed: u64 = 0, effort: Size = 2
 // Finds the marker and rotation for which twice the wrong squares plus the hidden ones is less than
 // the distance. There can't be two.
 pub fn Dictionary.identify(self, sample: Sample) -> Match fails Refusal {
+  claim if succeeds {
+    result.id < @size()
+      and result.wrong == sample.wrong_squares(@form(result.id, Int(result.rotation)))
+      and 2 * result.wrong + sample.hidden.count_ones() + result.margin == @distance - 1
+  }
+
   // A stray bit suggests another size or layout of grid, whose squares would all be misread.
   if not @grid.holds(sample.dark | sample.hidden) { fail :outside_grid }
 
   allowance = @distance - 1 - sample.hidden.count_ones()
   if allowance < 0 { fail :too_hidden }
 
-  visible = @grid.all_squares() & ~sample.hidden
-  query = Query { bits: sample.dark, visible, max_wrong: allowance / 2 }
+  query = Query { bits: sample.dark, visible: ~sample.hidden, max_wrong: allowance / 2 }
   at = @forms.find(query) else fail :unknown
   rotation = Rotation.all.get(at % form_count) else fail :mirrored
   wrong = query.wrong_bits(@forms.words[at])
   Match { id: at / form_count, rotation, wrong, margin: allowance - 2 * wrong }
+}
+
+// The claims are written in these terms.
+
+// A marker's nth form, in the order of Grid.forms.
+pub spec fn Dictionary.form(self, id: Int, nth: Int) -> u64 {
+  @forms.words.get(id * form_count + nth) else 0
+}
+
+pub spec fn Sample.wrong_squares(self, form: u64) -> Int {
+  ((form ^ @dark) & ~@hidden).count_ones()
+}
+
+// Whether the dictionary keeps its promised distance.
+pub spec fn Dictionary.is_apart(self) -> Bool {
+  every i, form in @forms.words {
+    every j, other in @forms.words { i == j or difference(form, other) >= @distance }
+  }
 }

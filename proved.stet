@@ -1,14 +1,60 @@
-// Why the limit works. These laws are about any forms that keep their distance.
+// What follows for a dictionary that keeps its distance. That it does keep it rests on the lookup
+// tables missing nothing, which is only tested.
 
 import ./grid { difference }
+import ./markers { Dictionary, Rotation, Sample }
 
 // The spec's limit: twice the wrong squares plus the hidden ones is less than the distance.
-pub spec fn is_within_limit(distance: Int, form: u64, dark: u64, hidden: u64) -> Bool {
-  2 * ((form ^ dark) & ~hidden).count_ones() + hidden.count_ones() < distance
+pub spec fn is_within_limit(distance: Int, form: u64, sample: Sample) -> Bool {
+  2 * sample.wrong_squares(form) + sample.hidden.count_ones() < distance
 }
 
-pub proof fn no_sample_fits_two_forms(distance: Int, a: u64, b: u64, dark: u64, hidden: u64) {
-  require difference(a, b) >= distance
-  claim not (is_within_limit(distance, a, dark, hidden)
-    and is_within_limit(distance, b, dark, hidden))
+pub proof fn no_sample_fits_two_forms(distance: Int, a: u64, b: u64, sample: Sample) {
+  claim if is_within_limit(distance, a, sample) and is_within_limit(distance, b, sample) {
+    difference(a, b) < distance
+  }
+}
+
+pub fn marker_is_never_mistaken(
+  dictionary: Dictionary,
+  id: Size,
+  rotation: Rotation,
+  sample: Sample,
+) -> Bool {
+  proved require dictionary.is_apart() and id < dictionary.size()
+  proved require is_within_limit(dictionary.distance, dictionary.form(id, Int(rotation)), sample)
+  claim result
+
+  found = dictionary.identify(sample) catch _ { return true }
+  proof no_sample_fits_two_forms(
+    dictionary.distance,
+    dictionary.form(id, Int(rotation)),
+    dictionary.form(found.id, Int(found.rotation)),
+    sample,
+  )
+  found.id == id and found.rotation == rotation
+}
+
+// This covers a clean reflection with any number of squares hidden, and a worn one within the
+// limit.
+pub fn reflection_is_refused(
+  dictionary: Dictionary,
+  id: Size,
+  rotation: Rotation,
+  sample: Sample,
+) -> Bool {
+  spec reflection = dictionary.form(id, 4 + Int(rotation))
+  proved require dictionary.is_apart() and id < dictionary.size()
+  proved require sample.wrong_squares(reflection) == 0
+    or is_within_limit(dictionary.distance, reflection, sample)
+  claim result
+
+  found = dictionary.identify(sample) catch _ { return true }
+  proof no_sample_fits_two_forms(
+    dictionary.distance,
+    reflection,
+    dictionary.form(found.id, Int(found.rotation)),
+    sample,
+  )
+  false
 }
