@@ -34,8 +34,8 @@ pub fn Grid.holds(self, squares: u64) -> Bool { squares & ~@all_squares() == 0 }
 // Swaps left and right.
 pub fn Grid.mirror(self, squares: u64) -> u64 {
   require @holds(squares)
-  claim @holds(result) by { cases @side }
-  claim is_mirror_image(@side, squares, result) by { cases @side }
+  claim @holds(result)
+  claim is_mirror_image(@side, squares, result)
 
   @from_board(@mirror_board(@to_board(squares)))
 }
@@ -49,14 +49,12 @@ pub fn Grid.turn(self, squares: u64, rotation: Rotation) -> u64 {
 // Returns the pattern at each Rotation in order, and then its mirror image at each.
 pub fn Grid.forms(self, pattern: u64) -> [u64; form_count] {
   require @holds(pattern)
-  claim every form in result { @holds(form) } by { cases @side }
-  claim result[0] == pattern by { cases @side }
-  claim is_mirror_image(@side, pattern, result[4]) by { cases @side }
+  claim every form in result { @holds(form) }
+  claim result[0] == pattern
+  claim is_mirror_image(@side, pattern, result[4])
   claim every i in 1..4 {
     is_quarter_turn(@side, result[i - 1], result[i])
       and is_quarter_turn(@side, result[i + 3], result[i + 4])
-  } by {
-    cases @side
   }
 
   var forms = [pattern; form_count], board = @to_board(pattern)
