@@ -28,6 +28,34 @@ pub fn Grid.square(self, row: Int, column: Int) -> u64 {
   u64(1) << (row * @side + column)
 }
 
+// Returns the squares that pass a test, which is given each row and column.
+pub fn Grid.squares_where(self, passes: fn(Int, Int) -> Bool) -> u64 {
+  var squares: u64 = 0
+  for row in 0..@side {
+    for column in 0..@side {
+      if passes(row, column) { squares |= @square(row, column) }
+    }
+  }
+
+  squares
+}
+
+// Returns a line for each row, with # for a dark square, . for a light one and ? for a hidden one.
+pub fn Grid.draw(self, dark: u64, hidden: u64 = 0) -> Text {
+  require @holds(dark | hidden)
+
+  var text = ""
+  for row in 0..@side {
+    if row > 0 { text.push('\n') }
+    for column in 0..@side {
+      square = @square(row, column)
+      text.push(if hidden & square != 0 { '?' } else if dark & square != 0 { '#' } else { '.' })
+    }
+  }
+
+  text
+}
+
 // Whether every set bit stands for one of the grid's squares.
 pub fn Grid.holds(self, squares: u64) -> Bool { squares & ~@all_squares() == 0 }
 

@@ -30,3 +30,12 @@ test "a grid holds its own squares and no others" {
   expect Grid { side: 3 }.holds(0x1ff) and not Grid { side: 3 }.holds(0x200)
   expect Grid { side: 8 }.holds(u64.max_value())
 }
+
+test "squares are chosen and drawn by row and column" {
+  grid = Grid { side: 3 }
+  top = grid.squares_where((row, _) => row == 0)
+  right = grid.squares_where((_, column) => column == 2)
+  expect top == 0b000_000_111 and right == 0b100_100_100
+  expect grid.draw(top) == "###\n...\n..."
+  expect grid.draw(top, hidden: right) == "##?\n..?\n..?"
+}
