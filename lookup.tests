@@ -82,3 +82,12 @@ test "a query that sees nothing accepts any word" {
   lookup = random_lookup(edit rng, 64, 600)
   expect lookup.search(Query { bits: 0, visible: 0, max_wrong: 3 }, Int.max_value()) is not none
 }
+
+test "a word whose every visible bit is wrong is found in the last ring" {
+  var lookup = Lookup.new(16)
+  lookup.extend(List.filled(600, u64(0)))
+  visible: u64 = each(0xffff, 0x0ff3, 0x1111)
+  query = Query { bits: 0xffff, visible, max_wrong: visible.count_ones() }
+  expect lookup.search(query, Int.max_value()) is not none
+  expect lookup.search(Query { ..query, max_wrong: query.max_wrong - 1 }, Int.max_value()) is none
+}
