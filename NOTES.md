@@ -19,3 +19,9 @@
    mirrored, and so do any two forms of one marker.
 5. The robot is never told more than is known: an answer fits the visible squares within the limit,
    and its margin is what's really left.
+
+## Other rules
+- A sample with a bit set beyond the grid is refused, in its dark squares or in its hidden ones.
+- At an even distance, grown markers have an even number of dark squares. Added ones needn't.
+- `grow_to` does nothing if the dictionary is already that large.
+- When an added pattern is too close to several markers, the failure names any one of them.
