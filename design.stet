@@ -3,9 +3,12 @@
 // Which pattern it finds depends only on its arguments and on the markers so far, and never on how
 // their lookup is arranged.
 
+import masks
 import random
+import cpu/simd512
+import ./crowd { Crowd, Crowding, penalty }
 import ./grid { Grid, difference, form_count }
-import ./lookup { Lookup, Query, scan }
+import ./lookup { Lookup, Query }
 
 // Whether each of a pattern's other forms is at least `distance` from it.
 pub fn is_lopsided(grid: Grid, distance: Int, pattern: u64) -> Bool {
@@ -18,102 +21,97 @@ pub fn find_clash(distance: Int, taken: Lookup, pattern: u64) -> Size? {
   taken.find(Query { bits: pattern, visible: u64.max_value(), max_wrong: distance - 1 })
 }
 
+// What the search for one marker leaves ready for the next. It's filled in when it's first needed,
+// so a dictionary with plenty of room never pays for it.
+pub type Search { grid: Grid, distance: Int, crowd: Crowd? = none }
+
+pub fn Search.new(grid: Grid, distance: Int) -> Search { Search { grid, distance } }
+
 // A random pattern is the cheapest to try while there's plenty of room. When few of those fit, a
-// walk finds the gaps that are left.
-pub fn find_pattern(
-  grid: Grid,
-  distance: Int,
+// walk finds the gaps that are left. `taken` has to begin with the forms that it had last time.
+pub fn Search.find_pattern(
+  edit self,
   taken: Lookup,
   edit rng: random.Rng,
   max_steps: Size,
 ) -> u64? {
-  // A step of the walk reads every form, so a larger dictionary is worth more draws first.
+  // A step of the walk counts for every form, so a larger dictionary is worth more draws first.
   for _ in 0..16 + taken.words.size / 512 {
-    var pattern = rng.next() & grid.all_squares()
-    if not has_good_parity(distance, pattern) { pattern ^= 1 }
-    if is_lopsided(grid, distance, pattern) and find_clash(distance, taken, pattern) is none {
+    var pattern = rng.next() & @grid.all_squares()
+    if not has_good_parity(@distance, pattern) { pattern ^= 1 }
+    if find_clash(@distance, taken, pattern) is none and is_lopsided(@grid, @distance, pattern) {
       return pattern
     }
   }
 
-  walk(grid, distance, taken.words, edit rng, max_steps)
+  var crowd = @crowd.take() else Crowd.new(@grid.area(), @distance)
+  for form in taken.words[crowd.forms.size..] { crowd.push(form) }
+  found = walk(@grid, @distance, edit crowd, edit rng, max_steps)
+  @crowd = crowd
+  found
 }
 
 // A tabu search: each step flips the square that leaves the least crowding, even if that's more
 // than before. The square is then frozen for a few steps, so that the walk can't fall straight
 // back.
-fn walk(grid: Grid, distance: Int, taken: [u64], edit rng: random.Rng, max_steps: Size) -> u64? {
-  square_forms = List.filled_by(grid.area(), square => grid.forms(u64(1) << square))
+simd fn walk(
+  grid: Grid,
+  distance: Int,
+  edit crowd: Crowd,
+  edit rng: random.Rng,
+  max_steps: Size,
+) -> u64? {
+  simd512.enable()
+  var square_forms = [[u64(0); 64]; form_count]
+  for square in 0..grid.area() {
+    for nth, form in grid.forms(u64(1) << square) { square_forms[nth][square] = form }
+  }
+
   var forms = grid.forms(rng.next() & grid.all_squares()), frozen_until = [0; 64]
   for step in 0..max_steps {
     pattern = forms[0]
-    crowding = measure_crowding(distance, taken, pattern)
-    if crowding.now == 0
-        and own_crowding(distance, forms) == 0
-        and has_good_parity(distance, pattern) {
-      return pattern
+    var crowding = crowd.measure(pattern)
+    for nth in 1..form_count {
+      add_own_form(edit crowding, distance, pattern ^ forms[nth], square_forms[nth])
     }
 
-    var best = 0, best_rank = Int.max_value()
-    for square, flips in square_forms {
-      if frozen_until[square] > step { continue }
-      after = crowding.after_flip[square] + own_crowding(distance, flipped(forms, flips))
-      rank = after * 256 + Int(rng.next() >> 56)  // The low byte breaks ties at random.
-      if rank < best_rank { (best, best_rank) = (square, rank) }
-    }
+    if crowding.is_clear and has_good_parity(distance, pattern) { return pattern }
 
-    forms = flipped(forms, square_forms[best])
+    free = masks.bitmask_x64(square => frozen_until[square] <= step) & grid.all_squares()
+    best = best_square(crowding.after_flip, free, edit rng)
+    for nth in 0..form_count { forms[nth] ^= square_forms[nth][best] }
     frozen_until[best] = step + rng.between(2, 7)
   }
 
   none
 }
 
-type Forms = [u64; form_count]
-
-inline fn flipped(forms: Forms, flips: Forms) -> Forms {
-  var after = copy forms
-  for i in 0..form_count { after[i] ^= flips[i] }
-  after
-}
-
-// What it costs to be only `apart` squares from a form.
-inline fn penalty(distance: Int, apart: Int) -> Int {
-  shortfall = max(0, distance - apart)
-  shortfall * shortfall
-}
-
-inline fn own_crowding(distance: Int, forms: Forms) -> Int {
-  var total = 0
-  for i in 1..form_count { total += penalty(distance, difference(forms[0], forms[i])) }
-  total
-}
-
-// The total penalty for a pattern as it is, and with each one of its squares flipped.
-type Crowding { now: Int, after_flip: [Int; 64] }
-
-simd fn measure_crowding(distance: Int, taken: [u64], pattern: u64) -> Crowding {
-  var crowding = Crowding { now: 0, after_flip: [0; 64] }, rest = taken
-
-  // A form that's further than this is still far enough after any flip.
-  near = Query { bits: pattern, visible: u64.max_value(), max_wrong: distance }
-  while scan(rest, near) is some(at) {
-    differing = rest[at] ^ pattern
-    apart = differing.count_ones()
-    (if_nearer, if_further) = (penalty(distance, apart - 1), penalty(distance, apart + 1))
-    crowding.now += penalty(distance, apart)
-    for square in 0..64 {
-      crowding.after_flip[square] += if (differing >> square) & 1 == 1 {
-        if_nearer
-      } else {
-        if_further
-      }
-    }
-
-    rest = rest[at + 1..]
+// Returns the free square whose flip leaves the least crowding. A random byte is drawn for each
+// free square in turn, and the lowest of those breaks a tie.
+inline fn best_square(after_flip: [u32; 64], free: u64, edit rng: random.Rng) -> Int {
+  var best_rank = Int.max_value(), rest = free
+  while rest != 0 {
+    square = rest.trailing_zeros()
+    rank = (Int(after_flip[square]) * 256 + Int(rng.next() >> 56)) * 64 + square
+    best_rank = min(best_rank, rank)
+    rest = masks.clear_first_set_bit(rest)
   }
 
-  crowding
+  best_rank % 64
+}
+
+// Adds the penalty for one of the pattern's own forms, which differs from it in these squares.
+// Flipping a square of the pattern flips `moved[square]` in the form.
+inline fn add_own_form(edit crowding: Crowding, distance: Int, differing: u64, moved: [u64; 64]) {
+  apart = differing.count_ones()
+  if apart >= distance + 2 { return }
+
+  if apart < distance { crowding.is_clear = false }
+  for k in 0..64 {
+    crowding.after_flip[k] += u32(
+      penalty(distance, (differing ^ (u64(1) << k) ^ moved[k]).count_ones())
+    )
+  }
 }
 
 // Patterns with an even number of dark squares always differ by an even number, so two of them

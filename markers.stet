@@ -132,10 +132,10 @@ pub fn Dictionary.grow_to(edit self, size: Size, seed: u64 = 0, effort: Size = 2
     fails NoRoom {
   claim if succeeds { @size() == max(size, (old self).size()) } else { @size() < size }
 
+  var search = design.Search.new(@grid, @distance)
   while @size() < size {
     var rng = random.stream(seed, @size())
-    pattern = design.find_pattern(@grid, @distance, @forms, edit rng, effort)
-      else fail NoRoom { size: @size() }
+    pattern = search.find_pattern(@forms, edit rng, effort) else fail NoRoom { size: @size() }
 
     @forms.extend(@grid.forms(pattern))
   }
