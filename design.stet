@@ -8,17 +8,11 @@ import random
 import cpu/simd512
 import ./crowd { Crowd, Crowding, penalty }
 import ./grid { Grid, difference, form_count }
-import ./lookup { Lookup, Query }
+import ./lookup { Lookup }
 
 // Whether each of a pattern's other forms is at least `distance` from it.
 pub fn is_lopsided(grid: Grid, distance: Int, pattern: u64) -> Bool {
   grid.forms(pattern)[1..].all(form => difference(form, pattern) >= distance)
-}
-
-// Returns the position of a form that's less than `distance` from the pattern. Turning or mirroring
-// two patterns together doesn't change their difference, so this covers the pattern's forms too.
-pub fn find_clash(distance: Int, taken: Lookup, pattern: u64) -> Size? {
-  taken.find(Query { bits: pattern, visible: u64.max_value(), max_wrong: distance - 1 })
 }
 
 // What the search for one marker leaves ready for the next. It's filled in when it's first needed,
@@ -36,16 +30,19 @@ pub fn Search.find_pattern(
   max_steps: Size,
 ) -> u64? {
   // A step of the walk counts for every form, so a larger dictionary is worth more draws first.
-  for _ in 0..16 + taken.words.size / 512 {
+  for _ in 0..16 + taken.patterns.size / 64 {
     var pattern = rng.next() & @grid.all_squares()
     if not has_good_parity(@distance, pattern) { pattern ^= 1 }
-    if find_clash(@distance, taken, pattern) is none and is_lopsided(@grid, @distance, pattern) {
+    if taken.find_clash(pattern) is none and is_lopsided(@grid, @distance, pattern) {
       return pattern
     }
   }
 
   var crowd = @crowd.take() else Crowd.new(@grid.area(), @distance)
-  for form in taken.words[crowd.forms.size..] { crowd.push(form) }
+  for pattern in taken.patterns[crowd.forms.size / form_count..] {
+    for form in @grid.forms(pattern) { crowd.push(form) }
+  }
+
   found = walk(@grid, @distance, edit crowd, edit rng, max_steps)
   @crowd = crowd
   found

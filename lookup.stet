@@ -1,195 +1,141 @@
-// Finds a word that's close to a partly visible one, among many.
-//
-// Each word is split into a few keys, and is filed under each key in a table of its own. The wrong
-// bits of a query are shared among its keys, so at least one key has few of them. A search opens
-// only the buckets that such a key could belong in, and counts the wrong bits of the words there.
+// Keeps a dictionary's patterns, and finds the form of one that's close to a query. A form's
+// position is its marker's id times form_count, plus its place in Grid.forms.
 
-// Opening a bucket takes about as long as scanning this many words.
-const bucket_cost = 64
+import hint
+import cpu/simd512
+import ./folded { Folded }
+import ./grid { Grid, difference, form_count }
+import ./query { Found, Query }
+import ./search { Tables }
+import ./split { Split }
 
-// Fewer words than this are scanned faster than a search can be planned.
-const min_words_for_tables = 512
+// This many markers are scanned faster than tables are searched. More can't be further apart than
+// half the grid (the Plotkin bound), so the tables never need more keys than they have.
+const max_scanned = 16
 
-// Keys are this much shorter than the number of words is, which leaves 16 or more to a bucket.
-const spare_bits = 5
+// The patterns have to keep the distance.
+pub type Lookup {
+  pub readonly grid: Grid,
+  pub readonly distance: Int where 1 <= it <= 64,
+  pub readonly patterns: List<u64> = [],
+  // Bit 0 is set if some pattern has an even number of dark squares, and bit 1 for an odd number.
+  parities: u8 = 0,
+  index: Index = :scanned([]),
+}
+  tested claim @patterns.all(pattern => @grid.holds(pattern))
+    and @parities == Set.of(@patterns.map(pattern => parity(pattern.count_ones()))).keys().sum()
+    and identical(@index, Index.of(@grid, @distance, @patterns))
 
-// Enough for 64 bits in the shortest keys, which are those of min_words_for_tables.
-const max_tables = 13
+pub fn Lookup.new(grid: Grid, distance: Int) -> Lookup { Lookup { grid, distance } }
 
-// How many buckets are fetched from memory at a time.
-const batch_size = 32
+pub fn Lookup.push(edit self, pattern: u64) {
+  require @grid.holds(pattern)
+  tested claim @patterns == old @patterns + [pattern]
 
-// Asks for a word that differs from `bits` in at most `max_wrong` of the `visible` places.
-pub data Query { bits: u64, visible: u64, max_wrong: Int }
-
-pub inline fn Query.wrong_bits(self, word: u64) -> Int { ((word ^ @bits) & @visible).count_ones() }
-
-pub inline fn Query.accepts(self, word: u64) -> Bool { @wrong_bits(word) <= @max_wrong }
-
-// How many of a word's low bits are in use.
-pub type Width = Int where 1 <= it <= 64
-
-pub type Lookup { width: Width, pub readonly words: List<u64>, tables: List<Table> }
-  tested claim @tables == filed_tables(@width, @words)
-
-// A word's key is `(word >> shift) & mask`, and there's a bucket for every key.
-type Table { shift: Int, mask: u64, buckets: List<Bucket> } where 0 <= shift < 64
-
-// Has its own copy of each word, so that it's scanned without jumping around memory.
-type Bucket { words: List<u64> = [], positions: List<u32> = [] }
-
-pub fn Lookup.new(width: Width) -> Lookup { Lookup { width, words: [], tables: [] } }
-
-pub fn Lookup.extend(edit self, words: [u64]) {
-  claim @words == old @words + words
-
-  start = @words.size
-  @words.extend(words)
-
-  if table_count(@width, @words.size) != @tables.size {
-    @tables = filed_tables(@width, @words)
+  @patterns.push(pattern)
+  @parities |= parity(pattern.count_ones())
+  if @patterns.size <= @index.capacity() {
+    @index.file(@grid, pattern)
   } else {
-    for edit table in @tables { table.file(words, start) }
+    @index = :scanned([])  // Frees the old one first.
+    @index = Index.of(@grid, @distance, @patterns)
   }
 }
 
-// As the words grow in number, they're split into fewer and longer keys, which keeps buckets small.
-fn table_count(width: Width, word_count: Size) -> Size {
-  if word_count < min_words_for_tables {
-    0
+type Index = scanned(List<u64>) | split(Split) | folded(Folded)
+
+fn Index.of(grid: Grid, distance: Int, patterns: [u64]) -> Index {
+  var index: Index = if patterns.size <= max_scanned {
+    :scanned([])
+  } else if folded.suits(grid, distance, patterns.size) {
+    :folded(Folded.new())
   } else {
-    width.ceil_div(u64(word_count).bit_width() - spare_bits)
+    :split(Split.new(grid.area(), distance, patterns.size * form_count))
+  }
+
+  for pattern in patterns { index.file(grid, pattern) }
+  index
+}
+
+// How many markers it has room for.
+fn Index.capacity(self) -> Size {
+  match self {
+    :scanned(_) => max_scanned
+    :split(tables) => tables.capacity / form_count
+    :folded(_) => folded.capacity
   }
 }
 
-fn filed_tables(width: Width, words: [u64]) -> List<Table> {
-  count = table_count(width, words.size)
-  List.filled_by(count, i => {
-    shift = width * i / count
-    keys = 1 << (width * (i + 1) / count - shift)
-    var table = Table { shift, mask: u64(keys - 1), buckets: List.filled(keys, Bucket {}) }
-    table.file(words, 0)
-    table
-  })
-}
-
-inline fn Table.key(self, word: u64) -> u64 { (word >> @shift) & @mask }
-
-fn Table.file(edit self, words: [u64], first_position: Size) {
-  for i, word in words {
-    edit bucket = @buckets[Int(@key(word))]
-    bucket.words.push(word)
-    bucket.positions.push(u32(first_position + i))
-  }
-}
-
-// Returns the position of a word that the query accepts, if there is one.
-pub fn Lookup.find(self, query: Query) -> Size? {
-  tested claim (result is none) == not @words.any(word => query.accepts(word))
-  tested claim if result is some(at) { query.accepts(@words[at]) }
-
-  @search(query, max_cost: @words.size)
-}
-
-// Searches the tables, and turns to a plain scan if that would cost more than max_cost.
-//
-// Ring r of a table is the buckets whose keys have exactly r wrong bits. A word that isn't in a
-// table's first k rings has at least k wrong bits in that key. So once max_wrong + 1 rings have
-// been searched, in any mix of tables, every word that wasn't met has too many. That leaves the
-// search free to take the cheapest ring each time, and so to avoid the keys that are hidden.
-simd fn Lookup.search(self, query: Query, max_cost: Int) -> Size? {
-  if @tables.is_empty() { return scan(@words, query) }
-
-  var next_ring = [0; max_tables], costs = [Int.max_value(); max_tables]
-  for i, table in @tables {
-    hidden = table.key(~query.visible).count_ones()
-    costs[i] = (bucket_cost + (@words.size >> table.mask.count_ones())) << hidden
-  }
-
-  var budget = max_cost
-  for _ in 0..=query.max_wrong {
-    var cheapest = 0
-    for i in 1..@tables.size {
-      if costs[i] < costs[cheapest] { cheapest = i }
+simd fn Index.file(edit self, grid: Grid, pattern: u64) {
+  simd512.enable()
+  match edit self {
+    :scanned(forms) => forms.extend(grid.forms(pattern))
+    :split(tables) => {
+      for form in grid.forms(pattern) { tables.push(form) }
     }
-
-    if costs[cheapest] > budget { return scan(@words, query) }
-    budget -= costs[cheapest]
-
-    table = @tables[cheapest]
-    ring = next_ring[cheapest]
-    if table.find_in_ring(query, ring) is some(position) { return position }
-
-    // With no wrong bit left to choose, the rings so far have covered the whole table.
-    unchosen = table.key(query.visible).count_ones() - ring
-    if unchosen == 0 { return none }
-    costs[cheapest] = costs[cheapest] * unchosen / (ring + 1)
-    next_ring[cheapest] = ring + 1
+    :folded(tables) => tables.push(pattern)
   }
-
-  none
 }
 
-// Tries each way to flip `ring` visible bits of the query's key, with each value of its hidden
-// bits.
-inline fn Table.find_in_ring(self, query: Query, ring: Int) -> Size? {
-  visible = @key(query.visible)
-  hidden = @mask & ~visible
-  key = @key(query.bits) & visible
+// Returns a form that the query accepts, if there is one. A `simd` caller gets vector code.
+pub inline fn Lookup.find(self, query: Query) -> Found? {
+  require query.is_within(@distance)
+  tested claim (result is none) == not @any_form(form => query.accepts(form))
+  tested claim if result is some(found) { query.check(@form(found.at), found.at) == found }
 
-  var flips = lowest_bits(visible, ring), batch = [u32(0); batch_size], size = 0
-  loop {
-    var guess: u64 = 0
-    loop {
-      if size == batch_size {
-        if @find_in_buckets(query, batch) is some(position) { return position }
-        size = 0
-      }
-
-      batch[size] = u32((key ^ flips) | guess)
-      size += 1
-      guess = (guess -% hidden) & hidden  // The next subset, or 0 after the last.
-      if guess == 0 { break }
+  match @index {
+    :scanned(forms) => query.scan(forms)
+    :split(tables) => tables.glance(query) else search_fully(tables, @tightened(query))
+    :folded(tables) => {
+      arranged = folded.arranged(query)
+      tables.glance(arranged) else search_fully(tables, @tightened(arranged))
     }
-
-    flips = next_of_same_size(flips, visible) else return @find_in_buckets(query, batch[..size])
   }
 }
 
-inline fn Table.find_in_buckets(self, query: Query, keys: [u32]) -> Size? {
-  // Asking for all the buckets first lets their cache misses overlap.
-  for key in keys {
-    bucket = @buckets[key]
-    for at in 0..bucket.words.size by 8 { bucket.words.prefetch(at) }
-  }
-
-  for key in keys {
-    bucket = @buckets[key]
-    if scan(bucket.words, query) is some(at) { return bucket.positions[at] }
-  }
-
-  none
+// This is kept out of line, so that a glance doesn't pay for its registers and stack.
+simd fn search_fully<T: Tables>(tables: T, query: Query) -> Found? {
+  hint.no_inline()
+  simd512.enable()
+  search.find(tables, query)
 }
 
-// Returns the next larger subset of `mask` with as many bits. Adding its lowest bit carries through
-// its lowest run, and the bits that this clears start again from the bottom.
-inline fn next_of_same_size(subset: u64, mask: u64) -> u64? {
-  carried = ((subset | ~mask) +% (subset & (0 -% subset))) & mask
-  if carried == 0 { return none }
-  carried | lowest_bits(mask, subset.count_ones() - carried.count_ones())
-}
+// Returns the position of a form that's less than the distance from a pattern. Turning or mirroring
+// two patterns together doesn't change their difference, so this covers the pattern's forms too.
+pub simd fn Lookup.find_clash(self, pattern: u64) -> Size? {
+  tested claim (result is none) == not @any_form(form => difference(form, pattern) < @distance)
+  tested claim if result is some(at) { difference(@form(at), pattern) < @distance }
 
-inline fn lowest_bits(mask: u64, count: Int) -> u64 {
-  var rest = mask
-  for _ in 0..count { rest &= rest -% 1 }
-  mask ^ rest
-}
-
-// Returns the position of the first word that the query accepts. A `simd` caller gets vector code.
-pub inline fn scan(words: [u64], query: Query) -> Size? {
-  for at, word in words {
-    if query.accepts(word) { return at }
+  simd512.enable()
+  query = @tightened(Query { bits: pattern, visible: u64.max_value(), max_wrong: @distance - 1 })
+  found = match @index {
+    :scanned(forms) => query.scan(forms)
+    :split(tables) => tables.find_far(query)
+    :folded(tables) => search.find_far(tables, folded.arranged(query))
   }
 
-  none
+  found?.at
+}
+
+// Grown markers are often all even. If nothing's hidden, they then all have an odd number of wrong
+// squares or all an even number, and a limit of the other kind can come down by one. That saves the
+// last ring, which is the largest.
+inline fn Lookup.tightened(self, query: Query) -> Query {
+  is_slack = (query.visible == u64.max_value())
+    & (query.max_wrong > 0)
+    & (@parities == parity(query.bits.count_ones() + query.max_wrong + 1))
+  Query { ..query, max_wrong: query.max_wrong - Int(is_slack) }
+}
+
+inline fn parity(count: Size) -> u8 { u8(1) << (count % 2) }
+
+// The claims are written in these terms, which don't use the index.
+
+pub spec fn Lookup.form(self, at: Int) -> u64 {
+  pattern = @patterns.get(at / form_count) else 0
+  if at >= 0 and @grid.holds(pattern) { @grid.forms(pattern)[at % form_count] } else { 0 }
+}
+
+spec fn Lookup.any_form(self, passes: fn(u64) -> Bool) -> Bool {
+  @patterns.any(pattern => @grid.forms(pattern)[..].any(passes))
 }

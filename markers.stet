@@ -4,9 +4,11 @@
 pub module
 
 import random
+import cpu/simd512
 import ./design
 import ./grid as geometry { difference, form_count }
-import ./lookup { Lookup, Query }
+import ./lookup { Lookup }
+import ./query { Query }
 
 pub type Side = geometry.Side
 pub type Grid = geometry.Grid
@@ -17,17 +19,8 @@ pub type Distance = Int where 1 <= it <= 64
 
 // A list of markers. Any two of them differ in at least `distance` squares, however each is turned
 // or mirrored, and so do any two forms of one marker. A marker's id is its position in the list.
-pub type Dictionary {
-  pub readonly grid: Grid,
-  pub readonly distance: Distance,
-  // Holds each marker's forms in a row, in the order of Grid.forms.
-  forms: Lookup,
-}
-  claim @forms.words.size % form_count == 0
-  claim every id in 0..@size() {
-    @grid.holds(@form(id, 0))
-      and every nth in 0..form_count { @form(id, nth) == @grid.forms(@form(id, 0))[nth] }
-  }
+pub type Dictionary { pub readonly grid: Grid, pub readonly distance: Distance, lookup: Lookup }
+  tested claim @lookup.grid == @grid and @lookup.distance == @distance
   // What's already printed keeps working, whichever method is called.
   claim every pub method {
     @grid == old @grid
@@ -80,7 +73,7 @@ Refusal is Shown {
 
 // Returns a dictionary with no markers yet, for a grid of `side` by `side` squares.
 pub fn Dictionary.new(side: Side, distance: Distance) -> Dictionary {
-  Dictionary { grid: Grid { side }, distance, forms: Lookup.new(side * side) }
+  Dictionary { grid: Grid { side }, distance, lookup: Lookup.new(Grid { side }, distance) }
 }
 
 // Rebuilds a dictionary from what `patterns` returned, and checks that they keep the distance.
@@ -91,19 +84,17 @@ pub fn Dictionary.of(side: Side, distance: Distance, patterns: [u64]) -> Diction
   dictionary
 }
 
-pub fn Dictionary.size(self) -> Size { @forms.words.size / form_count }
+pub fn Dictionary.size(self) -> Size { @lookup.patterns.size }
 
 // Returns a marker's dark squares, as it's printed.
 pub fn Dictionary.pattern(self, id: Int) -> u64? {
   claim if 0 <= id < @size() { result == @form(id, 0) } else { result is none }
 
-  if 0 <= id < @size() { @forms.words[id * form_count] } else { none }
+  @lookup.patterns.get(id)
 }
 
 // Returns every marker's pattern, in the order of their ids.
-pub fn Dictionary.patterns(self) -> List<u64> {
-  List.filled_by(@size(), id => @forms.words[id * form_count])
-}
+pub fn Dictionary.patterns(self) -> List<u64> { @lookup.patterns }
 
 // Adds a pattern of your own, and returns its id. If it's unfit, nothing changes.
 pub fn Dictionary.add(edit self, pattern: u64) -> Size fails UnfitPattern {
@@ -114,14 +105,14 @@ pub fn Dictionary.add(edit self, pattern: u64) -> Size fails UnfitPattern {
   }
 
   if @flaw(pattern) is some(flaw) { fail UnfitPattern { pattern, flaw } }
-  @forms.extend(@grid.forms(pattern))
+  @lookup.push(pattern)
   @size() - 1
 }
 
 fn Dictionary.flaw(self, pattern: u64) -> Flaw? {
   if not @grid.holds(pattern) { return :outside_grid }
   if not design.is_lopsided(@grid, @distance, pattern) { return :too_symmetric }
-  :too_close((try design.find_clash(@distance, @forms, pattern)) / form_count)
+  :too_close((try @lookup.find_clash(pattern)) / form_count)
 }
 
 // Designs new markers until there are at least `size`. If it fails, it keeps those that it found.
@@ -135,20 +126,22 @@ pub fn Dictionary.grow_to(edit self, size: Size, seed: u64 = 0, effort: Size = 2
   var search = design.Search.new(@grid, @distance)
   while @size() < size {
     var rng = random.stream(seed, @size())
-    pattern = search.find_pattern(@forms, edit rng, effort) else fail NoRoom { size: @size() }
+    pattern = search.find_pattern(@lookup, edit rng, effort) else fail NoRoom { size: @size() }
 
-    @forms.extend(@grid.forms(pattern))
+    @lookup.push(pattern)
   }
 }
 
 // Finds the marker and rotation for which twice the wrong squares plus the hidden ones is less than
 // the distance. There can't be two.
-pub fn Dictionary.identify(self, sample: Sample) -> Match fails Refusal {
-  claim if succeeds {
+pub simd fn Dictionary.identify(self, sample: Sample) -> Match fails Refusal {
+  tested claim if succeeds {
     result.id < @size()
       and result.wrong == sample.wrong_squares(@form(result.id, Int(result.rotation)))
       and 2 * result.wrong + sample.hidden.count_ones() + result.margin == @distance - 1
   }
+
+  simd512.enable()
 
   // A stray bit suggests another size or layout of grid, whose squares would all be misread.
   if not @grid.holds(sample.dark | sample.hidden) { fail :outside_grid }
@@ -157,18 +150,20 @@ pub fn Dictionary.identify(self, sample: Sample) -> Match fails Refusal {
   if allowance < 0 { fail :too_hidden }
 
   query = Query { bits: sample.dark, visible: ~sample.hidden, max_wrong: allowance / 2 }
-  at = @forms.find(query) else fail :unknown
-  rotation = Rotation.all.get(at % form_count) else fail :mirrored
-  wrong = query.wrong_bits(@forms.words[at])
-  Match { id: at / form_count, rotation, wrong, margin: allowance - 2 * wrong }
+  found = @lookup.find(query) else fail :unknown
+  rotation = Rotation.all.get(found.at % form_count) else fail :mirrored
+  Match {
+    id: found.at / form_count,
+    rotation,
+    wrong: found.wrong,
+    margin: allowance - 2 * found.wrong,
+  }
 }
 
 // The claims are written in these terms.
 
 // A marker's nth form, in the order of Grid.forms.
-pub spec fn Dictionary.form(self, id: Int, nth: Int) -> u64 {
-  @forms.words.get(id * form_count + nth) else 0
-}
+pub spec fn Dictionary.form(self, id: Int, nth: Int) -> u64 { @lookup.form(id * form_count + nth) }
 
 pub spec fn Sample.wrong_squares(self, form: u64) -> Int {
   ((form ^ @dark) & ~@hidden).count_ones()
@@ -176,7 +171,9 @@ pub spec fn Sample.wrong_squares(self, form: u64) -> Int {
 
 // Whether the dictionary keeps its promised distance.
 pub spec fn Dictionary.is_apart(self) -> Bool {
-  every i, form in @forms.words {
-    every j, other in @forms.words { i == j or difference(form, other) >= @distance }
+  every i in 0..@size() * form_count {
+    every j in 0..@size() * form_count {
+      i == j or difference(@lookup.form(i), @lookup.form(j)) >= @distance
+    }
   }
 }

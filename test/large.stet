@@ -36,6 +36,54 @@ fn check_samples(dictionary: Dictionary, forms: [u64]) {
   }
 }
 
+// The position of the first form that's at most `most` squares from a sample, without the tables.
+simd fn first_within(forms: [u64], sample: Sample, most: Int) -> Size? {
+  for at, form in forms {
+    if ((form ^ sample.dark) & ~sample.hidden).count_ones() <= most { return at }
+  }
+
+  none
+}
+
+// Shows forms under a band of wrap with one wrong square too many, which may fit another form.
+fn check_refusals(dictionary: Dictionary, forms: [u64]) {
+  squares = List.filled_by(dictionary.grid.area(), bit => u64(1) << bit)
+  var rng = random.new(2)
+  for _ in 0..2000 {
+    count = rng.below(dictionary.distance)
+    hidden = squares[rng.between(0, squares.size - count)..][..count].sum()
+    most = (dictionary.distance - 1 - count) / 2
+    flips = rng.sample(squares.filter(square => square & hidden == 0), most + 1).sum()
+    sample = Sample { dark: forms[rng.below(forms.size)] ^ flips, hidden }
+    at = first_within(forms, sample, most)
+    found = dictionary.identify(sample) catch refusal {
+      is_right = match at {
+        some(form) => form % 8 >= 4 and refusal == Refusal.mirrored
+        none => refusal == Refusal.unknown
+      }
+
+      if is_right { continue }
+      panic("a sample was wrongly refused: {refusal}")
+    }
+
+    if at != found.id * 8 + Int(found.rotation) { panic("a sample past the limit was accepted") }
+  }
+}
+
+// A pattern that's one square short of the distance from a form can't be added.
+fn check_clashes(edit dictionary: Dictionary, forms: [u64]) {
+  squares = List.filled_by(dictionary.grid.area(), bit => u64(1) << bit)
+  var rng = random.new(3)
+  for i in 0..2000 {
+    apart = dictionary.distance - 1 - i % 2
+    _ = dictionary.add(forms[rng.below(forms.size)] ^ rng.sample(squares, apart).sum()) catch _ {
+      continue
+    }
+
+    panic("a pattern was added {apart} squares from a form")
+  }
+}
+
 fn check(side: Side, distance: Distance, size: Size) {
   var dictionary = Dictionary.new(side, distance)
   dictionary.grow_to(size / 2)
@@ -46,6 +94,16 @@ fn check(side: Side, distance: Distance, size: Size) {
   forms = dictionary.patterns().flat_map(pattern => copy dictionary.grid.forms(pattern)[..])
   if least_difference(forms) < distance { panic("two forms are too close") }
   check_samples(dictionary, forms)
+  check_refusals(Dictionary.of(side, distance, dictionary.patterns()), forms)
+  check_clashes(edit dictionary, forms)
+}
+
+// The checksums are of what the first, plain search grew with the default seed and effort.
+fn check_repeats(side: Side, distance: Distance, size: Size, expected: u64) {
+  var dictionary = Dictionary.new(side, distance), checksum: u64 = 0
+  dictionary.grow_to(size)
+  for pattern in dictionary.patterns() { checksum = checksum *% 31 +% pattern }
+  if checksum != expected { panic("the seed grew other markers at distance {distance}") }
 }
 
 fn main() {
@@ -55,4 +113,12 @@ fn main() {
   check(side: 6, distance: 11, size: 250)
   check(side: 7, distance: 12, size: 10_000)
   check(side: 8, distance: 15, size: 20_000)
+  check(side: 8, distance: 16, size: 12_000)
+  check(side: 8, distance: 20, size: 4_000)
+  check(side: 8, distance: 8, size: 107_000)
+
+  check_repeats(side: 6, distance: 12, size: 150, expected: 0xa779_eb68_5440_42a5)
+  check_repeats(side: 6, distance: 10, size: 1_500, expected: 0x26a4_c573_bd83_8a79)
+  check_repeats(side: 8, distance: 20, size: 6_000, expected: 0xcb8c_9cf9_e23a_9213)
+  check_repeats(side: 8, distance: 14, size: 50_000, expected: 0x833e_3ec1_88d6_f8cc)
 }

@@ -1,0 +1,21 @@
+import random
+import ./plain { borderline_query }
+
+test "a marker is never mistaken, and a reflection is refused" (seed: u64, rotation: Rotation) {
+  var rng = random.new(seed), dictionary = Dictionary.new(6, 9)
+  dictionary.grow_to(rng.between(1, 20), seed)
+  id = rng.below(dictionary.size())
+  forms = dictionary.grid.forms(dictionary.patterns()[id])
+  damage = borderline_query(edit rng, 0, 36, 9, [dictionary.grid.all_squares()])
+  hidden = ~damage.visible
+  flips = if damage.accepts(0) { damage.bits } else { 0 }
+  expect marker_is_never_mistaken(dictionary, id, rotation, Sample {
+    dark: forms[Int(rotation)] ^ flips,
+    hidden,
+  })
+
+  expect reflection_is_refused(dictionary, id, rotation, Sample {
+    dark: forms[4 + Int(rotation)] ^ flips,
+    hidden,
+  })
+}

@@ -1,0 +1,242 @@
+// Finds a word that's close to a query in split lookup tables, and misses none.
+//
+// Each word is split into a few keys, and is filed under each one. The wrong bits of a query are
+// shared among its keys, so at least one key has few of them. A search opens only the buckets that
+// such a key could belong in, and counts the wrong bits of the entries there.
+//
+// Ring r of a key is the buckets that differ from the query's in r of the key's bits. A word that
+// isn't in a key's first k rings has at least k wrong bits there. So once max_wrong + 1 rings have
+// been searched, in any mix of keys, every word that wasn't met has too many.
+
+import masks
+import ./buckets { Buckets, any_entry, lanes_where, row_size }
+import ./query { BitCount, Found, Query }
+
+pub const max_keys = 8
+
+pub type Shift = Int where 0 <= it < 64
+pub type KeySize = Int where 0 <= it < 32
+
+// A key picks a bucket by the bits of `mask`, after a shift. It owns `size` of those, from the one
+// at `low`, and no two keys own the same bit of a word. It only has others if its own are too few
+// to keep the buckets small, and a search then has to try every value of them.
+pub data Key {
+  shift: Shift = 0,
+  mask: u32 = 0,
+  low: KeySize = 0,
+  size: KeySize = 0,
+  // The bits that it owns, where they are in a word.
+  owned: u64 = 0,
+  // Sets its buckets apart from those of other keys.
+  table: u32 = 0,
+}
+
+pub inline fn Key.of(self, word: u64) -> u32 { (u32.wrap(word >> @shift) & @mask) | @table }
+
+// There has to be a key for every four squares of the distance, or part of four.
+pub trait Tables {
+  // A query, arranged to match the entries under one key.
+  type View: Plain
+
+  keys(self) -> [Key]
+  buckets(self) -> read Buckets
+  bucket(self, key: u32) -> u32
+  view(self, nth_key: Int, query: Query) -> Self.View
+
+  // An entry may leave out some of its word's bits, so this can be too low, but is never too high.
+  wrong_bits(self, view: Self.View, entry: u64) -> u64
+
+  // Whether `wrong_bits` never counts a bit that the entry's key owns.
+  omits_keys(self) -> Bool
+
+  // Compares the query with the whole of the word that an entry stands for.
+  check(self, nth_key: Int, query: Query, entry: u64) -> Found?
+}
+
+// Searches for a query that's within the distance, which only ever takes rings 0 and 1.
+//
+// Each hidden bit of a key doubles its buckets. But two hidden bits also take one from max_wrong,
+// so a key with two or three of them needn't give more than ring 0, and one with more needn't give
+// any. The keys are taken from the least hidden, and give ring 1 until the rest can do without.
+pub inline fn find<T: Tables>(tables: T, query: Query) -> Found? {
+  // Has a byte for each number of hidden bits, with a bit for each key that has that many.
+  var keys: u64 = 0
+  for nth, key in tables.keys() {
+    keys |= u64(1) << (8 * min(4, (key.owned & ~query.visible).count_ones()) + nth)
+  }
+
+  var rest = keys & 0xffff_ffff, rings = query.max_wrong + 1, overflow = Overflow {}
+  while rings > 0 {
+    next = rest.trailing_zeros()
+    rest = masks.clear_first_set_bit(rest)
+    nth = next % 8
+    second_ring = Int(rings > 1 + rest.count_ones())
+    changes = flips[..1 + second_ring * tables.keys()[nth].size]
+    if sweep(tables, query, nth, changes, query.max_wrong, edit overflow) is some(found) {
+      return found
+    }
+
+    rings -= 1 + second_ring
+  }
+
+  drain(tables, query, query.max_wrong, edit overflow)
+}
+
+// Searches for a query that hides nothing, and whose max_wrong is anything less than the distance.
+pub inline fn find_far<T: Tables>(tables: T, query: Query) -> Found? {
+  key_count = tables.keys().size
+  var overflow = Overflow {}, start = 0
+  for ring in 0..=query.max_wrong / key_count {
+    limit = query.max_wrong - if tables.omits_keys() { ring } else { 0 }
+    for nth in 0..min(key_count, query.max_wrong + 1 - ring * key_count) {
+      for changes in flips[start..][..ring_size(tables.keys()[nth].size, ring)].chunks(32) {
+        if sweep(tables, query, nth, changes, limit, edit overflow) is some(found) { return found }
+      }
+    }
+
+    if drain(tables, query, limit, edit overflow) is some(found) { return found }
+    start += ring_size(32, ring)
+  }
+
+  none
+}
+
+// How many buckets `find_far` opens if it finds nothing.
+pub fn far_cost(keys: [Key], max_wrong: BitCount) -> Int {
+  var cost = 0
+  for i in 0..=max_wrong {
+    key = keys[i % keys.size]
+    cost += ring_size(key.size, i / keys.size) << (key.mask.count_ones() - key.size)
+  }
+
+  cost
+}
+
+const max_ring = 3
+
+fn ring_size(bits: Int, ring: Int) -> Int {
+  require 0 <= ring <= max_ring
+
+  match ring {
+    0 => 1
+    1 => bits
+    2 => bits * (bits - 1) / 2
+    else => bits * (bits - 1) * (bits - 2) / 6
+  }
+}
+
+// The ways to flip bits of a 32-bit key, ring by ring. Each ring is in rising order, so it begins
+// with that of any shorter key.
+const flips: List<u32> = all_flips()
+
+fn all_flips() -> List<u32> {
+  var all: List<u32> = [0], start = 0
+  for _ in 0..max_ring {
+    fewer = copy all[start..]
+    start = all.size
+    for top in 0..32 {
+      for flip in fewer.filter(bits => bits >> top == 0) { all.push(flip | (u32(1) << top)) }
+    }
+  }
+
+  all
+}
+
+// The further rows of buckets that have been opened. No branch could predict which buckets have
+// one, so they're put off until the end. Each is its row's number times max_keys, plus its key's.
+type Overflow { count: Size = 0, rows: [u64; 64] = [0; 64] }
+
+// Reads the first row of each bucket that one of the changes leads to, with each value of the bits
+// that aren't known. It passes over entries with more than `limit` wrong bits.
+inline fn sweep<T: Tables>(
+  tables: T,
+  query: Query,
+  nth: Int,
+  changes: [u32],
+  limit: BitCount,
+  edit overflow: Overflow,
+) -> Found? {
+  require 0 <= nth < max_keys
+
+  key = tables.keys()[nth]
+  view = tables.view(nth, query)
+  unknown = key.mask ^ u32.wrap((key.owned & query.visible) >> key.shift)
+  var guess: u32 = 0
+  loop {
+    if overflow.count + changes.size > overflow.rows.size {
+      if drain(tables, query, limit, edit overflow) is some(found) { return found }
+    }
+
+    // Nothing here branches on what it reads, which lets the cache misses overlap.
+    center = key.of(query.bits) ^ guess
+    var close = [u64(0); row_size], count = overflow.count
+    for flip in changes {
+      bucket = tables.bucket(center ^ (flip <<% key.low))
+      row = tables.buckets().rows[bucket]
+      for k in 0..row_size {
+        close[k] = if tables.wrong_bits(view, row[k]) <= u64(limit) {
+          max(close[k], row[k])
+        } else {
+          close[k]
+        }
+      }
+
+      link = tables.buckets().links[bucket]
+      overflow.rows[count] = u64(link) * max_keys + u64(nth)
+      count += Int(link != 0)
+    }
+
+    overflow.count = count
+    if any_entry(close) is some(entry) {
+      if tables.check(nth, query, entry) is some(found) { return found }
+
+      // That one only looked close, and may have taken the place of one that is.
+      for flip in changes {
+        bucket = tables.bucket(center ^ (flip <<% key.low))
+        if find_in_row(tables, query, nth, view, limit, bucket) is some(found) { return found }
+      }
+    }
+
+    guess = (guess -% unknown) & unknown  // The next subset, or 0 after the last.
+    if guess == 0 { return none }
+  }
+}
+
+inline fn drain<T: Tables>(
+  tables: T,
+  query: Query,
+  limit: BitCount,
+  edit overflow: Overflow,
+) -> Found? {
+  for first in overflow.rows[..overflow.count] {
+    nth = Int(first % max_keys)
+    view = tables.view(nth, query)
+    var at = u32(first / max_keys)
+    loop {
+      if find_in_row(tables, query, nth, view, limit, at) is some(found) { return found }
+      at = tables.buckets().links[at]
+      if at == 0 { break }
+    }
+  }
+
+  overflow.count = 0
+  none
+}
+
+inline fn find_in_row<T: Tables>(
+  tables: T,
+  query: Query,
+  nth: Int,
+  view: T.View,
+  limit: BitCount,
+  at: u32,
+) -> Found? {
+  row = tables.buckets().rows[at]
+  var lanes = lanes_where(k => tables.wrong_bits(view, row[k]) <= u64(limit))
+  while lanes != 0 {
+    if tables.check(nth, query, row[lanes.trailing_zeros()]) is some(found) { return found }
+    lanes &= lanes - 1
+  }
+
+  none
+}
