@@ -22,15 +22,16 @@ pub type Lookup {
   parities: u8 = 0,
   index: Index = :scanned([]),
 }
-  tested claim @patterns.all(pattern => @grid.holds(pattern))
-    and @parities == Set.of(@patterns.map(pattern => parity(pattern.count_ones()))).keys().sum()
+  claim every pattern in @patterns { @grid.holds(pattern) }
+  tested claim @parities
+      == Set.of(@patterns.map(pattern => parity(pattern.count_ones()))).keys().sum()
     and identical(@index, Index.of(@grid, @distance, @patterns))
 
 pub fn Lookup.new(grid: Grid, distance: Int) -> Lookup { Lookup { grid, distance } }
 
 pub fn Lookup.push(edit self, pattern: u64) {
   require @grid.holds(pattern)
-  tested claim @patterns == old @patterns + [pattern]
+  claim @patterns == old @patterns + [pattern]
 
   @patterns.push(pattern)
   @parities |= parity(pattern.count_ones())

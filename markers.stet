@@ -20,7 +20,7 @@ pub type Distance = Int where 1 <= it <= 64
 // A list of markers. Any two of them differ in at least `distance` squares, however each is turned
 // or mirrored, and so do any two forms of one marker. A marker's id is its position in the list.
 pub type Dictionary { pub readonly grid: Grid, pub readonly distance: Distance, lookup: Lookup }
-  tested claim @lookup.grid == @grid and @lookup.distance == @distance
+  claim @lookup.grid == @grid and @lookup.distance == @distance
   // What's already printed keeps working, whichever method is called.
   claim every pub method {
     @grid == old @grid
@@ -135,10 +135,13 @@ pub fn Dictionary.grow_to(edit self, size: Size, seed: u64 = 0, effort: Size = 2
 // Finds the marker and rotation for which twice the wrong squares plus the hidden ones is less than
 // the distance. There can't be two.
 pub simd fn Dictionary.identify(self, sample: Sample) -> Match fails Refusal {
+  claim if succeeds {
+    2 * result.wrong + sample.hidden.count_ones() + result.margin == @distance - 1
+  }
+
   tested claim if succeeds {
     result.id < @size()
       and result.wrong == sample.wrong_squares(@form(result.id, Int(result.rotation)))
-      and 2 * result.wrong + sample.hidden.count_ones() + result.margin == @distance - 1
   }
 
   simd512.enable()
