@@ -1,7 +1,6 @@
 // Keeps a dictionary's patterns, and finds the form of one that's close to a query. A form's
 // position is its marker's id times form_count, plus its place in Grid.forms.
 
-import hint
 import cpu/simd512
 import ./folded { Folded }
 import ./grid { Grid, difference, form_count }
@@ -94,9 +93,8 @@ pub inline fn Lookup.find(self, query: Query) -> Found? {
   }
 }
 
-// This is kept out of line, so that a glance doesn't pay for its registers and stack.
+// This is a function of its own so that a glance doesn't pay for its registers and stack.
 simd fn search_fully<T: Tables>(tables: T, query: Query) -> Found? {
-  hint.no_inline()
   simd512.enable()
   search.find(tables, query)
 }
