@@ -146,6 +146,9 @@ fn all_flips() -> List<u32> {
 // one, so they're put off until the end. Each is its row's number times max_keys, plus its key's.
 type Overflow { count: Size = 0, rows: [u64; 64] = [0; 64] }
 
+// The processor looks ahead by about this many rows without being asked.
+const max_unaided = 20
+
 // Reads the first row of each bucket that one of the changes leads to, with each value of the bits
 // that aren't known. It passes over entries with more than `limit` wrong bits.
 inline fn sweep<T: Tables>(
@@ -167,8 +170,14 @@ inline fn sweep<T: Tables>(
       if drain(tables, query, limit, edit overflow) is some(found) { return found }
     }
 
-    // Nothing here branches on what it reads, which lets the cache misses overlap.
     center = key.of(query.bits) ^ guess
+    if changes.size > max_unaided {
+      for flip in changes {
+        tables.buckets().rows.prefetch(tables.bucket(center ^ (flip <<% key.low)))
+      }
+    }
+
+    // Nothing here branches on what it reads, which lets the cache misses overlap.
     var close = [u64(0); row_size], count = overflow.count
     for flip in changes {
       bucket = tables.bucket(center ^ (flip <<% key.low))
