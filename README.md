@@ -55,8 +55,8 @@ markers, but a later version of the search may choose others.
 
 ## Choosing a size
 
-This is how many markers the default search finds before it gives up. The slowest take about ten
-seconds. An even distance is better value, and the distance can't be changed later, so leave room to
+This is how many markers the default search finds before it gives up. The slowest take about a
+second. An even distance is better value, and the distance can't be changed later, so leave room to
 grow.
 
 | Grid | Distance: markers |
@@ -69,41 +69,51 @@ grow.
 
 ## Speed
 
-Every form of every marker is split into a few keys, each with a table of its own. A search opens
-only the buckets that a close form could be in, starting with the keys that are least hidden, and
-counts the differing bits there. It scans a dictionary of fewer than 64 markers instead, and any
-other where that's cheaper.
+Every form of every marker is split into a few keys, and filed under each. A search first glances at
+the sample's own bucket under each key, which is one cache line, and that's enough for most samples.
+Otherwise it opens just the buckets that a close form could be in, starting with the keys that are
+least hidden. A dictionary of up to 16 markers is scanned instead. An 8 by 8 one of about 7,000 to
+100,000 markers, at a distance of up to 16, keeps one table that serves every turn and mirror image.
 
-These are mean times from bench/main.stet, on one server core with AVX-512. Without AVX-512, the rows
-of 100 markers or more take up to twice as long.
+These are mean times from bench/main.stet, on one server core with AVX-512. Without AVX-512, they're
+up to four times as long, and up to eight for the last two rows.
 
 | Grid | Distance | Markers | Grow or reload | Identify: clean | Most wrong squares | No marker |
 |-|-:|-:|-:|-:|-:|-:|
-| 6 by 6 | 11 | 100 | 0.4 ms | 0.03 µs | 0.06 µs | 0.15 µs |
-| 7 by 7 | 14 | 1,000 | 4 ms | 0.04 µs | 0.09 µs | 0.22 µs |
-| 8 by 8 | 17 | 5,000 | 40 ms | 0.04 µs | 0.21 µs | 1.0 µs |
-| 8 by 8 | 13 | 100,000 | 1.2 s | 0.10 µs | 0.82 µs | 2.3 µs |
-| 8 by 8 | 9 | 1,000,000 | 12 s | 0.25 µs | 1.4 µs | 3.0 µs |
+| 6 by 6 | 11 | 100 | 0.2 ms | 0.01 µs | 0.01 µs | 0.05 µs |
+| 7 by 7 | 14 | 1,000 | 2 ms | 0.01 µs | 0.03 µs | 0.08 µs |
+| 8 by 8 | 17 | 5,000 | 13 ms | 0.02 µs | 0.06 µs | 0.15 µs |
+| 8 by 8 | 13 | 100,000 | 0.4 s | 0.06 µs | 0.14 µs | 0.42 µs |
+| 8 by 8 | 9 | 1,000,000 | 10 s | 0.04 µs | 0.15 µs | 0.75 µs |
 
-A million markers take about 630 MB.
+50,000 markers of 8 by 8 at distance 14 take about 4 MB. The benchmark holds two dictionaries of a
+million at once, and peaks at about 560 MB.
+
+bench/plant.stet times a plant's whole load, which takes about 2.2 s and 11 MB. It grows and rebuilds
+four dictionaries of 150 to 50,000 markers, and identifies ten million mixed samples in each, at 0.02
+to 0.06 µs a sample.
 
 ## What's proved, and what's tested
 
 Proved:
 - Extending a dictionary never changes a marker's pattern or id, the grid, or the `distance` that it
   states. A pattern that's refused changes nothing.
-- A marker's stored forms are its true rotations and mirror images, square by square.
+- `grid.forms` and `grid.mirror` give a pattern's true rotations and mirror images, square by square.
 - No sample is within the limit of two forms that are `distance` apart.
-- So, in a dictionary that keeps its distance, a sample within the limit is never given the wrong id
-  or rotation. A reflection is never accepted, whether it's clean with any number of squares hidden,
-  or worn within the limit.
-- An answer's `wrong` and `margin` are exact for the marker and rotation that it names.
+- An answer's `margin` is exactly what's left by the hidden squares and the `wrong` ones that it
+  reports. That it counts those rightly is only tested.
 
-Checked on every call: an answer is within the limit. The proofs about answers rely on that check,
-and not on the lookup tables.
+Checked on every call: an answer is within the limit of the lookup's own copy of the form.
 
-Only tested: that the lookup tables miss nothing, that a dictionary really keeps its distance as it
-grows, and that a sample within the limit is identified and not refused. The tests compare these with
-a plain model that goes square by square, and test/large.stet checks every pair of markers, and a
-damaged sample of every form, in dictionaries of up to 20,000. That a seed repeats its markers is
-tested too.
+Only tested:
+- That the lookup holds the markers' true forms, and so that an answer's `wrong` is exact for the
+  marker and rotation that it names.
+- That a sample within the limit is never given the wrong id or rotation, and that a reflection is
+  never accepted, whether it's clean with any number of squares hidden, or worn within the limit.
+- That the lookup tables miss nothing, that a dictionary really keeps its distance as it grows, and
+  that a sample within the limit is identified and not refused.
+- That a seed repeats its markers.
+
+The tests compare the package with a plain model that goes square by square, the tables with a look
+at every form, and the search for new markers with a plain version of it. test/large.stet checks
+every pair of markers, and a damaged sample of every form, in dictionaries of up to 107,000.
