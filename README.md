@@ -116,4 +116,5 @@ Only tested:
 
 The tests compare the package with a plain model that goes square by square, the tables with a look
 at every form, and the search for new markers with a plain version of it. test/large.stet checks
-every pair of markers, and a damaged sample of every form, in dictionaries of up to 107,000.
+every pair of markers, and a damaged sample of every form, in dictionaries of up to 20,000, and
+slow/outgrown.stet does so for 107,000.

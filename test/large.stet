@@ -84,7 +84,7 @@ fn check_clashes(edit dictionary: Dictionary, forms: [u64]) {
   }
 }
 
-fn check(side: Side, distance: Distance, size: Size) {
+pub fn check(side: Side, distance: Distance, size: Size) {
   var dictionary = Dictionary.new(side, distance)
   dictionary.grow_to(size / 2)
   printed = dictionary.patterns()
@@ -115,7 +115,6 @@ fn main() {
   check(side: 8, distance: 15, size: 20_000)
   check(side: 8, distance: 16, size: 12_000)
   check(side: 8, distance: 20, size: 4_000)
-  check(side: 8, distance: 8, size: 107_000)
 
   check_repeats(side: 6, distance: 12, size: 150, expected: 0xa779_eb68_5440_42a5)
   check_repeats(side: 6, distance: 10, size: 1_500, expected: 0x26a4_c573_bd83_8a79)
