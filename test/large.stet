@@ -98,6 +98,23 @@ pub fn check(side: Side, distance: Distance, size: Size) {
   check_clashes(edit dictionary, forms)
 }
 
+// The folded tables are full at 106,496 markers, and the next one moves them all to split tables.
+// Comparing every pair at this size is left to slow/outgrown.stet.
+fn check_outgrowing(distance: Distance) {
+  var dictionary = Dictionary.new(8, distance), forms = List<u64>()
+  for size in [106_496, 106_497, 106_600] {
+    dictionary.grow_to(size)
+    for id in forms.size / 8..size {
+      pattern = dictionary.pattern(id) else panic("marker {id} is missing")
+      forms.extend(dictionary.grid.forms(pattern))
+    }
+
+    check_samples(dictionary, forms)
+    check_refusals(dictionary, forms)
+    check_clashes(edit dictionary, forms)
+  }
+}
+
 // The checksums are of what the first, plain search grew with the default seed and effort.
 fn check_repeats(side: Side, distance: Distance, size: Size, expected: u64) {
   var dictionary = Dictionary.new(side, distance), checksum: u64 = 0
@@ -115,6 +132,7 @@ fn main() {
   check(side: 8, distance: 15, size: 20_000)
   check(side: 8, distance: 16, size: 12_000)
   check(side: 8, distance: 20, size: 4_000)
+  check_outgrowing(distance: 10)
 
   check_repeats(side: 6, distance: 12, size: 150, expected: 0xa779_eb68_5440_42a5)
   check_repeats(side: 6, distance: 10, size: 1_500, expected: 0x26a4_c573_bd83_8a79)
