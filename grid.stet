@@ -1,5 +1,7 @@
 // The geometry of a square grid whose squares are the bits of a word.
 
+part proofs/grid
+
 pub type Side = Int where 3 <= it <= 8
 
 // A set of squares, such as a marker's dark ones, is a u64. The square in row r and column c,
@@ -70,6 +72,7 @@ pub fn Grid.mirror(self, squares: u64) -> u64 {
 
 pub fn Grid.turn(self, squares: u64, rotation: Rotation) -> u64 {
   require @holds(squares)
+  claim result == @form(squares, rotation.degrees / 90)
 
   @forms(squares)[Int(rotation)]
 }
@@ -136,6 +139,18 @@ inline fn swap_bits(word: u64, mask: u64, gap: Int) -> u64 {
 
   changed = (word ^ (word >> gap)) & mask
   word ^ changed ^ (changed <<% gap)
+}
+
+// A pattern's nth form, which is what the other modules' claims are about.
+pub spec fn Grid.form(self, pattern: u64, nth: Int) -> u64 {
+  opaque
+
+  if @holds(pattern) and 0 <= nth < form_count { @forms(pattern)[nth] } else { 0 }
+}
+
+// Every claim about what's outside the grid rests on this.
+pub proof fn holds_just_its_squares(grid: Grid, squares: u64) {
+  claim grid.holds(squares) == (squares < 1 << (grid.side * grid.side)) by { cases grid.side }
 }
 
 // The claims above are written in these terms, which go square by square.
