@@ -9,6 +9,8 @@
 // Words and queries here are arranged by quarters. An entry has a marker's id and rotation in place
 // of its key and three bits beside that.
 
+part proofs/folded
+
 import ./buckets { Buckets, any_entry, row_size }
 import ./grid { Grid, form_count }
 import ./query { Found, Query }
@@ -49,14 +51,26 @@ fn all_places() -> [[u64; 256]; 8] {
 
 // Gives each quarter 16 bits, so that a clockwise turn rotates the word left by 16.
 inline fn by_quarters(squares: u64) -> u64 {
+  claim result == quartered(squares)
+
   var word: u64 = 0
   for row in 0..8 { word |= places[row][u8.wrap(squares >> (8 * row))] }
+  proof places_are_right(squares)
   word
 }
 
 // A query has to be arranged like this before it's used on these tables.
 pub inline fn arranged(query: Query) -> Query {
+  claim result == Query { ..query, bits: quartered(query.bits), visible: quartered(query.visible) }
+
   Query { ..query, bits: by_quarters(query.bits), visible: by_quarters(query.visible) }
+}
+
+// What `by_quarters` gives, square by square.
+pub spec fn quartered(squares: u64) -> u64 {
+  opaque
+
+  moved_squares(squares)
 }
 
 // Turns it clockwise, or the other way if the count is negative.
@@ -96,10 +110,29 @@ const word_bits: u64 = u64.max_value() <<% u64((capacity + 1) * 4).bit_width()
 // in Grid.forms.
 pub type Folded { words: List<u64>, entries: Buckets }
 
-pub fn Folded.new() -> Folded { Folded { words: [], entries: Buckets.new(bucket_count) } }
+pub fn Folded.new() -> Folded {
+  claim result.size() == 0
+
+  Folded { words: [], entries: Buckets.new(bucket_count) }
+}
 
 pub inline fn Folded.push(edit self, pattern: u64) {
   require @words.size < capacity
+  claim @size() == (old self).size() + form_count
+  claim every at in 0..@size() {
+    @word(at)
+      == if at < (old self).size() {
+        (old self).word(at)
+      } else {
+        quartered(Grid { side: 8 }.form(pattern, at % form_count))
+      }
+  }
+
+  prove every nth in 0..form_count {
+    form_of(quartered(pattern), nth) == quartered(Grid { side: 8 }.form(pattern, nth))
+  } by {
+    form_by_quarters(pattern, nth)
+  }
 
   word = by_quarters(pattern)
   @words.push(word)
@@ -151,11 +184,23 @@ pub Folded is Tables {
     back = (position - nth_key) & 3
     query.check(reflected(turned(word, back)), id * form_count + 7 - back)
   }
+
+  spec fn size(self) -> Int { @words.size * form_count }
+
+  spec fn word(self, at: Int) -> u64 {
+    if at >= 0 and @words.get(at / form_count) is some(word) {
+      form_of(word, at % form_count)
+    } else {
+      0
+    }
+  }
 }
 
 // Reads just the first row of each quarter's own bucket. That finds most forms, with no branch to
 // mispredict on the way, but it may miss one.
 pub inline fn Folded.glance(self, query: Query) -> Found? {
+  claim search.is_right(self, query, result)
+
   // These are turned and reflected as vectors, which is quicker than moving each view into one.
   bits = [query.bits; row_size]
   visible = [query.visible; row_size]

@@ -148,6 +148,11 @@ pub spec fn Grid.form(self, pattern: u64, nth: Int) -> u64 {
   if @holds(pattern) and 0 <= nth < form_count { @forms(pattern)[nth] } else { 0 }
 }
 
+// The form at a position among all those of some patterns, which go pattern by pattern.
+pub spec fn Grid.form_at(self, patterns: [u64], at: Int) -> u64 {
+  @form(patterns.get(at / form_count) else 0, at % form_count)
+}
+
 // Every claim about what's outside the grid rests on this.
 pub proof fn holds_just_its_squares(grid: Grid, squares: u64) {
   claim grid.holds(squares) == (squares < 1 << (grid.side * grid.side)) by { cases grid.side }

@@ -1,6 +1,8 @@
 // Keeps a dictionary's patterns, and finds the form of one that's close to a query. A form's
 // position is its marker's id times form_count, plus its place in Grid.forms.
 
+part proofs/lookup
+
 import cpu/simd512
 import ./folded { Folded }
 import ./grid { Grid, difference, form_count }
@@ -22,9 +24,10 @@ pub type Lookup {
   index: Index = :scanned([]),
 }
   claim every pattern in @patterns { @grid.holds(pattern) }
-  tested claim @parities
-      == Set.of(@patterns.map(pattern => parity(pattern.count_ones()))).keys().sum()
-    and identical(@index, Index.of(@grid, @distance, @patterns))
+  claim @parities
+    == Int(@patterns.any(pattern => pattern.count_ones() % 2 == 0))
+      + 2 * Int(@patterns.any(pattern => pattern.count_ones() % 2 == 1))
+  claim @index.stands_for(@grid, @patterns)
 
 pub fn Lookup.new(grid: Grid, distance: Int) -> Lookup { Lookup { grid, distance } }
 
@@ -35,7 +38,7 @@ pub fn Lookup.push(edit self, pattern: u64) {
   @patterns.push(pattern)
   @parities |= parity(pattern.count_ones())
   if @patterns.size <= @index.capacity() {
-    @index.file(@grid, pattern)
+    @index.file(@grid, pattern, proof_only(old @patterns))
   } else {
     @index = :scanned([])  // Frees the old one first.
     @index = Index.of(@grid, @distance, @patterns)
@@ -45,6 +48,9 @@ pub fn Lookup.push(edit self, pattern: u64) {
 type Index = scanned(List<u64>) | split(Split) | folded(Folded)
 
 fn Index.of(grid: Grid, distance: Int, patterns: [u64]) -> Index {
+  proved require every pattern in patterns { grid.holds(pattern) }
+  claim result.stands_for(grid, patterns)
+
   var index: Index = if patterns.size <= max_scanned {
     :scanned([])
   } else if folded.suits(grid, distance, patterns.size) {
@@ -53,7 +59,12 @@ fn Index.of(grid: Grid, distance: Int, patterns: [u64]) -> Index {
     :split(Split.new(grid.area(), distance, patterns.size * form_count))
   }
 
-  for pattern in patterns { index.file(grid, pattern) }
+  for id, pattern in patterns {
+    invariant index.stands_for(grid, patterns[..id])
+
+    index.file(grid, pattern, proof_only(patterns[..id]))
+  }
+
   index
 }
 
@@ -66,12 +77,21 @@ fn Index.capacity(self) -> Size {
   }
 }
 
-simd fn Index.file(edit self, grid: Grid, pattern: u64) {
+simd fn Index.file(edit self, grid: Grid, pattern: u64, earlier: ProofOnly<List<u64>>) {
+  proved require grid.holds(pattern) and @stands_for(grid, earlier)
+  claim @stands_for(grid, earlier + [pattern])
+
   simd512.enable()
   match edit self {
     :scanned(forms) => forms.extend(grid.forms(pattern))
     :split(tables) => {
-      for form in grid.forms(pattern) { tables.push(form) }
+      spec before = tables
+      forms = grid.forms(pattern)
+      for nth, form in forms {
+        invariant tables.words == before.words + forms[..nth]
+
+        tables.push(form)
+      }
     }
     :folded(tables) => tables.push(pattern)
   }
@@ -81,8 +101,11 @@ simd fn Index.file(edit self, grid: Grid, pattern: u64) {
 pub inline fn Lookup.find(self, query: Query) -> Found? {
   require query.is_within(@distance)
   tested claim (result is none) == not @any_form(form => query.accepts(form))
-  tested claim if result is some(found) { query.check(@form(found.at), found.at) == found }
+  claim if result is some(found) {
+    found.at < @size() and query.is_answer(@form(found.at), found)
+  }
 
+  proof folded.arranging_keeps_answers(query)
   match @index {
     :scanned(forms) => query.scan(forms)
     :split(tables) => tables.glance(query) else search_fully(tables, @tightened(query))
@@ -95,6 +118,8 @@ pub inline fn Lookup.find(self, query: Query) -> Found? {
 
 // This is a function of its own so that a glance doesn't pay for its registers and stack.
 simd fn search_fully<T: Tables>(tables: T, query: Query) -> Found? {
+  claim search.is_right(tables, query, result)
+
   simd512.enable()
   search.find(tables, query)
 }
@@ -103,16 +128,19 @@ simd fn search_fully<T: Tables>(tables: T, query: Query) -> Found? {
 // two patterns together doesn't change their difference, so this covers the pattern's forms too.
 pub simd fn Lookup.find_clash(self, pattern: u64) -> Size? {
   tested claim (result is none) == not @any_form(form => difference(form, pattern) < @distance)
-  tested claim if result is some(at) { difference(@form(at), pattern) < @distance }
+  claim if result is some(at) { at < @size() and difference(@form(at), pattern) < @distance }
 
   simd512.enable()
   query = @tightened(Query { bits: pattern, visible: u64.max_value(), max_wrong: @distance - 1 })
+  proof folded.arranging_keeps_answers(query)
   found = match @index {
     :scanned(forms) => query.scan(forms)
     :split(tables) => tables.find_far(query)
     :folded(tables) => search.find_far(tables, folded.arranged(query))
   }
 
+  prove if found is some(near) { query.is_answer(@form(near.at), near) }
+  prove every form: u64 { query.wrong_bits(form) == difference(form, pattern) }
   found?.at
 }
 
@@ -130,10 +158,9 @@ inline fn parity(count: Size) -> u8 { u8(1) << (count % 2) }
 
 // The claims are written in these terms, which don't use the index.
 
-pub spec fn Lookup.form(self, at: Int) -> u64 {
-  pattern = @patterns.get(at / form_count) else 0
-  if at >= 0 and @grid.holds(pattern) { @grid.forms(pattern)[at % form_count] } else { 0 }
-}
+pub spec fn Lookup.size(self) -> Int { @patterns.size * form_count }
+
+pub spec fn Lookup.form(self, at: Int) -> u64 { @grid.form_at(@patterns, at) }
 
 spec fn Lookup.any_form(self, passes: fn(u64) -> Bool) -> Bool {
   @patterns.any(pattern => @grid.forms(pattern)[..].any(passes))

@@ -139,7 +139,7 @@ pub simd fn Dictionary.identify(self, sample: Sample) -> Match fails Refusal {
     2 * result.wrong + sample.hidden.count_ones() + result.margin == @distance - 1
   }
 
-  tested claim if succeeds {
+  claim if succeeds {
     result.id < @size()
       and result.wrong == sample.wrong_squares(@form(result.id, Int(result.rotation)))
   }

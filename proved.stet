@@ -23,7 +23,7 @@ pub fn marker_is_never_mistaken(
 ) -> Bool {
   proved require dictionary.is_apart() and id < dictionary.size()
   proved require is_within_limit(dictionary.distance, dictionary.form(id, Int(rotation)), sample)
-  tested claim result
+  claim result
 
   found = dictionary.identify(sample) catch _ { return true }
   proof no_sample_fits_two_forms(
@@ -47,7 +47,7 @@ pub fn reflection_is_refused(
   proved require dictionary.is_apart() and id < dictionary.size()
   proved require sample.wrong_squares(reflection) == 0
     or is_within_limit(dictionary.distance, reflection, sample)
-  tested claim result
+  claim result
 
   found = dictionary.identify(sample) catch _ { return true }
   proof no_sample_fits_two_forms(

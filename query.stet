@@ -21,6 +21,11 @@ pub inline fn Query.check(self, word: u64, at: Size) -> Found? {
   if @accepts(word) { Found { at, wrong: @wrong_bits(word) } } else { none }
 }
 
+// Whether the query accepts this word, and `found` has the right count for it.
+pub spec fn Query.is_answer(self, word: u64, found: Found) -> Bool {
+  found.wrong == @wrong_bits(word) and found.wrong <= @max_wrong
+}
+
 // Whether the tables can answer it for words that are `distance` apart. See search.find.
 pub fn Query.is_within(self, distance: Int) -> Bool {
   2 * @max_wrong + (~@visible).count_ones() < distance
@@ -28,6 +33,8 @@ pub fn Query.is_within(self, distance: Int) -> Bool {
 
 // Returns the first word that the query accepts. A `simd` caller gets vector code.
 pub inline fn Query.scan(self, words: [u64]) -> Found? {
+  claim if result is some(found) { found.at < words.size and @is_answer(words[found.at], found) }
+
   // Blocks with no such word are passed over with one branch each.
   var start = 0
   while start + 8 * row_size <= words.size {

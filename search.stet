@@ -51,6 +51,20 @@ pub trait Tables {
 
   // Compares the query with the whole of the word that an entry stands for.
   check(self, nth_key: Int, query: Query, entry: u64) -> Found?
+    claim is_right(self, query, result)
+
+  // The claims are about the words that the tables stand for, which they needn't store.
+  spec size(self) -> Int
+  spec word(self, at: Int) -> u64
+}
+
+// Whatever was found is one of the words, and answers the query.
+pub spec fn is_right<T: Tables>(tables: T, query: Query, outcome: Found?) -> Bool {
+  if outcome is some(found) {
+    found.at < tables.size() and query.is_answer(tables.word(found.at), found)
+  } else {
+    true
+  }
 }
 
 // Searches for a query that's within the distance, which only ever takes rings 0 and 1.
@@ -59,6 +73,8 @@ pub trait Tables {
 // so a key with two or three of them needn't give more than ring 0, and one with more needn't give
 // any. The keys are taken from the least hidden, and give ring 1 until the rest can do without.
 pub inline fn find<T: Tables>(tables: T, query: Query) -> Found? {
+  claim is_right(tables, query, result)
+
   // Has a byte for each number of hidden bits, with a bit for each key that has that many.
   var keys: u64 = 0
   for nth, key in tables.keys() {
@@ -84,6 +100,8 @@ pub inline fn find<T: Tables>(tables: T, query: Query) -> Found? {
 
 // Searches for a query that hides nothing, and whose max_wrong is anything less than the distance.
 pub inline fn find_far<T: Tables>(tables: T, query: Query) -> Found? {
+  claim is_right(tables, query, result)
+
   key_count = tables.keys().size
   var overflow = Overflow {}, start = 0
   for ring in 0..=query.max_wrong / key_count {
@@ -160,6 +178,7 @@ inline fn sweep<T: Tables>(
   edit overflow: Overflow,
 ) -> Found? {
   require 0 <= nth < max_keys
+  claim is_right(tables, query, result)
 
   key = tables.keys()[nth]
   view = tables.view(nth, query)
@@ -217,6 +236,8 @@ inline fn drain<T: Tables>(
   limit: BitCount,
   edit overflow: Overflow,
 ) -> Found? {
+  claim is_right(tables, query, result)
+
   for first in overflow.rows[..overflow.count] {
     nth = Int(first % max_keys)
     view = tables.view(nth, query)
@@ -240,6 +261,8 @@ inline fn find_in_row<T: Tables>(
   limit: BitCount,
   at: u32,
 ) -> Found? {
+  claim is_right(tables, query, result)
+
   row = tables.buckets().rows[at]
   var lanes = lanes_where(k => tables.wrong_bits(view, row[k]) <= u64(limit))
   while lanes != 0 {

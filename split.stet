@@ -30,6 +30,7 @@ pub type Split {
 // Returns empty tables, with room for at least `size` words that use only their low `width` bits.
 pub fn Split.new(width: Int, distance: Int, size: Size) -> Split {
   require 1 <= distance <= min(width, 4 * max_keys), width <= 64
+  claim result.words.is_empty()
 
   // With 6.5 words to a bucket, four buckets in five still fit their first row.
   var bits = 1
@@ -76,6 +77,7 @@ pub fn Split.new(width: Int, distance: Int, size: Size) -> Split {
 
 pub inline fn Split.push(edit self, word: u64) {
   require @words.size < @capacity
+  claim @words == old @words + [word]
 
   @words.push(word)
   position = u64(@words.size) << @position_shift
@@ -106,11 +108,16 @@ pub Split is Tables {
     at = Int(entry >> @position_shift) - 1  // A free lane gives -1.
     query.check(try @words.get(at), at)
   }
+
+  spec fn size(self) -> Int { @words.size }
+  spec fn word(self, at: Int) -> u64 { @words.get(at) else 0 }
 }
 
 // Reads just the first row of the query's own bucket under each key. That finds most words, with no
 // branch to mispredict on the way, but it may miss one.
 pub inline fn Split.glance(self, query: Query) -> Found? {
+  claim search.is_right(self, query, result)
+
   entry = try if @is_whole { @close_entry(query, true) } else { @close_entry(query, false) }
   @check(0, query, entry)
 }
@@ -143,6 +150,8 @@ inline fn Split.close_entry(self, query: Query, is_whole: Bool) -> u64? {
 
 // Like search.find_far, but it scans the words if that's cheaper.
 pub inline fn Split.find_far(self, query: Query) -> Found? {
+  claim search.is_right(self, query, result)
+
   if @far_cost * bucket_cost > @words.size {
     query.scan(@words)
   } else {

@@ -3,13 +3,13 @@
 
 part of grid
 
-spec fn Grid.turned(self, squares: u64) -> u64 {
+pub spec fn Grid.turned(self, squares: u64) -> u64 {
   opaque
 
   @from_board(@mirror_board(transpose(@to_board(squares))))
 }
 
-spec fn Grid.mirrored(self, squares: u64) -> u64 {
+pub spec fn Grid.mirrored(self, squares: u64) -> u64 {
   opaque
 
   @from_board(@mirror_board(@to_board(squares)))
@@ -81,7 +81,7 @@ pub proof fn forms_fit(grid: Grid, pattern: u64) {
   claim every nth in 0..form_count { grid.holds(grid.form(pattern, nth)) }
 }
 
-proof fn forms_by_moves(grid: Grid, pattern: u64) {
+pub proof fn forms_by_moves(grid: Grid, pattern: u64) {
   require grid.holds(pattern)
   claim grid.form(pattern, 4) == grid.mirrored(pattern)
   claim every nth in 1..form_count {
