@@ -1,5 +1,7 @@
 // Buckets of 64-bit entries. Most fit one row, which is a cache line and a vector.
 
+part proofs/buckets
+
 pub const row_size = 8
 
 // An entry is never 0, which marks a free lane.
@@ -10,8 +12,12 @@ pub type Row = [u64; row_size]
 // can follow one while it's still waiting for the row.
 pub type Buckets { pub readonly rows: List<Row>, pub readonly links: List<u32> }
   where links.size == rows.size
+  claim every at, link in @links { link == 0 or at < link < @links.size }
+  claim every row in @rows { is_packed(row) }
 
 pub fn Buckets.new(count: Size) -> Buckets {
+  claim result.rows.size == count
+
   var rows = List<Row>()
   rows.reserve(count + count / 4)  // About a fifth of them overflow by the time they're replaced.
   rows.grow_by(count, [0; row_size])
@@ -20,11 +26,18 @@ pub fn Buckets.new(count: Size) -> Buckets {
 
 pub inline fn Buckets.file(edit self, bucket: u32, entry: u64) {
   require entry != 0
+  claim @rows.size >= old @rows.size
+  claim @has(bucket, entry) and @has_all_of(old self)
 
   var at = bucket
-  while @links[at] != 0 { at = @links[at] }
+  while @links[at] != 0 {
+    invariant leads_to(@links, bucket, at)
 
-  used = lanes_where(k => @rows[at][k] != 0).count_ones()
+    proof leads_further(@links, bucket, at)
+    at = @links[at]
+  }
+
+  used = used_lanes(@rows[at])
   if used < row_size {
     @rows[at][used] = entry
   } else {
@@ -32,6 +45,18 @@ pub inline fn Buckets.file(edit self, bucket: u32, entry: u64) {
     @rows.push([entry, 0, 0, 0, 0, 0, 0, 0])
     @links.push(0)
   }
+
+  prove @has(at, entry)
+  proof growing_loses_nothing(old self, self)
+  proof has_from_earlier_row(old self, self, bucket, at, entry)
+}
+
+inline fn used_lanes(row: Row) -> Int {
+  proved require is_packed(row)
+  claim 0 <= result <= row_size
+  claim every k in 0..row_size { (row[k] != 0) == (k < result) }
+
+  lanes_where(k => row[k] != 0).count_ones()
 }
 
 // Returns a bit for each lane that passes a test. A `simd` caller tests them all at once.
@@ -46,9 +71,28 @@ pub inline fn lanes_where(passes: fn(Int) -> Bool) -> u8 {
 
 // Returns one of a row's entries, if it has any.
 pub inline fn any_entry(row: Row) -> u64? {
+  claim (result is none) == every entry in row { entry == 0 }
+
   if lanes_where(k => row[k] != 0) == 0 { return none }
 
   var largest: u64 = 0
   for entry in row { largest = max(largest, entry) }
   largest
+}
+
+// Whether an entry is in this row, or in one that its links lead to.
+pub spec fn Buckets.has(self, at: Int, entry: u64) -> Bool {
+  decreases @rows.size - at
+
+  0 <= at < @rows.size
+    and entry != 0
+    and (@rows[at][..].has(entry) or (@links[at] > at and @has(@links[at], entry)))
+}
+
+pub spec fn Buckets.has_all_of(self, other: Buckets) -> Bool {
+  every at: Int {
+    every entry: u64 {
+      if other.has(at, entry) { @has(at, entry) }
+    }
+  }
 }

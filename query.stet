@@ -34,19 +34,33 @@ pub fn Query.is_within(self, distance: Int) -> Bool {
 // Returns the first word that the query accepts. A `simd` caller gets vector code.
 pub inline fn Query.scan(self, words: [u64]) -> Found? {
   claim if result is some(found) { found.at < words.size and @is_answer(words[found.at], found) }
+  claim if result is none {
+    every word in words { not @accepts(word) }
+  }
 
   // Blocks with no such word are passed over with one branch each.
   var start = 0
   while start + 8 * row_size <= words.size {
+    invariant every i in 0..start { not @accepts(words[i]) }
+
     block = words[start..start + 8 * row_size]
     var least = [u64(64); row_size]
     for row in 0..8 {
+      invariant every i in 0..row * row_size { least[i % row_size] <= @wrong_bits(block[i]) }
+
       for k in 0..row_size {
+        invariant every i in 0..row * row_size + k { least[i % row_size] <= @wrong_bits(block[i]) }
+
         least[k] = min(least[k], u64(@wrong_bits(block[row * row_size + k])))
       }
     }
 
     if lanes_where(k => least[k] <= u64(@max_wrong)) != 0 { break }
+    prove every k in 0..row_size { least[k] > @max_wrong }
+    prove every i in start..start + 8 * row_size {
+      block[i - start] == words[i] and not @accepts(words[i])
+    }
+
     start += 8 * row_size
   }
 
