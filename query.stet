@@ -21,6 +21,8 @@ pub inline fn Query.check(self, word: u64, at: Size) -> Found? {
   if @accepts(word) { Found { at, wrong: @wrong_bits(word) } } else { none }
 }
 
+pub spec fn Query.wrong_places(self, word: u64) -> u64 { (word ^ @bits) & @visible }
+
 // Whether the query accepts this word, and `found` has the right count for it.
 pub spec fn Query.is_answer(self, word: u64, found: Found) -> Bool {
   found.wrong == @wrong_bits(word) and found.wrong <= @max_wrong

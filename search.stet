@@ -8,8 +8,11 @@
 // isn't in a key's first k rings has at least k wrong bits there. So once max_wrong + 1 rings have
 // been searched, in any mix of keys, every word that wasn't met has too many.
 
+part proofs/keys, proofs/rings
+
 import masks
 import ./buckets { Buckets, any_entry, lanes_where, row_size }
+import ./proofs/bits
 import ./query { BitCount, Found, Query }
 
 pub const max_keys = 8
@@ -32,6 +35,34 @@ pub data Key {
 }
 
 pub inline fn Key.of(self, word: u64) -> u32 { (u32.wrap(word >> @shift) & @mask) | @table }
+
+// What the search relies on, of the description above.
+pub spec fn are_sound(keys: [Key]) -> Bool {
+  1 <= keys.size <= max_keys
+    and (every key in keys { key.is_sound() })
+    and every j in 0..keys.size {
+      every i in 0..j { keys[i].owned & keys[j].owned == 0 }
+    }
+}
+
+pub spec fn Key.is_sound(self) -> Bool {
+  opaque
+
+  run = ((u64(1) <<% @size) -% 1) <<% @low
+  @owned == run <<% @shift
+    and @owned >> @shift == run
+    and run & ~u64(@mask) == 0
+    and @mask & @table == 0
+}
+
+// How many of these bits of a word it owns.
+pub spec fn Key.share(self, squares: u64) -> Int {
+  opaque
+
+  claim 0 <= result <= 64
+
+  (squares & @owned).count_ones()
+}
 
 // There has to be a key for every four squares of the distance, or part of four.
 pub trait Tables {
@@ -145,7 +176,9 @@ fn ring_size(bits: Int, ring: Int) -> Int {
 
 // The ways to flip bits of a 32-bit key, ring by ring. Each ring is in rising order, so it begins
 // with that of any shorter key.
-const flips: List<u32> = all_flips()
+const flips: Flips = all_flips()
+
+type Flips = List<u32> where are_all_listed(it)
 
 fn all_flips() -> List<u32> {
   var all: List<u32> = [0], start = 0

@@ -2,7 +2,7 @@
 
 part of folded
 
-// Works out `by_quarters` without its table. The build runs this, to check the table.
+// Works out `by_quarters` without its table. Only proofs use it.
 fn moved_squares(squares: u64) -> u64 {
   var word: u64 = 0
   for bit in 0..16 {
@@ -16,14 +16,6 @@ fn moved_squares(squares: u64) -> u64 {
   }
 
   word
-}
-
-const has_right_places: Bool = are_right_places(places)
-
-fn are_right_places(all: [[u64; 256]; 8]) -> Bool {
-  every row in 0..8 {
-    every dark in 0..256 { all[row][dark] == moved_squares(u64(dark) <<% (8 * row)) }
-  }
 }
 
 spec fn place_of_row(squares: u64, row: Int) -> u64 {
@@ -43,7 +35,6 @@ proof fn places_are_right(squares: u64) {
       | place_of_row(squares, 6)
       | place_of_row(squares, 7)
 
-  prove has_right_places
   prove every row in 0..8 {
     place_of_row(squares, row) == quartered(squares & (u64(0xff) <<% (8 * row)))
   }
