@@ -13,6 +13,7 @@ part proofs/folded
 
 import ./buckets { Buckets, any_entry, row_size }
 import ./grid { Grid, form_count }
+import ./proofs/bits
 import ./query { Found, Query }
 import ./search { Key, Tables }
 
@@ -99,6 +100,8 @@ fn all_bucket_flips() -> [u16; 4096] {
   all
 }
 
+inline fn bucket_of(key: u32) -> u32 { key ^ u32(bucket_flips[key / 16]) }
+
 const quarter_keys: List<Key> = List.filled_by(4, nth => {
   Key { shift: 16 * nth, mask: 0xffff, size: 16, owned: u64(0xffff) << (16 * nth) }
 })
@@ -109,6 +112,10 @@ const word_bits: u64 = u64.max_value() <<% u64((capacity + 1) * 4).bit_width()
 // `words` has each marker's pattern. What's found is its id times form_count, plus the form's place
 // in Grid.forms.
 pub type Folded { words: List<u64>, entries: Buckets }
+  claim @words.size <= capacity
+  claim every id, word in @words {
+    every turns in 0..4 { is_filed(@entries, id, word, turns) }
+  }
 
 pub fn Folded.new() -> Folded {
   claim result.size() == 0
@@ -137,8 +144,12 @@ pub inline fn Folded.push(edit self, pattern: u64) {
   word = by_quarters(pattern)
   @words.push(word)
   for turns in 0..4 {
+    invariant @entries.has_all_of(old @entries)
+    invariant every done in 0..turns { is_filed(@entries, old @words.size, word, done) }
+
     form = turned(word, turns)
-    @entries.file(@bucket(u16.wrap(form)), (form & word_bits) | u64(@words.size * 4 + turns))
+    proof unfold entry_of(old @words.size, word, turns)
+    @entries.file(bucket_of(u16.wrap(form)), (form & word_bits) | u64(@words.size * 4 + turns))
   }
 }
 
@@ -159,7 +170,7 @@ pub Folded is Tables {
 
   inline fn keys(self) -> [Key] { quarter_keys }
   inline fn buckets(self) -> read Buckets { @entries }
-  inline fn bucket(self, key: u32) -> u32 { key ^ u32(bucket_flips[key / 16]) }
+  inline fn bucket(self, key: u32) -> u32 { bucket_of(key) }
   inline fn omits_keys(self) -> Bool { true }
 
   inline fn view(self, nth_key: Int, query: Query) -> BothWays {
@@ -193,6 +204,19 @@ pub Folded is Tables {
     } else {
       0
     }
+  }
+
+  spec fn entry(self, nth_key: Int, at: Int, query: Query) -> u64 {
+    opaque
+
+    claim if 0 <= nth_key < @keys().size and 0 <= at < @size() {
+      search.stands_for_word(self, nth_key, at, query, result)
+    }
+
+    if not (0 <= nth_key < 4 and 0 <= at < @size()) { return 0 }
+    (id, nth) = (at / form_count, at % form_count)
+    entry_stands_for_word(self, nth_key, id, nth, query)
+    entry_of(id, @words[id], entry_turns(nth, nth_key))
   }
 }
 

@@ -70,6 +70,8 @@ pub trait Tables {
   type View: Plain
 
   keys(self) -> [Key]
+    claim are_sound(result)
+
   buckets(self) -> read Buckets
   bucket(self, key: u32) -> u32
   view(self, nth_key: Int, query: Query) -> Self.View
@@ -87,6 +89,31 @@ pub trait Tables {
   // The claims are about the words that the tables stand for, which they needn't store.
   spec size(self) -> Int
   spec word(self, at: Int) -> u64
+
+  // The entry that stands for a word under one key.
+  spec entry(self, nth_key: Int, at: Int, query: Query) -> u64
+    claim if 0 <= nth_key < @keys().size and 0 <= at < @size() {
+      stands_for_word(self, nth_key, at, query, result)
+    }
+}
+
+// The entry is in the word's bucket, and passes each of a search's tests whenever the word would.
+pub spec fn stands_for_word<T: Tables>(
+  tables: T,
+  nth: Int,
+  at: Int,
+  query: Query,
+  entry: u64,
+) -> Bool {
+  opaque
+
+  require 0 <= nth < tables.keys().size
+
+  (key, word) = (tables.keys()[nth], tables.word(at))
+  omitted = if tables.omits_keys() { key.share(query.wrong_places(word)) } else { 0 }
+  tables.buckets().has(tables.bucket(key.of(word)), entry)
+    and tables.wrong_bits(tables.view(nth, query), entry) <= query.wrong_bits(word) - omitted
+    and (not query.accepts(word) or tables.check(nth, query, entry) is not none)
 }
 
 // Whatever was found is one of the words, and answers the query.

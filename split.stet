@@ -4,9 +4,12 @@
 // wide one is first rotated so that the position replaces the key, which its bucket stands for, and
 // a few bits beside that.
 
+part proofs/split
+
 import ./buckets { Buckets, any_entry, row_size }
+import ./proofs/bits
 import ./query { Found, Query }
-import ./search { Key, Shift, Tables, max_keys }
+import ./search { Key, KeySize, Shift, Tables, max_keys }
 
 // Opening a bucket takes about as long as scanning this many words.
 const bucket_cost = 32
@@ -26,11 +29,21 @@ pub type Split {
   far_cost: Int,
   entries: Buckets,
 }
+  claim search.are_sound(@all_keys[..@key_count])
+  claim @word_bits == (1 << @position_shift) - 1
+  claim @words.size <= @capacity and @capacity >> (63 - @position_shift) <= 1
+  claim @is_whole
+    or every nth in 0..@key_count { is_omitted(@all_keys[nth], @spins[nth], @word_bits) }
+  claim every nth in 0..@key_count {
+    every at, word in @words {
+      @entries.has(@all_keys[nth].of(word), entry_of(at, word, @spins[nth], @position_shift))
+    }
+  }
 
 // Returns empty tables, with room for at least `size` words that use only their low `width` bits.
 pub fn Split.new(width: Int, distance: Int, size: Size) -> Split {
   require 1 <= distance <= min(width, 4 * max_keys), width <= 64
-  claim result.words.is_empty()
+  claim result.words.is_empty() and distance <= 4 * result.keys().size
 
   // With 6.5 words to a bucket, four buckets in five still fit their first row.
   var bits = 1
@@ -45,20 +58,33 @@ pub fn Split.new(width: Int, distance: Int, size: Size) -> Split {
 
   var all_keys = [Key {}; max_keys], spins: [Shift; max_keys] = [0; max_keys]
   for nth in 0..key_count {
-    // The keys that a search takes first are the long ones.
-    start = (width * nth).ceil_div(key_count)
-    key_size = min(bits, (width * (nth + 1)).ceil_div(key_count) - start)
-    shift = min(start, width - bits)
-    all_keys[nth] = Key {
-      shift,
-      mask: u32((1 << bits) - 1),
-      low: start - shift,
-      size: key_size,
-      owned: u64((1 << key_size) - 1) << start,
-      table: u32(nth << bits),
+    invariant every i in 0..nth {
+      all_keys[i].is_sound()
+        and ends_by(all_keys[i], (width * nth).ceil_div(key_count))
+        and (is_whole or is_omitted(all_keys[i], spins[i], (u64(1) << position_shift) - 1))
     }
 
-    if not is_whole { spins[nth] = 64 - start - key_size }
+    invariant every j in 0..nth {
+      every i in 0..j { all_keys[i].owned & all_keys[j].owned == 0 }
+    }
+
+    // The keys that a search takes first are the long ones.
+    start = (width * nth).ceil_div(key_count)
+    end = (width * (nth + 1)).ceil_div(key_count)
+    key_size = min(bits, end - start)
+    key = run_key(start, key_size, min(start, width - bits), bits, nth)
+    prove every i in 0..nth {
+      all_keys[i].owned & key.owned == 0 and ends_by(all_keys[i], end)
+    } by {
+      earlier_key_is_apart(all_keys[i], key, start, end)
+    }
+
+    proof run_ends(key, start, end)
+    all_keys[nth] = key
+    if not is_whole {
+      spins[nth] = 64 - start - key_size
+      proof run_is_omitted(key, start, position_shift)
+    }
   }
 
   Split {
@@ -75,13 +101,40 @@ pub fn Split.new(width: Int, distance: Int, size: Size) -> Split {
   }
 }
 
+// Returns the nth key, which owns `size` bits from `start`, and reads `bits` of them from `shift`.
+fn run_key(start: Shift, size: KeySize, shift: Shift, bits: KeySize, nth: Int) -> Key {
+  require 0 <= nth < max_keys, shift <= start, start + size <= shift + bits <= 64
+  claim result.is_sound() and result.size == size and is_run(result, start)
+
+  key = Key {
+    shift,
+    mask: (u32(1) << bits) - 1,
+    low: start - shift,
+    size,
+    owned: ((u64(1) << size) - 1) << start,
+    table: u32(nth << bits),
+  }
+
+  proof run_is_sound(key, start, bits, nth)
+  key
+}
+
 pub inline fn Split.push(edit self, word: u64) {
   require @words.size < @capacity
-  claim @words == old @words + [word]
+  claim @words == old @words + [word] and @keys() == (old self).keys()
 
   @words.push(word)
   position = u64(@words.size) << @position_shift
   for nth in 0..@key_count {
+    invariant @entries.has_all_of(old @entries)
+    invariant every i in 0..nth {
+      @entries.has(
+        @all_keys[i].of(word),
+        entry_of(old @words.size, word, @spins[i], @position_shift),
+      )
+    }
+
+    proof unfold entry_of(old @words.size, word, @spins[nth], @position_shift)
     @entries.file(@all_keys[nth].of(word), position | (word.rotate_left(@spins[nth]) & @word_bits))
   }
 }
@@ -111,6 +164,18 @@ pub Split is Tables {
 
   spec fn size(self) -> Int { @words.size }
   spec fn word(self, at: Int) -> u64 { @words.get(at) else 0 }
+
+  spec fn entry(self, nth_key: Int, at: Int, query: Query) -> u64 {
+    opaque
+
+    claim if 0 <= nth_key < @keys().size and 0 <= at < @size() {
+      search.stands_for_word(self, nth_key, at, query, result)
+    }
+
+    if not (0 <= nth_key < @keys().size and 0 <= at < @size()) { return 0 }
+    entry_stands_for_word(self, nth_key, at, query)
+    entry_of(at, @words[at], @spins[nth_key], @position_shift)
+  }
 }
 
 // Reads just the first row of the query's own bucket under each key. That finds most words, with no

@@ -17,7 +17,7 @@ pub proof fn shift_keeps_count(bits: u64, places: Int) {
   claim (bits >> places).count_ones() == bits.count_ones() by { cases places }
 }
 
-pub proof fn rotation_keeps_count(bits: u64, places: Int) {
+proof fn rotation_keeps_count(bits: u64, places: Int) {
   require 0 <= places < 64
   claim bits.rotate_left(places).count_ones() == bits.count_ones() by { cases places }
 }
@@ -32,3 +32,57 @@ pub proof fn parities_add_up(a: u64, b: u64) {
 }
 
 pub proof fn widening_keeps_count(bits: u32) { claim u64(bits).count_ones() == bits.count_ones() }
+
+proof fn rotation_goes_bit_by_bit(a: u64, b: u64, places: Int) {
+  require 0 <= places < 64
+  claim (a ^ b).rotate_left(places) == a.rotate_left(places) ^ b.rotate_left(places)
+  claim (a & b).rotate_left(places) == a.rotate_left(places) & b.rotate_left(places)
+
+  cases places
+}
+
+pub proof fn omitted_bits_are_not_counted(bits: u64, omitted: u64, places: Int, kept: u64) {
+  require 0 <= places < 64, omitted.rotate_left(places) & kept == 0
+  claim (bits.rotate_left(places) & kept).count_ones()
+    <= bits.count_ones() - (bits & omitted).count_ones()
+
+  rest = bits & ~omitted
+  count_splits(bits, omitted)
+  rotation_keeps_count(rest, places)
+  count_splits(rest.rotate_left(places), kept)
+  prove bits == rest ^ (bits & omitted)
+  rotation_goes_bit_by_bit(rest, bits & omitted, places)
+  rotation_goes_bit_by_bit(bits, omitted, places)
+  mask_drops_part(
+    bits.rotate_left(places),
+    rest.rotate_left(places),
+    omitted.rotate_left(places),
+    kept,
+  )
+}
+
+proof fn mask_drops_part(all: u64, rest: u64, omitted: u64, kept: u64) {
+  require all == rest ^ (all & omitted), omitted & kept == 0
+  claim all & kept == rest & kept
+}
+
+proof fn mask_hides_the_rest(a: u64, b: u64, sample: u64, visible: u64, kept: u64) {
+  require a & kept == b & kept
+  claim (a ^ sample) & (visible & kept) == (b ^ sample) & visible & kept
+}
+
+pub proof fn rotated_parts(entry: u64, word: u64, sample: u64, visible: u64, spin: Int, kept: u64) {
+  require 0 <= spin < 64, entry & kept == word.rotate_left(spin) & kept
+  claim (entry ^ sample.rotate_left(spin)) & (visible.rotate_left(spin) & kept)
+    == ((word ^ sample) & visible).rotate_left(spin) & kept
+
+  rotation_goes_bit_by_bit(word, sample, spin)
+  rotation_goes_bit_by_bit(word ^ sample, visible, spin)
+  mask_hides_the_rest(
+    entry,
+    word.rotate_left(spin),
+    sample.rotate_left(spin),
+    visible.rotate_left(spin),
+    kept,
+  )
+}
