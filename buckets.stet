@@ -61,8 +61,12 @@ inline fn used_lanes(row: Row) -> Int {
 
 // Returns a bit for each lane that passes a test. A `simd` caller tests them all at once.
 pub inline fn lanes_where(passes: fn(Int) -> Bool) -> u8 {
+  claim every k in 0..row_size { has_bit(result, k) == passes(k) }
+
   var lanes: u8 = 0
   for k in 0..row_size {
+    invariant every j in 0..row_size { has_bit(lanes, j) == (j < k and passes(j)) }
+
     lanes |= if passes(k) { u8(1) << k } else { 0 }
   }
 

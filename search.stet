@@ -8,10 +8,10 @@
 // isn't in a key's first k rings has at least k wrong bits there. So once max_wrong + 1 rings have
 // been searched, in any mix of keys, every word that wasn't met has too many.
 
-part proofs/keys, proofs/rings
+part proofs/keys, proofs/rings, proofs/sweep
 
 import masks
-import ./buckets { Buckets, any_entry, lanes_where, row_size }
+import ./buckets { Buckets, Row, any_entry, lanes_where, row_size }
 import ./proofs/bits
 import ./query { BitCount, Found, Query }
 
@@ -114,6 +114,10 @@ pub spec fn stands_for_word<T: Tables>(
   tables.buckets().has(tables.bucket(key.of(word)), entry)
     and tables.wrong_bits(tables.view(nth, query), entry) <= query.wrong_bits(word) - omitted
     and (not query.accepts(word) or tables.check(nth, query, entry) is not none)
+}
+
+pub spec fn accepts_none<T: Tables>(tables: T, query: Query) -> Bool {
+  every at in 0..tables.size() { not query.accepts(tables.word(at)) }
 }
 
 // Whatever was found is one of the words, and answers the query.
@@ -238,13 +242,23 @@ inline fn sweep<T: Tables>(
   edit overflow: Overflow,
 ) -> Found? {
   require 0 <= nth < max_keys
+  spec was_due = is_due(tables, query, limit, old overflow)
+  spec is_covered = covers(tables, query, limit, nth, changes)
   claim is_right(tables, query, result)
+  claim if result is none and (was_due or is_covered) { is_due(tables, query, limit, overflow) }
 
   key = tables.keys()[nth]
   view = tables.view(nth, query)
   unknown = key.mask ^ u32.wrap((key.owned & query.visible) >> key.shift)
+  spec word = sought_word(tables, query)
+  proof sweep_reaches(key, query, word)
   var guess: u32 = 0
   loop {
+    invariant guess & ~unknown == 0
+    invariant if was_due or (is_covered and key.guess(query, word) < guess) {
+      is_due(tables, query, limit, overflow)
+    }
+
     if overflow.count + changes.size > overflow.rows.size {
       if drain(tables, query, limit, edit overflow) is some(found) { return found }
     }
@@ -256,38 +270,121 @@ inline fn sweep<T: Tables>(
       }
     }
 
-    // Nothing here branches on what it reads, which lets the cache misses overlap.
-    var close = [u64(0); row_size], count = overflow.count
-    for flip in changes {
-      bucket = tables.bucket(center ^ (flip <<% key.low))
-      row = tables.buckets().rows[bucket]
-      for k in 0..row_size {
-        close[k] = if tables.wrong_bits(view, row[k]) <= u64(limit) {
-          max(close[k], row[k])
-        } else {
-          close[k]
-        }
-      }
-
-      link = tables.buckets().links[bucket]
-      overflow.rows[count] = u64(link) * max_keys + u64(nth)
-      count += Int(link != 0)
+    spec is_opened = is_covered and key.guess(query, word) == guess
+    spec home = tables.bucket(key.of(word))
+    proof if is_opened { bucket_is_lead(tables, query, limit, nth) }
+    close = read_first_rows(tables, query, nth, view, limit, center, changes, edit overflow)
+    prove if is_opened {
+      is_due(tables, query, limit, overflow)
+        or (is_in_row(tables, query, limit, nth, home) and has_entry(close))
     }
 
-    overflow.count = count
     if any_entry(close) is some(entry) {
       if tables.check(nth, query, entry) is some(found) { return found }
 
       // That one only looked close, and may have taken the place of one that is.
-      for flip in changes {
+      for i, flip in changes {
+        invariant if is_opened and changes[..i].has(key.flip(query, word)) {
+          not is_in_row(tables, query, limit, nth, home)
+        }
+
         bucket = tables.bucket(center ^ (flip <<% key.low))
         if find_in_row(tables, query, nth, view, limit, bucket) is some(found) { return found }
       }
     }
 
+    proof next_guess(unknown, guess, key.guess(query, word))
     guess = (guess -% unknown) & unknown  // The next subset, or 0 after the last.
     if guess == 0 { return none }
   }
+}
+
+// Returns an entry for each lane that has a close one. Nothing here branches on what it reads,
+// which lets the cache misses overlap.
+inline fn read_first_rows<T: Tables>(
+  tables: T,
+  query: Query,
+  nth: Int,
+  view: T.View,
+  limit: BitCount,
+  center: u32,
+  changes: [u32],
+  edit overflow: Overflow,
+) -> Row {
+  require 0 <= nth < max_keys
+  proved require nth < tables.keys().size and identical(view, tables.view(nth, query))
+  spec low = tables.keys()[nth].low
+  claim if is_due(tables, query, limit, old overflow) { is_due(tables, query, limit, overflow) }
+  claim every flip in changes {
+    is_caught(
+      tables,
+      query,
+      limit,
+      nth,
+      tables.bucket(center ^ (flip <<% low)),
+      is_due(tables, query, limit, overflow),
+      has_entry(result),
+    )
+  }
+
+  key = tables.keys()[nth]
+  var close = [u64(0); row_size], count = overflow.count
+  for i, flip in changes {
+    invariant count >= 0
+    invariant if is_due(tables, query, limit, old overflow) {
+      has_lead(tables, query, limit, overflow.rows, count)
+    }
+
+    invariant every j in 0..i {
+      is_caught(
+        tables,
+        query,
+        limit,
+        nth,
+        tables.bucket(center ^ (changes[j] <<% low)),
+        has_lead(tables, query, limit, overflow.rows, count),
+        has_entry(close),
+      )
+    }
+
+    bucket = tables.bucket(center ^ (flip <<% key.low))
+    row = tables.buckets().rows[bucket]
+    proof follow_lead(tables, query, limit, nth, bucket)
+    close = with_close_entries(tables, view, limit, close, row)
+
+    link = tables.buckets().links[bucket]
+    spec before = overflow.rows
+    overflow.rows[count] = u64(link) * max_keys + u64(nth)
+    proof put_off(tables, query, limit, before, overflow.rows, count, nth, link)
+    count += Int(link != 0)
+  }
+
+  overflow.count = count
+  close
+}
+
+inline fn with_close_entries<T: Tables>(
+  tables: T,
+  view: T.View,
+  limit: BitCount,
+  close: Row,
+  row: Row,
+) -> Row {
+  claim if has_entry(close) { has_entry(result) }
+  claim every entry in row {
+    if entry != 0 and tables.wrong_bits(view, entry) <= limit { has_entry(result) }
+  }
+
+  var largest = copy close
+  for k in 0..row_size {
+    largest[k] = if tables.wrong_bits(view, row[k]) <= u64(limit) {
+      max(close[k], row[k])
+    } else {
+      close[k]
+    }
+  }
+
+  largest
 }
 
 inline fn drain<T: Tables>(
@@ -297,12 +394,22 @@ inline fn drain<T: Tables>(
   edit overflow: Overflow,
 ) -> Found? {
   claim is_right(tables, query, result)
+  claim if result is none {
+    overflow.count == 0 and not is_due(tables, query, limit, old overflow)
+  }
 
-  for first in overflow.rows[..overflow.count] {
+  for i, first in overflow.rows[..overflow.count] {
+    invariant not has_lead(tables, query, limit, overflow.rows, i)
+
     nth = Int(first % max_keys)
     view = tables.view(nth, query)
     var at = u32(first / max_keys)
     loop {
+      invariant if is_lead(tables, query, limit, nth, first / max_keys) {
+        is_lead(tables, query, limit, nth, at)
+      }
+
+      proof follow_lead(tables, query, limit, nth, at)
       if find_in_row(tables, query, nth, view, limit, at) is some(found) { return found }
       at = tables.buckets().links[at]
       if at == 0 { break }
@@ -321,11 +428,17 @@ inline fn find_in_row<T: Tables>(
   limit: BitCount,
   at: u32,
 ) -> Found? {
+  proved require identical(view, tables.view(nth, query))
   claim is_right(tables, query, result)
+  claim if is_in_row(tables, query, limit, nth, at) { result is not none }
 
+  proof follow_lead(tables, query, limit, nth, at)
+  spec lane = lane_of(tables, query, nth, at)
   row = tables.buckets().rows[at]
   var lanes = lanes_where(k => tables.wrong_bits(view, row[k]) <= u64(limit))
   while lanes != 0 {
+    invariant if is_in_row(tables, query, limit, nth, at) { has_bit(lanes, lane) }
+
     if tables.check(nth, query, row[lanes.trailing_zeros()]) is some(found) { return found }
     lanes &= lanes - 1
   }
