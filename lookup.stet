@@ -6,6 +6,7 @@ part proofs/lookup
 import cpu/simd512
 import ./folded { Folded }
 import ./grid { Grid, difference, form_count }
+import ./proofs/bits
 import ./query { Found, Query }
 import ./search { Tables }
 import ./split { Split }
@@ -27,7 +28,7 @@ pub type Lookup {
   claim @parities
     == Int(@patterns.any(pattern => pattern.count_ones() % 2 == 0))
       + 2 * Int(@patterns.any(pattern => pattern.count_ones() % 2 == 1))
-  claim @index.stands_for(@grid, @patterns)
+  claim @index.stands_for(@grid, @distance, @patterns)
 
 pub fn Lookup.new(grid: Grid, distance: Int) -> Lookup { Lookup { grid, distance } }
 
@@ -38,7 +39,7 @@ pub fn Lookup.push(edit self, pattern: u64) {
   @patterns.push(pattern)
   @parities |= parity(pattern.count_ones())
   if @patterns.size <= @index.capacity() {
-    @index.file(@grid, pattern, proof_only(old @patterns))
+    @index.file(@grid, pattern, proof_only(@distance), proof_only(old @patterns))
   } else {
     @index = :scanned([])  // Frees the old one first.
     @index = Index.of(@grid, @distance, @patterns)
@@ -49,7 +50,7 @@ type Index = scanned(List<u64>) | split(Split) | folded(Folded)
 
 fn Index.of(grid: Grid, distance: Int, patterns: [u64]) -> Index {
   proved require every pattern in patterns { grid.holds(pattern) }
-  claim result.stands_for(grid, patterns)
+  claim result.stands_for(grid, distance, patterns)
 
   var index: Index = if patterns.size <= max_scanned {
     :scanned([])
@@ -60,9 +61,9 @@ fn Index.of(grid: Grid, distance: Int, patterns: [u64]) -> Index {
   }
 
   for id, pattern in patterns {
-    invariant index.stands_for(grid, patterns[..id])
+    invariant index.stands_for(grid, distance, patterns[..id])
 
-    index.file(grid, pattern, proof_only(patterns[..id]))
+    index.file(grid, pattern, proof_only(distance), proof_only(patterns[..id]))
   }
 
   index
@@ -77,9 +78,15 @@ fn Index.capacity(self) -> Size {
   }
 }
 
-simd fn Index.file(edit self, grid: Grid, pattern: u64, earlier: ProofOnly<List<u64>>) {
-  proved require grid.holds(pattern) and @stands_for(grid, earlier)
-  claim @stands_for(grid, earlier + [pattern])
+simd fn Index.file(
+  edit self,
+  grid: Grid,
+  pattern: u64,
+  distance: ProofOnly<Int>,
+  earlier: ProofOnly<List<u64>>,
+) {
+  proved require grid.holds(pattern) and @stands_for(grid, distance, earlier)
+  claim @stands_for(grid, distance, earlier + [pattern])
 
   simd512.enable()
   match edit self {
@@ -88,7 +95,7 @@ simd fn Index.file(edit self, grid: Grid, pattern: u64, earlier: ProofOnly<List<
       spec before = tables
       forms = grid.forms(pattern)
       for nth, form in forms {
-        invariant tables.words == before.words + forms[..nth]
+        invariant tables.words == before.words + forms[..nth] and tables.keys() == before.keys()
 
         tables.push(form)
       }
@@ -100,12 +107,16 @@ simd fn Index.file(edit self, grid: Grid, pattern: u64, earlier: ProofOnly<List<
 // Returns a form that the query accepts, if there is one. A `simd` caller gets vector code.
 pub inline fn Lookup.find(self, query: Query) -> Found? {
   require query.is_within(@distance)
-  tested claim (result is none) == not @any_form(form => query.accepts(form))
+  claim if result is none {
+    every at in 0..@size() { not query.accepts(@form(at)) }
+  }
+
   claim if result is some(found) {
     found.at < @size() and query.is_answer(@form(found.at), found)
   }
 
   proof folded.arranging_keeps_answers(query)
+  proof forms_have_known_parities(self)
   match @index {
     :scanned(forms) => query.scan(forms)
     :split(tables) => tables.glance(query) else search_fully(tables, @tightened(query))
@@ -118,7 +129,9 @@ pub inline fn Lookup.find(self, query: Query) -> Found? {
 
 // This is a function of its own so that a glance doesn't pay for its registers and stack.
 simd fn search_fully<T: Tables>(tables: T, query: Query) -> Found? {
+  proved require query.is_within(4 * tables.keys().size)
   claim search.is_right(tables, query, result)
+  claim if result is none { search.accepts_none(tables, query) }
 
   simd512.enable()
   search.find(tables, query)
@@ -127,7 +140,10 @@ simd fn search_fully<T: Tables>(tables: T, query: Query) -> Found? {
 // Returns the position of a form that's less than the distance from a pattern. Turning or mirroring
 // two patterns together doesn't change their difference, so this covers the pattern's forms too.
 pub simd fn Lookup.find_clash(self, pattern: u64) -> Size? {
-  tested claim (result is none) == not @any_form(form => difference(form, pattern) < @distance)
+  claim if result is none {
+    every at in 0..@size() { difference(@form(at), pattern) >= @distance }
+  }
+
   claim if result is some(at) { at < @size() and difference(@form(at), pattern) < @distance }
 
   simd512.enable()
@@ -140,6 +156,11 @@ pub simd fn Lookup.find_clash(self, pattern: u64) -> Size? {
   }
 
   prove if found is some(near) { query.is_answer(@form(near.at), near) }
+  prove if found is none {
+    every at in 0..@size() { not query.accepts(@form(at)) }
+  }
+
+  proof forms_have_known_parities(self)
   prove every form: u64 { query.wrong_bits(form) == difference(form, pattern) }
   found?.at
 }
@@ -148,6 +169,18 @@ pub simd fn Lookup.find_clash(self, pattern: u64) -> Size? {
 // squares or all an even number, and a limit of the other kind can come down by one. That saves the
 // last ring, which is the largest.
 inline fn Lookup.tightened(self, query: Query) -> Query {
+  claim result.bits == query.bits and result.visible == query.visible
+  claim result.max_wrong <= query.max_wrong
+  claim every word: u64 {
+    if has_parity(@parities, word) and query.accepts(word) { result.accepts(word) }
+  }
+
+  prove every word: u64 {
+    (word ^ query.bits).count_ones() % 2 == (word.count_ones() + query.bits.count_ones()) % 2
+  } by {
+    bits.parities_add_up(word, query.bits)
+  }
+
   is_slack = (query.visible == u64.max_value())
     & (query.max_wrong > 0)
     & (@parities == parity(query.bits.count_ones() + query.max_wrong + 1))
@@ -161,7 +194,3 @@ inline fn parity(count: Size) -> u8 { u8(1) << (count % 2) }
 pub spec fn Lookup.size(self) -> Int { @patterns.size * form_count }
 
 pub spec fn Lookup.form(self, at: Int) -> u64 { @grid.form_at(@patterns, at) }
-
-spec fn Lookup.any_form(self, passes: fn(u64) -> Bool) -> Bool {
-  @patterns.any(pattern => @grid.forms(pattern)[..].any(passes))
-}

@@ -8,7 +8,7 @@
 // isn't in a key's first k rings has at least k wrong bits there. So once max_wrong + 1 rings have
 // been searched, in any mix of keys, every word that wasn't met has too many.
 
-part proofs/keys, proofs/rings, proofs/sweep
+part proofs/keys, proofs/pigeonhole, proofs/rings, proofs/sweep
 
 import masks
 import ./buckets { Buckets, Row, any_entry, lanes_where, row_size }
@@ -135,21 +135,27 @@ pub spec fn is_right<T: Tables>(tables: T, query: Query, outcome: Found?) -> Boo
 // so a key with two or three of them needn't give more than ring 0, and one with more needn't give
 // any. The keys are taken from the least hidden, and give ring 1 until the rest can do without.
 pub inline fn find<T: Tables>(tables: T, query: Query) -> Found? {
+  proved require query.is_within(4 * tables.keys().size)
   claim is_right(tables, query, result)
+  claim if result is none { accepts_none(tables, query) }
 
-  // Has a byte for each number of hidden bits, with a bit for each key that has that many.
-  var keys: u64 = 0
-  for nth, key in tables.keys() {
-    keys |= u64(1) << (8 * min(4, (key.owned & ~query.visible).count_ones()) + nth)
-  }
-
-  var rest = keys & 0xffff_ffff, rings = query.max_wrong + 1, overflow = Overflow {}
+  spec wrong = query.wrong_places(sought_word(tables, query))
+  var rest = by_hidden_bits(tables.keys(), query.visible, proof_only(wrong))
+  var rings = query.max_wrong + 1, overflow = Overflow {}
   while rings > 0 {
+    // The keys that are left have enough rings, and the word can't be beyond them all.
+    invariant rings <= 2 * rest.count_ones() and names_keys(rest, tables.keys().size)
+    invariant sought(tables, query) < 0
+      or is_due(tables, query, query.max_wrong, overflow)
+      or weight(tables.keys(), wrong, rest, 64) < rings
+
+    proof taking_a_key(tables.keys(), wrong, rest)
     next = rest.trailing_zeros()
     rest = masks.clear_first_set_bit(rest)
     nth = next % 8
     second_ring = Int(rings > 1 + rest.count_ones())
     changes = flips[..1 + second_ring * tables.keys()[nth].size]
+    proof first_rings_cover(tables, query, nth, second_ring, changes)
     if sweep(tables, query, nth, changes, query.max_wrong, edit overflow) is some(found) {
       return found
     }
@@ -160,22 +166,102 @@ pub inline fn find<T: Tables>(tables: T, query: Query) -> Found? {
   drain(tables, query, query.max_wrong, edit overflow)
 }
 
+// Has a byte for each number of hidden bits up to three, with a bit for each key that has that
+// many.
+inline fn by_hidden_bits(keys: [Key], visible: u64, wrong: ProofOnly<u64>) -> u64 {
+  proved require are_sound(keys)
+  claim names_keys(result, keys.size)
+  claim 4 * (keys.size - result.count_ones()) <= (~visible).count_ones()
+  claim weight(keys, wrong, result, 64) <= wrong.count_ones()
+
+  var all: u64 = 0
+  proof no_keys(keys, wrong, 64)
+  for nth, key in keys {
+    invariant names_keys(all & 0xffff_ffff, nth)
+    invariant 4 * (nth - (all & 0xffff_ffff).count_ones()) <= shares(keys, nth, ~visible)
+    invariant weight(keys, wrong, all & 0xffff_ffff, 64) <= shares(keys, nth, wrong)
+
+    hidden = (key.owned & ~visible).count_ones()
+    prove hidden == key.share(~visible) by { unfold key.share(~visible) }
+    proof adding_a_key(keys, wrong, all, nth, min(4, hidden))
+    all |= u64(1) << (8 * min(4, hidden) + nth)
+  }
+
+  proof shares_fit(keys, wrong)
+  proof shares_fit(keys, ~visible)
+  all & 0xffff_ffff
+}
+
 // Searches for a query that hides nothing, and whose max_wrong is anything less than the distance.
 pub inline fn find_far<T: Tables>(tables: T, query: Query) -> Found? {
+  proved require query.max_wrong < 4 * tables.keys().size
   claim is_right(tables, query, result)
+  claim if result is none { accepts_none(tables, query) }
 
   key_count = tables.keys().size
+  spec wrong = query.wrong_places(sought_word(tables, query))
+  spec best = lightest(tables.keys(), key_count, wrong)
+  spec best_ring = tables.keys()[best].share(wrong)
+  spec is_there = sought(tables, query) >= 0
+  proof lightest_is_reached(tables.keys(), wrong)
+  prove if is_there { best_ring * key_count + best <= query.max_wrong }
   var overflow = Overflow {}, start = 0
-  for ring in 0..=query.max_wrong / key_count {
+  for ring in 0..query.max_wrong / key_count + 1 {
+    invariant ring > max_ring or start == ring_start(ring)
+    invariant if is_there { ring <= best_ring }
+
+    prove ring <= max_ring by { cases key_count }
     limit = query.max_wrong - if tables.omits_keys() { ring } else { 0 }
     for nth in 0..min(key_count, query.max_wrong + 1 - ring * key_count) {
-      for changes in flips[start..][..ring_size(tables.keys()[nth].size, ring)].chunks(32) {
-        if sweep(tables, query, nth, changes, limit, edit overflow) is some(found) { return found }
+      invariant if is_there and ring == best_ring and best < nth {
+        is_due(tables, query, limit, overflow)
+      }
+
+      changes = flips[start..][..ring_size(tables.keys()[nth].size, ring)]
+      proof if is_there and ring == best_ring and nth == best {
+        ring_covers(tables, query, limit, nth, ring, changes)
+      }
+
+      if sweep_in_parts(tables, query, nth, changes, limit, edit overflow) is some(found) {
+        return found
       }
     }
 
     if drain(tables, query, limit, edit overflow) is some(found) { return found }
     start += ring_size(32, ring)
+  }
+
+  none
+}
+
+// Takes any number of changes, where a sweep takes only as many as it has room to put off.
+inline fn sweep_in_parts<T: Tables>(
+  tables: T,
+  query: Query,
+  nth: Int,
+  changes: [u32],
+  limit: BitCount,
+  edit overflow: Overflow,
+) -> Found? {
+  spec was_due = is_due(tables, query, limit, old overflow)
+  claim is_right(tables, query, result)
+  claim if result is none and (was_due or covers(tables, query, limit, nth, changes)) {
+    is_due(tables, query, limit, overflow)
+  }
+
+  var rest = changes
+  while not rest.is_empty() {
+    invariant if was_due or covers(tables, query, limit, nth, changes) {
+      is_due(tables, query, limit, overflow) or covers(tables, query, limit, nth, rest)
+    }
+
+    count = min(32, rest.size)
+    prove rest == rest[..count] + rest[count..]
+    if sweep(tables, query, nth, rest[..count], limit, edit overflow) is some(found) {
+      return found
+    }
+
+    rest = rest[count..]
   }
 
   none

@@ -215,7 +215,9 @@ inline fn Split.close_entry(self, query: Query, is_whole: Bool) -> u64? {
 
 // Like search.find_far, but it scans the words if that's cheaper.
 pub inline fn Split.find_far(self, query: Query) -> Found? {
+  proved require query.max_wrong < 4 * @keys().size
   claim search.is_right(self, query, result)
+  claim if result is none { search.accepts_none(self, query) }
 
   if @far_cost * bucket_cost > @words.size {
     query.scan(@words)

@@ -76,6 +76,10 @@ proof fn moves_by_quarters(squares: u64) {
 }
 
 pub proof fn arranging_keeps_answers(query: Query) {
+  claim (~quartered(query.visible)).count_ones() == (~query.visible).count_ones() by {
+    arranging_keeps_counts(query, 0)
+  }
+
   claim every squares: u64 {
     arranged(query).wrong_bits(quartered(squares)) == query.wrong_bits(squares)
   } by {
@@ -83,7 +87,7 @@ pub proof fn arranging_keeps_answers(query: Query) {
   }
 }
 
-pub proof fn arranging_keeps_counts(query: Query, squares: u64) {
+proof fn arranging_keeps_counts(query: Query, squares: u64) {
   claim arranged(query).wrong_bits(quartered(squares)) == query.wrong_bits(squares)
   claim (~quartered(query.visible)).count_ones() == (~query.visible).count_ones()
 
@@ -94,7 +98,7 @@ pub proof fn arranging_keeps_counts(query: Query, squares: u64) {
   quarters_keep_counts(~query.visible)
 }
 
-proof fn quarters_keep_counts(squares: u64) {
+pub proof fn quarters_keep_counts(squares: u64) {
   claim quartered(squares).count_ones() == squares.count_ones()
 }
 

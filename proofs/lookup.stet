@@ -2,15 +2,33 @@
 
 part of lookup
 
-spec fn Index.stands_for(self, grid: Grid, patterns: [u64]) -> Bool {
+spec fn Index.stands_for(self, grid: Grid, distance: Int, patterns: [u64]) -> Bool {
   size = patterns.size * form_count
   match self {
     :scanned(forms) => forms.size == size
       and every at in 0..size { forms[at] == grid.form_at(patterns, at) }
-    :split(tables) => tables.size() == size
+    :split(tables) => distance <= 4 * tables.keys().size
+      and tables.size() == size
       and every at in 0..size { tables.word(at) == grid.form_at(patterns, at) }
-    :folded(tables) => grid.side == 8 and tables.size() == size and every at in 0..size {
-      tables.word(at) == folded.quartered(grid.form_at(patterns, at))
-    }
+    :folded(tables) => grid.side == 8
+      and distance <= 4 * tables.keys().size
+      and tables.size() == size
+      and every at in 0..size {
+        tables.word(at) == folded.quartered(grid.form_at(patterns, at))
+      }
+  }
+}
+
+spec fn has_parity(parities: u8, word: u64) -> Bool { parities & parity(word.count_ones()) != 0 }
+
+proof fn forms_have_known_parities(lookup: Lookup) {
+  claim every at in 0..lookup.size() {
+    has_parity(lookup.parities, lookup.form(at))
+      and has_parity(lookup.parities, folded.quartered(lookup.form(at)))
+  } by {
+    pattern = lookup.patterns[at / form_count]
+    grid.forms_keep_differences(lookup.grid, pattern, pattern, at % form_count)
+    folded.quarters_keep_counts(lookup.form(at))
+    prove has_parity(lookup.parities, pattern)
   }
 }
