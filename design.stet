@@ -12,6 +12,12 @@ import ./lookup { Lookup }
 
 // Whether each of a pattern's other forms is at least `distance` from it.
 pub fn is_lopsided(grid: Grid, distance: Int, pattern: u64) -> Bool {
+  claim result == grid.is_lopsided(distance, pattern)
+
+  prove if grid.holds(pattern) {
+    every nth in 0..form_count { grid.form(pattern, nth) == grid.forms(pattern)[nth] }
+  }
+
   grid.forms(pattern)[1..].all(form => difference(form, pattern) >= distance)
 }
 
@@ -29,13 +35,13 @@ pub fn Search.find_pattern(
   edit rng: random.Rng,
   max_steps: Size,
 ) -> u64? {
+  claim if result is some(pattern) { taken.grid.fits(taken.distance, taken.patterns, pattern) }
+
   // A step of the walk counts for every form, so a larger dictionary is worth more draws first.
   for _ in 0..16 + taken.patterns.size / 64 {
     var pattern = rng.next() & @grid.all_squares()
     if not has_good_parity(@distance, pattern) { pattern ^= 1 }
-    if taken.find_clash(pattern) is none and is_lopsided(@grid, @distance, pattern) {
-      return pattern
-    }
+    if fits(taken, pattern) { return pattern }
   }
 
   var crowd = @crowd.take() else Crowd.new(@grid.area(), @distance)
@@ -45,7 +51,17 @@ pub fn Search.find_pattern(
 
   found = walk(@grid, @distance, edit crowd, edit rng, max_steps)
   @crowd = crowd
+
+  // Nothing is proved about the walk or its counters, so what it finds is checked.
+  if found is some(pattern) and not fits(taken, pattern) { panic("a walk only stops in a gap") }
   found
+}
+
+fn fits(taken: Lookup, pattern: u64) -> Bool {
+  require taken.grid.holds(pattern)
+  claim result == taken.grid.fits(taken.distance, taken.patterns, pattern)
+
+  taken.find_clash(pattern) is none and is_lopsided(taken.grid, taken.distance, pattern)
 }
 
 // A tabu search: each step flips the square that leaves the least crowding, even if that's more

@@ -1,6 +1,6 @@
 // The geometry of a square grid whose squares are the bits of a word.
 
-part proofs/grid
+part proofs/apart, proofs/grid
 
 pub type Side = Int where 3 <= it <= 8
 
@@ -151,6 +151,31 @@ pub spec fn Grid.form(self, pattern: u64, nth: Int) -> u64 {
 // The form at a position among all those of some patterns, which go pattern by pattern.
 pub spec fn Grid.form_at(self, patterns: [u64], at: Int) -> u64 {
   @form(patterns.get(at / form_count) else 0, at % form_count)
+}
+
+// Whether the patterns are all on the grid, and any two of all their forms are `distance` apart.
+pub spec fn Grid.are_apart(self, distance: Int, patterns: [u64]) -> Bool {
+  opaque
+
+  (every pattern in patterns { @holds(pattern) }) and every i in 0..patterns.size * form_count {
+    every j in 0..patterns.size * form_count {
+      i == j or difference(@form_at(patterns, i), @form_at(patterns, j)) >= distance
+    }
+  }
+}
+
+// Whether each of a pattern's other forms is at least `distance` from it.
+pub spec fn Grid.is_lopsided(self, distance: Int, pattern: u64) -> Bool {
+  every nth in 1..form_count { difference(@form(pattern, nth), pattern) >= distance }
+}
+
+// What the code tests of a new pattern. `one_more_pattern` shows that it's just what's needed.
+pub spec fn Grid.fits(self, distance: Int, patterns: [u64], pattern: u64) -> Bool {
+  @holds(pattern)
+    and @is_lopsided(distance, pattern)
+    and every at in 0..patterns.size * form_count {
+      difference(@form_at(patterns, at), pattern) >= distance
+    }
 }
 
 // Every claim about what's outside the grid rests on this.

@@ -15,7 +15,6 @@ import ./split { Split }
 // half the grid (the Plotkin bound), so the tables never need more keys than they have.
 const max_scanned = 16
 
-// The patterns have to keep the distance.
 pub type Lookup {
   pub readonly grid: Grid,
   pub readonly distance: Int where 1 <= it <= 64,
@@ -25,6 +24,7 @@ pub type Lookup {
   index: Index = :scanned([]),
 }
   claim every pattern in @patterns { @grid.holds(pattern) }
+  claim @grid.are_apart(@distance, @patterns)
   claim @parities
     == Int(@patterns.any(pattern => pattern.count_ones() % 2 == 0))
       + 2 * Int(@patterns.any(pattern => pattern.count_ones() % 2 == 1))
@@ -34,8 +34,10 @@ pub fn Lookup.new(grid: Grid, distance: Int) -> Lookup { Lookup { grid, distance
 
 pub fn Lookup.push(edit self, pattern: u64) {
   require @grid.holds(pattern)
+  proved require @grid.fits(@distance, @patterns, pattern)
   claim @patterns == old @patterns + [pattern]
 
+  proof grid.one_more_pattern(@grid, @distance, @patterns, pattern)
   @patterns.push(pattern)
   @parities |= parity(pattern.count_ones())
   if @patterns.size <= @index.capacity() {

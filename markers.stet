@@ -21,6 +21,7 @@ pub type Distance = Int where 1 <= it <= 64
 // or mirrored, and so do any two forms of one marker. A marker's id is its position in the list.
 pub type Dictionary { pub readonly grid: Grid, pub readonly distance: Distance, lookup: Lookup }
   claim @lookup.grid == @grid and @lookup.distance == @distance
+  claim @is_apart()
   // What's already printed keeps working, whichever method is called.
   claim every pub method {
     @grid == old @grid
@@ -73,14 +74,33 @@ Refusal is Shown {
 
 // Returns a dictionary with no markers yet, for a grid of `side` by `side` squares.
 pub fn Dictionary.new(side: Side, distance: Distance) -> Dictionary {
+  claim result.grid.side == side and result.distance == distance and result.size() == 0
+
   Dictionary { grid: Grid { side }, distance, lookup: Lookup.new(Grid { side }, distance) }
 }
 
 // Rebuilds a dictionary from what `patterns` returned, and checks that they keep the distance.
 pub fn Dictionary.of(side: Side, distance: Distance, patterns: [u64]) -> Dictionary
     fails UnfitPattern {
+  spec grid = Grid { side }
+  claim succeeds == grid.are_apart(distance, patterns)
+  claim if succeeds {
+    result.grid == grid
+      and result.distance == distance
+      and result.size() == patterns.size
+      and every id, pattern in patterns { result.pattern(id) == pattern }
+  }
+
   var dictionary = Dictionary.new(side, distance)
-  for pattern in patterns { _ = dictionary.add(pattern) }
+  for id, pattern in patterns {
+    invariant dictionary.grid == grid and dictionary.distance == distance
+    invariant dictionary.patterns() == patterns[..id]
+
+    proof geometry.first_patterns_are_apart(grid, distance, patterns, id + 1)
+    prove patterns[..id + 1] == patterns[..id] + [pattern]
+    _ = dictionary.add(pattern)
+  }
+
   dictionary
 }
 
@@ -94,22 +114,34 @@ pub fn Dictionary.pattern(self, id: Int) -> u64? {
 }
 
 // Returns every marker's pattern, in the order of their ids.
-pub fn Dictionary.patterns(self) -> List<u64> { @lookup.patterns }
+pub fn Dictionary.patterns(self) -> List<u64> {
+  claim result.size == @size() and every id, pattern in result { @pattern(id) == pattern }
+
+  @lookup.patterns
+}
 
 // Adds a pattern of your own, and returns its id. If it's unfit, nothing changes.
 pub fn Dictionary.add(edit self, pattern: u64) -> Size fails UnfitPattern {
+  spec with_it = (old self).patterns() + [pattern]
+  claim succeeds == @grid.are_apart(@distance, with_it)
   claim if succeeds {
-    result == (old self).size() and @size() == result + 1 and @pattern(result) == pattern
+    result == (old self).size() and @patterns() == with_it and @pattern(result) == pattern
   } else {
     identical(self, old self)
   }
 
+  claim if fails unfit { unfit.pattern == pattern and @has_flaw(pattern, unfit.flaw) }
+
+  proof geometry.one_more_pattern(@grid, @distance, @lookup.patterns, pattern)
   if @flaw(pattern) is some(flaw) { fail UnfitPattern { pattern, flaw } }
   @lookup.push(pattern)
   @size() - 1
 }
 
 fn Dictionary.flaw(self, pattern: u64) -> Flaw? {
+  claim (result is none) == @grid.fits(@distance, @lookup.patterns, pattern)
+  claim if result is some(flaw) { @has_flaw(pattern, flaw) }
+
   if not @grid.holds(pattern) { return :outside_grid }
   if not design.is_lopsided(@grid, @distance, pattern) { return :too_symmetric }
   :too_close((try @lookup.find_clash(pattern)) / form_count)
@@ -122,6 +154,7 @@ fn Dictionary.flaw(self, pattern: u64) -> Flaw? {
 pub fn Dictionary.grow_to(edit self, size: Size, seed: u64 = 0, effort: Size = 20_000)
     fails NoRoom {
   claim if succeeds { @size() == max(size, (old self).size()) } else { @size() < size }
+  claim if fails no_room { no_room.size == @size() }
 
   var search = design.Search.new(@grid, @distance)
   while @size() < size {
@@ -170,6 +203,16 @@ pub spec fn Dictionary.form(self, id: Int, nth: Int) -> u64 { @lookup.form(id * 
 
 pub spec fn Sample.wrong_squares(self, form: u64) -> Int {
   ((form ^ @dark) & ~@hidden).count_ones()
+}
+
+pub spec fn Dictionary.has_flaw(self, pattern: u64, flaw: Flaw) -> Bool {
+  match flaw {
+    :outside_grid => not @grid.holds(pattern)
+    :too_symmetric => @grid.holds(pattern) and not @grid.is_lopsided(@distance, pattern)
+    :too_close(id) => id < @size() and any at in id * form_count..(id + 1) * form_count {
+      difference(@lookup.form(at), pattern) < @distance
+    }
+  }
 }
 
 // Whether the dictionary keeps its promised distance.

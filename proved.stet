@@ -1,5 +1,4 @@
-// What follows for a dictionary that keeps its distance. That it does keep it rests on the lookup
-// tables missing nothing, which is only tested.
+// The spec's promises, for every dictionary and sample.
 
 import ./grid { difference }
 import ./markers { Dictionary, Rotation, Sample }
@@ -21,7 +20,7 @@ pub fn marker_is_never_mistaken(
   rotation: Rotation,
   sample: Sample,
 ) -> Bool {
-  proved require dictionary.is_apart() and id < dictionary.size()
+  proved require id < dictionary.size()
   proved require is_within_limit(dictionary.distance, dictionary.form(id, Int(rotation)), sample)
   claim result
 
@@ -44,7 +43,7 @@ pub fn reflection_is_refused(
   sample: Sample,
 ) -> Bool {
   spec reflection = dictionary.form(id, 4 + Int(rotation))
-  proved require dictionary.is_apart() and id < dictionary.size()
+  proved require id < dictionary.size()
   proved require sample.wrong_squares(reflection) == 0
     or is_within_limit(dictionary.distance, reflection, sample)
   claim result
@@ -57,4 +56,13 @@ pub fn reflection_is_refused(
     sample,
   )
   false
+}
+
+// A dictionary that was saved can always be rebuilt, and each marker gets its old id.
+pub fn saved_markers_keep_their_ids(dictionary: Dictionary) -> Bool {
+  claim result
+
+  saved = dictionary.patterns()
+  rebuilt = Dictionary.of(dictionary.grid.side, dictionary.distance, saved) catch _ { return false }
+  rebuilt.patterns() == saved
 }

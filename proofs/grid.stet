@@ -97,7 +97,7 @@ pub proof fn forms_by_moves(grid: Grid, pattern: u64) {
 }
 
 // Which form of a pattern is form `second` of its form `first`.
-pub spec fn combined(first: Int, second: Int) -> Int {
+spec fn combined(first: Int, second: Int) -> Int {
   if second < 4 {
     first / 4 * 4 + (first + second) % 4
   } else {
@@ -105,7 +105,7 @@ pub spec fn combined(first: Int, second: Int) -> Int {
   }
 }
 
-pub proof fn form_of_form(grid: Grid, pattern: u64, first: Int, second: Int) {
+proof fn form_of_form(grid: Grid, pattern: u64, first: Int, second: Int) {
   require grid.holds(pattern), 0 <= first < form_count, 0 <= second < form_count
   claim grid.form(grid.form(pattern, first), second) == grid.form(pattern, combined(first, second))
   decreases second
