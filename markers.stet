@@ -177,6 +177,22 @@ pub simd fn Dictionary.identify(self, sample: Sample) -> Match fails Refusal {
       and result.wrong == sample.wrong_squares(@form(result.id, Int(result.rotation)))
   }
 
+  // Each refusal is given just when it should be. No sample is within the limit of two forms.
+  spec is_inside = @grid.holds(sample.dark | sample.hidden)
+  claim (fails :outside_grid) == not is_inside
+  claim (fails :too_hidden) == (is_inside and sample.hidden.count_ones() >= @distance)
+  claim if fails :mirrored {
+    any at in 0..@size() * form_count {
+      at % form_count >= 4 and @is_within_limit(at / form_count, at % form_count, sample)
+    }
+  }
+
+  claim if fails :unknown {
+    every id in 0..@size() {
+      every nth in 0..form_count { not @is_within_limit(id, nth, sample) }
+    }
+  }
+
   simd512.enable()
 
   // A stray bit suggests another size or layout of grid, whose squares would all be misread.
@@ -203,6 +219,11 @@ pub spec fn Dictionary.form(self, id: Int, nth: Int) -> u64 { @lookup.form(id * 
 
 pub spec fn Sample.wrong_squares(self, form: u64) -> Int {
   ((form ^ @dark) & ~@hidden).count_ones()
+}
+
+// The spec's limit: twice the wrong squares plus the hidden ones is less than the distance.
+pub spec fn Dictionary.is_within_limit(self, id: Int, nth: Int, sample: Sample) -> Bool {
+  2 * sample.wrong_squares(@form(id, nth)) + sample.hidden.count_ones() < @distance
 }
 
 pub spec fn Dictionary.has_flaw(self, pattern: u64, flaw: Flaw) -> Bool {
