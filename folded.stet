@@ -15,7 +15,7 @@ import ./buckets { Buckets, any_entry, row_size }
 import ./grid { Grid, form_count }
 import ./proofs/bits
 import ./query { Found, Query }
-import ./search { Key, Tables }
+import ./search { Key, KeyNumber, Tables }
 
 // Four keys can't serve a larger distance.
 const max_distance = 16
@@ -100,7 +100,13 @@ fn all_bucket_flips() -> [u16; 4096] {
   all
 }
 
-inline fn bucket_of(key: u32) -> u32 { key ^ u32(bucket_flips[key / 16]) }
+inline fn bucket_of(key: u32) -> u32 {
+  proved require key < 1 << 16
+  claim never panics
+  claim result < bucket_count
+
+  key ^ u32(bucket_flips[key / 16])
+}
 
 const quarter_keys: List<Key> = List.filled_by(4, nth => {
   Key { shift: 16 * nth, mask: 0xffff, size: 16, owned: u64(0xffff) << (16 * nth) }
@@ -112,7 +118,7 @@ const word_bits: u64 = u64.max_value() <<% u64((capacity + 1) * 4).bit_width()
 // `words` has each marker's pattern. What's found is its id times form_count, plus the form's place
 // in Grid.forms.
 pub type Folded { words: List<u64>, entries: Buckets }
-  claim @words.size <= capacity
+  claim @words.size <= capacity and @entries.rows.size >= bucket_count
   claim every id, word in @words {
     every turns in 0..4 { is_filed(@entries, id, word, turns) }
   }
@@ -144,7 +150,7 @@ pub inline fn Folded.push(edit self, pattern: u64) {
   word = by_quarters(pattern)
   @words.push(word)
   for turns in 0..4 {
-    invariant @entries.has_all_of(old @entries)
+    invariant @entries.has_all_of(old @entries) and @entries.rows.size >= bucket_count
     invariant every done in 0..turns { is_filed(@entries, old @words.size, word, done) }
 
     form = turned(word, turns)
@@ -184,7 +190,7 @@ pub Folded is Tables {
     )
   }
 
-  inline fn check(self, nth_key: Int, query: Query, entry: u64) -> Found? {
+  inline fn check(self, nth_key: KeyNumber, query: Query, entry: u64) -> Found? {
     position = Int(entry & ~word_bits)
     id = position / 4 - 1  // A free lane gives -1.
     word = try @words.get(id)
@@ -196,6 +202,7 @@ pub Folded is Tables {
     query.check(reflected(turned(word, back)), id * form_count + 7 - back)
   }
 
+  spec fn key_range(self) -> Int { 1 << 16 }
   spec fn size(self) -> Int { @words.size * form_count }
 
   spec fn word(self, at: Int) -> u64 {

@@ -168,6 +168,8 @@ pub fn Dictionary.grow_to(edit self, size: Size, seed: u64 = 0, effort: Size = 2
 // Finds the marker and rotation for which twice the wrong squares plus the hidden ones is less than
 // the distance. There can't be two.
 pub simd fn Dictionary.identify(self, sample: Sample) -> Match fails Refusal {
+  claim never panics
+  claim terminates
   claim if succeeds {
     2 * result.wrong + sample.hidden.count_ones() + result.margin == @distance - 1
   }

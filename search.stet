@@ -17,6 +17,7 @@ import ./query { BitCount, Found, Query }
 
 pub const max_keys = 8
 
+pub type KeyNumber = Int where 0 <= it < max_keys
 pub type Shift = Int where 0 <= it < 64
 pub type KeySize = Int where 0 <= it < 32
 
@@ -34,7 +35,11 @@ pub data Key {
   table: u32 = 0,
 }
 
-pub inline fn Key.of(self, word: u64) -> u32 { (u32.wrap(word >> @shift) & @mask) | @table }
+pub inline fn Key.of(self, word: u64) -> u32 {
+  claim result <= @mask | @table
+
+  (u32.wrap(word >> @shift) & @mask) | @table
+}
 
 // What the search relies on, of the description above.
 pub spec fn are_sound(keys: [Key]) -> Bool {
@@ -71,9 +76,14 @@ pub trait Tables {
 
   keys(self) -> [Key]
     claim are_sound(result)
+    claim every key in result { key.mask | key.table < @key_range() }
 
   buckets(self) -> read Buckets
+
   bucket(self, key: u32) -> u32
+    proved require key < @key_range()
+    claim result < @buckets().rows.size
+
   view(self, nth_key: Int, query: Query) -> Self.View
 
   // An entry may leave out some of its word's bits, so this can be too low, but is never too high.
@@ -83,8 +93,11 @@ pub trait Tables {
   omits_keys(self) -> Bool
 
   // Compares the query with the whole of the word that an entry stands for.
-  check(self, nth_key: Int, query: Query, entry: u64) -> Found?
+  check(self, nth_key: KeyNumber, query: Query, entry: u64) -> Found?
     claim is_right(self, query, result)
+
+  // No key's value is this large.
+  spec key_range(self) -> Int
 
   // The claims are about the words that the tables stand for, which they needn't store.
   spec size(self) -> Int
@@ -136,6 +149,7 @@ pub spec fn is_right<T: Tables>(tables: T, query: Query, outcome: Found?) -> Boo
 // any. The keys are taken from the least hidden, and give ring 1 until the rest can do without.
 pub inline fn find<T: Tables>(tables: T, query: Query) -> Found? {
   proved require query.is_within(4 * tables.keys().size)
+  claim never panics
   claim is_right(tables, query, result)
   claim if result is none { accepts_none(tables, query) }
 
@@ -143,6 +157,8 @@ pub inline fn find<T: Tables>(tables: T, query: Query) -> Found? {
   var rest = by_hidden_bits(tables.keys(), query.visible, proof_only(wrong))
   var rings = query.max_wrong + 1, overflow = Overflow {}
   while rings > 0 {
+    invariant has_real_rows(tables, overflow.rows, overflow.count)
+
     // The keys that are left have enough rings, and the word can't be beyond them all.
     invariant rings <= 2 * rest.count_ones() and names_keys(rest, tables.keys().size)
     invariant sought(tables, query) < 0
@@ -155,6 +171,7 @@ pub inline fn find<T: Tables>(tables: T, query: Query) -> Found? {
     nth = next % 8
     second_ring = Int(rings > 1 + rest.count_ones())
     changes = flips[..1 + second_ring * tables.keys()[nth].size]
+    proof first_rings_are_changes(tables, nth, second_ring, changes)
     proof first_rings_cover(tables, query, nth, second_ring, changes)
     if sweep(tables, query, nth, changes, query.max_wrong, edit overflow) is some(found) {
       return found
@@ -195,6 +212,7 @@ inline fn by_hidden_bits(keys: [Key], visible: u64, wrong: ProofOnly<u64>) -> u6
 // Searches for a query that hides nothing, and whose max_wrong is anything less than the distance.
 pub inline fn find_far<T: Tables>(tables: T, query: Query) -> Found? {
   proved require query.max_wrong < 4 * tables.keys().size
+  claim never panics
   claim is_right(tables, query, result)
   claim if result is none { accepts_none(tables, query) }
 
@@ -209,14 +227,17 @@ pub inline fn find_far<T: Tables>(tables: T, query: Query) -> Found? {
   for ring in 0..query.max_wrong / key_count + 1 {
     invariant ring > max_ring or start == ring_start(ring)
     invariant if is_there { ring <= best_ring }
+    invariant overflow.count == 0
 
     prove ring <= max_ring by { cases key_count }
     limit = query.max_wrong - if tables.omits_keys() { ring } else { 0 }
     for nth in 0..min(key_count, query.max_wrong + 1 - ring * key_count) {
+      invariant has_real_rows(tables, overflow.rows, overflow.count)
       invariant if is_there and ring == best_ring and best < nth {
         is_due(tables, query, limit, overflow)
       }
 
+      proof ring_is_narrow(tables.keys()[nth].size, ring)
       changes = flips[start..][..ring_size(tables.keys()[nth].size, ring)]
       proof if is_there and ring == best_ring and nth == best {
         ring_covers(tables, query, limit, nth, ring, changes)
@@ -243,6 +264,10 @@ inline fn sweep_in_parts<T: Tables>(
   limit: BitCount,
   edit overflow: Overflow,
 ) -> Found? {
+  proved require are_changes(tables, nth, changes)
+  proved require has_real_rows(tables, overflow.rows, overflow.count)
+  claim never panics
+  claim has_real_rows(tables, overflow.rows, overflow.count)
   spec was_due = is_due(tables, query, limit, old overflow)
   claim is_right(tables, query, result)
   claim if result is none and (was_due or covers(tables, query, limit, nth, changes)) {
@@ -251,6 +276,8 @@ inline fn sweep_in_parts<T: Tables>(
 
   var rest = changes
   while not rest.is_empty() {
+    invariant are_changes(tables, nth, rest)
+      and has_real_rows(tables, overflow.rows, overflow.count)
     invariant if was_due or covers(tables, query, limit, nth, changes) {
       is_due(tables, query, limit, overflow) or covers(tables, query, limit, nth, rest)
     }
@@ -295,7 +322,7 @@ fn ring_size(bits: Int, ring: Int) -> Int {
 // with that of any shorter key.
 const flips: Flips = all_flips()
 
-type Flips = List<u32> where are_all_listed(it)
+type Flips = List<u32> where are_all_listed(it) and are_all_narrow(it)
 
 fn all_flips() -> List<u32> {
   var all: List<u32> = [0], start = 0
@@ -328,6 +355,10 @@ inline fn sweep<T: Tables>(
   edit overflow: Overflow,
 ) -> Found? {
   require 0 <= nth < max_keys
+  proved require are_changes(tables, nth, changes) and changes.size <= 32
+  proved require has_real_rows(tables, overflow.rows, overflow.count)
+  claim never panics
+  claim has_real_rows(tables, overflow.rows, overflow.count)
   spec was_due = is_due(tables, query, limit, old overflow)
   spec is_covered = covers(tables, query, limit, nth, changes)
   claim is_right(tables, query, result)
@@ -340,16 +371,22 @@ inline fn sweep<T: Tables>(
   proof sweep_reaches(key, query, word)
   var guess: u32 = 0
   loop {
-    invariant guess & ~unknown == 0
+    invariant guess & ~unknown == 0 and has_real_rows(tables, overflow.rows, overflow.count)
     invariant if was_due or (is_covered and key.guess(query, word) < guess) {
       is_due(tables, query, limit, overflow)
     }
+
+    decreases 0xffff_ffff - Int(guess)
 
     if overflow.count + changes.size > overflow.rows.size {
       if drain(tables, query, limit, edit overflow) is some(found) { return found }
     }
 
     center = key.of(query.bits) ^ guess
+    prove every flip in changes { center ^ (flip <<% key.low) < tables.key_range() } by {
+      change_stays_in_table(key, query, guess, flip)
+    }
+
     if changes.size > max_unaided {
       for flip in changes {
         tables.buckets().rows.prefetch(tables.bucket(center ^ (flip <<% key.low)))
@@ -380,6 +417,7 @@ inline fn sweep<T: Tables>(
     }
 
     proof next_guess(unknown, guess, key.guess(query, word))
+    prove (guess -% unknown) & unknown == 0 or (guess -% unknown) & unknown > guess
     guess = (guess -% unknown) & unknown  // The next subset, or 0 after the last.
     if guess == 0 { return none }
   }
@@ -400,6 +438,11 @@ inline fn read_first_rows<T: Tables>(
   require 0 <= nth < max_keys
   proved require nth < tables.keys().size and identical(view, tables.view(nth, query))
   spec low = tables.keys()[nth].low
+  proved require every flip in changes { center ^ (flip <<% low) < tables.key_range() }
+  proved require has_real_rows(tables, overflow.rows, overflow.count)
+  proved require overflow.count + changes.size <= 64
+  claim never panics
+  claim has_real_rows(tables, overflow.rows, overflow.count)
   claim if is_due(tables, query, limit, old overflow) { is_due(tables, query, limit, overflow) }
   claim every flip in changes {
     is_caught(
@@ -416,7 +459,7 @@ inline fn read_first_rows<T: Tables>(
   key = tables.keys()[nth]
   var close = [u64(0); row_size], count = overflow.count
   for i, flip in changes {
-    invariant count >= 0
+    invariant count <= overflow.count + i and has_real_rows(tables, overflow.rows, count)
     invariant if is_due(tables, query, limit, old overflow) {
       has_lead(tables, query, limit, overflow.rows, count)
     }
@@ -434,6 +477,7 @@ inline fn read_first_rows<T: Tables>(
     }
 
     bucket = tables.bucket(center ^ (flip <<% key.low))
+    prove bucket < tables.buckets().rows.size
     row = tables.buckets().rows[bucket]
     proof follow_lead(tables, query, limit, nth, bucket)
     close = with_close_entries(tables, view, limit, close, row)
@@ -479,7 +523,9 @@ inline fn drain<T: Tables>(
   limit: BitCount,
   edit overflow: Overflow,
 ) -> Found? {
-  claim is_right(tables, query, result)
+  proved require has_real_rows(tables, overflow.rows, overflow.count)
+  claim never panics
+  claim is_right(tables, query, result) and has_real_rows(tables, overflow.rows, overflow.count)
   claim if result is none {
     overflow.count == 0 and not is_due(tables, query, limit, old overflow)
   }
@@ -491,6 +537,7 @@ inline fn drain<T: Tables>(
     view = tables.view(nth, query)
     var at = u32(first / max_keys)
     loop {
+      invariant at < tables.buckets().rows.size
       invariant if is_lead(tables, query, limit, nth, first / max_keys) {
         is_lead(tables, query, limit, nth, at)
       }
@@ -514,7 +561,9 @@ inline fn find_in_row<T: Tables>(
   limit: BitCount,
   at: u32,
 ) -> Found? {
-  proved require identical(view, tables.view(nth, query))
+  proved require 0 <= nth < max_keys and identical(view, tables.view(nth, query))
+  proved require at < tables.buckets().rows.size
+  claim never panics
   claim is_right(tables, query, result)
   claim if is_in_row(tables, query, limit, nth, at) { result is not none }
 

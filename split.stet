@@ -9,7 +9,7 @@ part proofs/split
 import ./buckets { Buckets, any_entry, row_size }
 import ./proofs/bits
 import ./query { Found, Query }
-import ./search { Key, KeySize, Shift, Tables, max_keys }
+import ./search { Key, KeyNumber, KeySize, Shift, Tables, max_keys }
 
 // Opening a bucket takes about as long as scanning this many words.
 const bucket_cost = 32
@@ -30,7 +30,10 @@ pub type Split {
   entries: Buckets,
 }
   claim search.are_sound(@all_keys[..@key_count])
-  claim @word_bits == (1 << @position_shift) - 1
+  claim every nth in 0..@key_count {
+    @all_keys[nth].mask | @all_keys[nth].table < @entries.rows.size
+  }
+  claim @position_shift > 0 and @word_bits == (1 << @position_shift) - 1
   claim @words.size <= @capacity and @capacity >> (63 - @position_shift) <= 1
   claim @is_whole
     or every nth in 0..@key_count { is_omitted(@all_keys[nth], @spins[nth], @word_bits) }
@@ -64,6 +67,7 @@ pub fn Split.new(width: Int, distance: Int, size: Size) -> Split {
         and (is_whole or is_omitted(all_keys[i], spins[i], (u64(1) << position_shift) - 1))
     }
 
+    invariant every i in 0..nth { all_keys[i].mask | all_keys[i].table < key_count << bits }
     invariant every j in 0..nth {
       every i in 0..j { all_keys[i].owned & all_keys[j].owned == 0 }
     }
@@ -105,6 +109,7 @@ pub fn Split.new(width: Int, distance: Int, size: Size) -> Split {
 fn run_key(start: Shift, size: KeySize, shift: Shift, bits: KeySize, nth: Int) -> Key {
   require 0 <= nth < max_keys, shift <= start, start + size <= shift + bits <= 64
   claim result.is_sound() and result.size == size and is_run(result, start)
+  claim result.mask | result.table < (nth + 1) << bits
 
   key = Key {
     shift,
@@ -126,7 +131,7 @@ pub inline fn Split.push(edit self, word: u64) {
   @words.push(word)
   position = u64(@words.size) << @position_shift
   for nth in 0..@key_count {
-    invariant @entries.has_all_of(old @entries)
+    invariant @entries.has_all_of(old @entries) and @entries.rows.size >= old @entries.rows.size
     invariant every i in 0..nth {
       @entries.has(
         @all_keys[i].of(word),
@@ -157,11 +162,12 @@ pub Split is Tables {
     }
   }
 
-  inline fn check(self, _nth_key: Int, query: Query, entry: u64) -> Found? {
+  inline fn check(self, _nth_key: KeyNumber, query: Query, entry: u64) -> Found? {
     at = Int(entry >> @position_shift) - 1  // A free lane gives -1.
     query.check(try @words.get(at), at)
   }
 
+  spec fn key_range(self) -> Int { @entries.rows.size }
   spec fn size(self) -> Int { @words.size }
   spec fn word(self, at: Int) -> u64 { @words.get(at) else 0 }
 
@@ -195,6 +201,8 @@ inline fn Split.close_entry(self, query: Query, is_whole: Bool) -> u64? {
   // The fixed count lets it be unrolled.
   var close = [u64(0); row_size]
   for nth in 0..max_keys {
+    invariant nth < @key_count
+
     row = @entries.rows[@all_keys[nth].of(query.bits)]
     spin = @spins[nth]
     for k in 0..row_size {

@@ -112,3 +112,28 @@ proof fn lowest_bit(flip: u32) {
   claim rest.count_ones() == max(0, flip.count_ones() - 1)
   claim (rest == 0) == (rest.count_ones() == 0)
 }
+
+// Whether the part of a ring that a key takes has only that key's bits.
+fn is_narrow(all: [u32], size: KeySize, ring: Int) -> Bool {
+  require 0 <= ring <= max_ring
+
+  end = ring_start(ring) + ring_size(size, ring)
+  ring_start(ring) <= end <= all.size and every at in ring_start(ring)..end { all[at] >> size == 0 }
+}
+
+fn are_all_narrow(all: [u32]) -> Bool {
+  every size in 0..32 {
+    every ring in 0..max_ring + 1 { is_narrow(all, size, ring) }
+  }
+}
+
+proof fn ring_is_narrow(size: KeySize, ring: Int) {
+  require 0 <= ring <= max_ring
+
+  spec end = ring_start(ring) + ring_size(size, ring)
+  claim ring_start(ring) <= end <= flips.size
+    and every at in ring_start(ring)..end { flips[at] >> size == 0 }
+
+  prove are_all_narrow(flips)
+  prove is_narrow(flips, size, ring)
+}

@@ -29,6 +29,7 @@ proof fn run_is_sound(key: Key, start: Shift, bits: KeySize, nth: Int) {
   require key.mask == (u32(1) << bits) - 1, key.table == nth << bits
   require key.owned == ((u64(1) << key.size) - 1) << start
   claim key.is_sound() and is_run(key, start)
+  claim key.mask | key.table < (nth + 1) << bits by { cases bits }
 
   run = ((u64(1) <<% key.size) -% 1) <<% key.low
   prove key.owned == ((u64(1) <<% key.size) -% 1) <<% start

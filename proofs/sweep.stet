@@ -151,3 +151,58 @@ proof fn put_off<T: Tables>(
 
   prove after[count] % max_keys == nth and after[count] / max_keys == link
 }
+
+// The rest shows that a sweep reads only rows that are there.
+
+spec fn are_changes<T: Tables>(tables: T, nth: Int, changes: [u32]) -> Bool {
+  0 <= nth < tables.keys().size and every flip in changes { flip >> tables.keys()[nth].size == 0 }
+}
+
+spec fn has_real_rows<T: Tables>(tables: T, rows: [u64; 64], count: Int) -> Bool {
+  0 <= count <= 64 and every i in 0..count {
+    rows[i] / max_keys < min(tables.buckets().rows.size, 1 << 32)
+  }
+}
+
+proof fn change_stays_in_table(key: Key, query: Query, guess: u32, flip: u32) {
+  require key.is_sound(), guess & ~key.unknown(query) == 0, flip >> key.size == 0
+  claim key.of(query.bits) ^ guess ^ (flip <<% key.low) <= key.mask | key.table
+
+  unfold key.is_sound()
+  run = ((u64(1) <<% key.size) -% 1) <<% key.low
+  shifted_parts(0, 0, query.visible, key.owned, key.shift)
+  prove key.unknown(query) & ~key.mask == 0
+  prove u64(flip <<% key.low) & ~run == 0 by { cases key.low }
+  parts_stay_inside(
+    key.of(query.bits),
+    guess,
+    flip <<% key.low,
+    key.unknown(query),
+    run,
+    key.mask,
+    key.table,
+  )
+}
+
+proof fn parts_stay_inside(
+  own: u32,
+  guess: u32,
+  flip: u32,
+  unknown: u32,
+  run: u64,
+  mask: u32,
+  table: u32,
+) {
+  require own & ~(mask | table) == 0, guess & ~unknown == 0, unknown & ~mask == 0
+  require u64(flip) & ~run == 0, run & ~u64(mask) == 0
+  claim own ^ guess ^ flip <= mask | table
+}
+
+proof fn first_rings_are_changes<T: Tables>(tables: T, nth: Int, second_ring: Int, changes: [u32]) {
+  require 0 <= nth < tables.keys().size, 0 <= second_ring <= 1
+  require changes == flips[..1 + second_ring * tables.keys()[nth].size]
+  claim are_changes(tables, nth, changes)
+
+  ring_is_narrow(tables.keys()[nth].size, 0)
+  ring_is_narrow(tables.keys()[nth].size, 1)
+}
