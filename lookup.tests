@@ -38,7 +38,7 @@ test "a form is found exactly when one is close enough, as the index grows" (
 test "a limit only comes down if no form can be just that far" {
   grid = Grid { side: 3 }
   var lookup = Lookup.new(grid, 1)
-  for pattern in each<List<u64>>([0b11], [0b1011], [0b11, 0b1011]) { lookup.push(pattern) }
+  for pattern in each<List<u64>>([0b11], [0b100_0011], [0b11, 0b100_0011]) { lookup.push(pattern) }
   query = Query { bits: each(0, 1), visible: ~u64(each(0, 1)), max_wrong: each(0..6) }
   for pattern in lookup.patterns {
     expect lookup.tightened(query).accepts(pattern) == query.accepts(pattern)

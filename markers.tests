@@ -31,6 +31,10 @@ test "a pattern has to fit the grid, and differ from its own forms" {
 test "an unfit pattern is named in the message" {
   unfit = UnfitPattern { pattern: 0x1b, flaw: :too_close(4) }
   expect "{unfit}" == "pattern 0x1b is too much like marker 4"
+  expect "{UnfitPattern { ..unfit, flaw: :outside_grid }}"
+    == "pattern 0x1b has a square outside the grid"
+  expect "{UnfitPattern { ..unfit, flaw: :too_symmetric }}"
+    == "pattern 0x1b is too much like its own turned or mirrored form"
 }
 
 test "a pattern is added exactly when all the forms stay apart" (side: Side, seed: u64) {

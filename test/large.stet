@@ -115,6 +115,20 @@ fn check_outgrowing(distance: Distance) {
   }
 }
 
+// Offers every pattern at distance 1, which gives the fullest tables that a grid can have. Those
+// that are kept have to stand for each pattern with no symmetry.
+fn check_filling(side: Side) {
+  var dictionary = Dictionary.new(side, 1), lopsided = 0
+  grid = dictionary.grid
+  for pattern in 0..=grid.all_squares() {
+    if not grid.forms(pattern)[1..].has(pattern) { lopsided += 1 }
+    _ = dictionary.add(pattern) catch _ { continue }
+  }
+
+  if dictionary.size() * 8 != lopsided { panic("{dictionary.size()} markers filled the grid") }
+  check_samples(dictionary, dictionary.patterns().flat_map(pattern => copy grid.forms(pattern)[..]))
+}
+
 // The checksums are of what the first, plain search grew with the default seed and effort.
 fn check_repeats(side: Side, distance: Distance, size: Size, expected: u64) {
   var dictionary = Dictionary.new(side, distance), checksum: u64 = 0
@@ -132,7 +146,10 @@ fn main() {
   check(side: 8, distance: 15, size: 20_000)
   check(side: 8, distance: 16, size: 12_000)
   check(side: 8, distance: 20, size: 4_000)
+  check(side: 8, distance: 28, size: 17)
   check_outgrowing(distance: 10)
+  check_filling(side: 3)
+  check_filling(side: 4)
 
   check_repeats(side: 6, distance: 12, size: 150, expected: 0xa779_eb68_5440_42a5)
   check_repeats(side: 6, distance: 10, size: 1_500, expected: 0x26a4_c573_bd83_8a79)
