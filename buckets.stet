@@ -31,6 +31,7 @@ pub inline fn Buckets.file(edit self, bucket: u32, entry: u64) {
 
   var at = bucket
   while @links[at] != 0 {
+    // An entry that's filed in the last row can be found from the first.
     invariant leads_to(@links, bucket, at)
 
     proof leads_further(@links, bucket, at)
@@ -46,7 +47,6 @@ pub inline fn Buckets.file(edit self, bucket: u32, entry: u64) {
     @links.push(0)
   }
 
-  prove @has(at, entry)
   proof growing_loses_nothing(old self, self)
   proof has_from_earlier_row(old self, self, bucket, at, entry)
 }

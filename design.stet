@@ -14,10 +14,6 @@ import ./lookup { Lookup }
 pub fn is_lopsided(grid: Grid, distance: Int, pattern: u64) -> Bool {
   claim result == grid.is_lopsided(distance, pattern)
 
-  prove if grid.holds(pattern) {
-    every nth in 0..form_count { grid.form(pattern, nth) == grid.forms(pattern)[nth] }
-  }
-
   grid.forms(pattern)[1..].all(form => difference(form, pattern) >= distance)
 }
 

@@ -154,7 +154,6 @@ pub inline fn Folded.push(edit self, pattern: u64) {
     invariant every done in 0..turns { is_filed(@entries, old @words.size, word, done) }
 
     form = turned(word, turns)
-    proof unfold entry_of(old @words.size, word, turns)
     @entries.file(bucket_of(u16.wrap(form)), (form & word_bits) | u64(@words.size * 4 + turns))
   }
 }

@@ -180,7 +180,7 @@ pub spec fn Grid.fits(self, distance: Int, patterns: [u64], pattern: u64) -> Boo
 
 // Every claim about what's outside the grid rests on this.
 pub proof fn holds_just_its_squares(grid: Grid, squares: u64) {
-  claim grid.holds(squares) == (squares < 1 << (grid.side * grid.side)) by { cases grid.side }
+  claim grid.holds(squares) == (squares < 1 << (grid.side * grid.side))
 }
 
 // The claims above are written in these terms, which go square by square.

@@ -63,8 +63,6 @@ fn Index.of(grid: Grid, distance: Int, patterns: [u64]) -> Index {
   }
 
   for id, pattern in patterns {
-    invariant index.stands_for(grid, distance, patterns[..id])
-
     index.file(grid, pattern, proof_only(distance), proof_only(patterns[..id]))
   }
 

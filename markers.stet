@@ -93,11 +93,9 @@ pub fn Dictionary.of(side: Side, distance: Distance, patterns: [u64]) -> Diction
 
   var dictionary = Dictionary.new(side, distance)
   for id, pattern in patterns {
-    invariant dictionary.grid == grid and dictionary.distance == distance
     invariant dictionary.patterns() == patterns[..id]
 
     proof geometry.first_patterns_are_apart(grid, distance, patterns, id + 1)
-    prove patterns[..id + 1] == patterns[..id] + [pattern]
     _ = dictionary.add(pattern)
   }
 

@@ -51,17 +51,11 @@ pub inline fn Query.scan(self, words: [u64]) -> Found? {
       invariant every i in 0..row * row_size { least[i % row_size] <= @wrong_bits(block[i]) }
 
       for k in 0..row_size {
-        invariant every i in 0..row * row_size + k { least[i % row_size] <= @wrong_bits(block[i]) }
-
         least[k] = min(least[k], u64(@wrong_bits(block[row * row_size + k])))
       }
     }
 
     if lanes_where(k => least[k] <= u64(@max_wrong)) != 0 { break }
-    prove every k in 0..row_size { least[k] > @max_wrong }
-    prove every i in start..start + 8 * row_size {
-      block[i - start] == words[i] and not @accepts(words[i])
-    }
 
     start += 8 * row_size
   }

@@ -157,8 +157,6 @@ pub inline fn find<T: Tables>(tables: T, query: Query) -> Found? {
   var rest = by_hidden_bits(tables.keys(), query.visible, proof_only(wrong))
   var rings = query.max_wrong + 1, overflow = Overflow {}
   while rings > 0 {
-    invariant has_real_rows(tables, overflow.rows, overflow.count)
-
     // The keys that are left have enough rings, and the word can't be beyond them all.
     invariant rings <= 2 * rest.count_ones() and names_keys(rest, tables.keys().size)
     invariant sought(tables, query) < 0
@@ -192,14 +190,12 @@ inline fn by_hidden_bits(keys: [Key], visible: u64, wrong: ProofOnly<u64>) -> u6
   claim weight(keys, wrong, result, 64) <= wrong.count_ones()
 
   var all: u64 = 0
-  proof no_keys(keys, wrong, 64)
   for nth, key in keys {
-    invariant names_keys(all & 0xffff_ffff, nth)
     invariant 4 * (nth - (all & 0xffff_ffff).count_ones()) <= shares(keys, nth, ~visible)
     invariant weight(keys, wrong, all & 0xffff_ffff, 64) <= shares(keys, nth, wrong)
 
     hidden = (key.owned & ~visible).count_ones()
-    prove hidden == key.share(~visible) by { unfold key.share(~visible) }
+    prove hidden == key.share(~visible)
     proof adding_a_key(keys, wrong, all, nth, min(4, hidden))
     all |= u64(1) << (8 * min(4, hidden) + nth)
   }
@@ -229,10 +225,8 @@ pub inline fn find_far<T: Tables>(tables: T, query: Query) -> Found? {
     invariant if is_there { ring <= best_ring }
     invariant overflow.count == 0
 
-    prove ring <= max_ring by { cases key_count }
     limit = query.max_wrong - if tables.omits_keys() { ring } else { 0 }
     for nth in 0..min(key_count, query.max_wrong + 1 - ring * key_count) {
-      invariant has_real_rows(tables, overflow.rows, overflow.count)
       invariant if is_there and ring == best_ring and best < nth {
         is_due(tables, query, limit, overflow)
       }
@@ -276,14 +270,11 @@ inline fn sweep_in_parts<T: Tables>(
 
   var rest = changes
   while not rest.is_empty() {
-    invariant are_changes(tables, nth, rest)
-      and has_real_rows(tables, overflow.rows, overflow.count)
     invariant if was_due or covers(tables, query, limit, nth, changes) {
       is_due(tables, query, limit, overflow) or covers(tables, query, limit, nth, rest)
     }
 
     count = min(32, rest.size)
-    prove rest == rest[..count] + rest[count..]
     if sweep(tables, query, nth, rest[..count], limit, edit overflow) is some(found) {
       return found
     }
@@ -531,13 +522,13 @@ inline fn drain<T: Tables>(
   }
 
   for i, first in overflow.rows[..overflow.count] {
+    // Had an earlier row led to the word, this would have returned.
     invariant not has_lead(tables, query, limit, overflow.rows, i)
 
     nth = Int(first % max_keys)
     view = tables.view(nth, query)
     var at = u32(first / max_keys)
     loop {
-      invariant at < tables.buckets().rows.size
       invariant if is_lead(tables, query, limit, nth, first / max_keys) {
         is_lead(tables, query, limit, nth, at)
       }

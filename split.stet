@@ -68,6 +68,8 @@ pub fn Split.new(width: Int, distance: Int, size: Size) -> Split {
     }
 
     invariant every i in 0..nth { all_keys[i].mask | all_keys[i].table < key_count << bits }
+
+    // Each key starts where the earlier ones have ended, so no wrong bit counts under two.
     invariant every j in 0..nth {
       every i in 0..j { all_keys[i].owned & all_keys[j].owned == 0 }
     }
@@ -131,7 +133,6 @@ pub inline fn Split.push(edit self, word: u64) {
   @words.push(word)
   position = u64(@words.size) << @position_shift
   for nth in 0..@key_count {
-    invariant @entries.has_all_of(old @entries) and @entries.rows.size >= old @entries.rows.size
     invariant every i in 0..nth {
       @entries.has(
         @all_keys[i].of(word),
@@ -139,7 +140,6 @@ pub inline fn Split.push(edit self, word: u64) {
       )
     }
 
-    proof unfold entry_of(old @words.size, word, @spins[nth], @position_shift)
     @entries.file(@all_keys[nth].of(word), position | (word.rotate_left(@spins[nth]) & @word_bits))
   }
 }

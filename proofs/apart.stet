@@ -9,8 +9,6 @@ pub proof fn one_more_pattern(grid: Grid, distance: Int, patterns: [u64], patter
   claim grid.are_apart(distance, all) == grid.fits(distance, patterns, pattern)
 
   size = patterns.size * form_count
-  unfold grid.are_apart(distance, patterns)
-  unfold grid.are_apart(distance, all)
   prove every at in 0..size { grid.form_at(all, at) == grid.form_at(patterns, at) }
   if grid.fits(distance, patterns, pattern) {
     prove every i in 0..size + form_count {
@@ -25,8 +23,6 @@ pub proof fn one_more_pattern(grid: Grid, distance: Int, patterns: [u64], patter
   }
 
   if grid.are_apart(distance, all) {
-    prove all[patterns.size] == pattern
-    forms_fit(grid, pattern)
     prove grid.form_at(all, size) == pattern
     prove every nth in 1..form_count {
       difference(grid.form(pattern, nth), pattern) >= distance
@@ -57,7 +53,6 @@ proof fn new_form_is_apart(
   id = i / form_count
   nth = combined(i % form_count, undoing(j % form_count))
   undo_second_form(grid, all[id], pattern, i % form_count, j % form_count)
-  prove grid.form_at(all, j) == grid.form(pattern, j % form_count)
   if id < patterns.size {
     prove grid.form_at(patterns, id * form_count + nth) == grid.form(all[id], nth)
   }
@@ -72,12 +67,10 @@ proof fn undo_second_form(grid: Grid, a: u64, b: u64, i: Int, j: Int) {
   require grid.holds(a), grid.holds(b), 0 <= i < form_count, 0 <= j < form_count
 
   spec nth = combined(i, undoing(j))
-  claim 0 <= nth < form_count and (nth == 0) == (i == j) by { cases i, j }
+  claim 0 <= nth < form_count and (nth == 0) == (i == j)
   claim difference(grid.form(a, i), grid.form(b, j)) == difference(grid.form(a, nth), b)
 
-  prove combined(j, undoing(j)) == 0 by { cases j }
-  forms_fit(grid, a)
-  forms_fit(grid, b)
+  prove combined(j, undoing(j)) == 0
   form_of_form(grid, a, i, undoing(j))
   form_of_form(grid, b, j, undoing(j))
   forms_keep_differences(grid, grid.form(a, i), grid.form(b, j), undoing(j))
@@ -87,8 +80,6 @@ pub proof fn first_patterns_are_apart(grid: Grid, distance: Int, patterns: [u64]
   require 0 <= count <= patterns.size
   claim if grid.are_apart(distance, patterns) { grid.are_apart(distance, patterns[..count]) }
 
-  unfold grid.are_apart(distance, patterns)
-  unfold grid.are_apart(distance, patterns[..count])
   prove every at in 0..count * form_count {
     grid.form_at(patterns[..count], at) == grid.form_at(patterns, at)
   }

@@ -7,14 +7,11 @@ pub proof fn count_splits(bits: u64, mask: u64) {
 pub proof fn counts_add_up(bits: u64, a: u64, b: u64) {
   require a & b == 0
   claim (bits & (a | b)).count_ones() == (bits & a).count_ones() + (bits & b).count_ones()
-
-  count_splits(bits & (a | b), a)
-  prove bits & (a | b) & a == bits & a and bits & (a | b) & ~a == bits & b
 }
 
 pub proof fn shift_keeps_count(bits: u64, places: Int) {
   require 0 <= places < 64, (bits >> places) <<% places == bits
-  claim (bits >> places).count_ones() == bits.count_ones() by { cases places }
+  claim (bits >> places).count_ones() == bits.count_ones()
 }
 
 proof fn rotation_keeps_count(bits: u64, places: Int) {
@@ -37,8 +34,6 @@ proof fn rotation_goes_bit_by_bit(a: u64, b: u64, places: Int) {
   require 0 <= places < 64
   claim (a ^ b).rotate_left(places) == a.rotate_left(places) ^ b.rotate_left(places)
   claim (a & b).rotate_left(places) == a.rotate_left(places) & b.rotate_left(places)
-
-  cases places
 }
 
 pub proof fn omitted_bits_are_not_counted(bits: u64, omitted: u64, places: Int, kept: u64) {
@@ -47,12 +42,8 @@ pub proof fn omitted_bits_are_not_counted(bits: u64, omitted: u64, places: Int, 
     <= bits.count_ones() - (bits & omitted).count_ones()
 
   rest = bits & ~omitted
-  count_splits(bits, omitted)
   rotation_keeps_count(rest, places)
   count_splits(rest.rotate_left(places), kept)
-  prove bits == rest ^ (bits & omitted)
-  rotation_goes_bit_by_bit(rest, bits & omitted, places)
-  rotation_goes_bit_by_bit(bits, omitted, places)
   mask_drops_part(
     bits.rotate_left(places),
     rest.rotate_left(places),

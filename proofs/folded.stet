@@ -34,10 +34,6 @@ proof fn places_are_right(squares: u64) {
       | place_of_row(squares, 5)
       | place_of_row(squares, 6)
       | place_of_row(squares, 7)
-
-  prove every row in 0..8 {
-    place_of_row(squares, row) == quartered(squares & (u64(0xff) <<% (8 * row)))
-  }
 }
 
 // A word's nth form, in the order of Grid.forms.
@@ -55,7 +51,6 @@ proof fn form_by_quarters(pattern: u64, nth: Int) {
 
   decreases nth
 
-  grid.forms_fit(full, pattern)
   grid.forms_by_moves(full, pattern)
   moves_by_quarters(pattern)
   if nth % 4 != 0 {
@@ -76,9 +71,7 @@ proof fn moves_by_quarters(squares: u64) {
 }
 
 pub proof fn arranging_keeps_answers(query: Query) {
-  claim (~quartered(query.visible)).count_ones() == (~query.visible).count_ones() by {
-    arranging_keeps_counts(query, 0)
-  }
+  claim (~quartered(query.visible)).count_ones() == (~query.visible).count_ones()
 
   claim every squares: u64 {
     arranged(query).wrong_bits(quartered(squares)) == query.wrong_bits(squares)
@@ -95,7 +88,6 @@ proof fn arranging_keeps_counts(query: Query, squares: u64) {
   prove (quartered(squares) ^ quartered(query.bits)) & quartered(query.visible) == quartered(wrong)
   prove ~quartered(query.visible) == quartered(~query.visible)
   quarters_keep_counts(wrong)
-  quarters_keep_counts(~query.visible)
 }
 
 pub proof fn quarters_keep_counts(squares: u64) {
@@ -147,11 +139,9 @@ proof fn entry_passes(tables: Folded, nth_key: Int, id: Int, nth: Int, query: Qu
     <= query.wrong_bits(form) - key.share(query.wrong_places(form))
 
   (word, turns) = (tables.words[id], entry_turns(nth, nth_key))
-  prove is_filed(tables.entries, id, word, turns)
   entry_has_parts(id, word, turns)
   form_shares_bucket(word, nth, nth_key)
   entry_seems_close(entry, word, nth, nth_key, query)
-  prove Int(entry & ~word_bits) / 4 - 1 == id
   prove if nth < 4 {
     (Int(entry & ~word_bits) + nth_key) & 3 == nth
   } else {
@@ -163,8 +153,6 @@ proof fn entry_has_parts(id: Int, word: u64, turns: Int) {
   require 0 <= id < capacity, 0 <= turns < 4
   claim entry_of(id, word, turns) & ~word_bits == (id + 1) * 4 + turns
   claim entry_of(id, word, turns) & word_bits == turned(word, turns) & word_bits
-
-  unfold entry_of(id, word, turns)
 }
 
 proof fn form_shares_bucket(word: u64, nth: Int, nth_key: Int) {
@@ -174,7 +162,7 @@ proof fn form_shares_bucket(word: u64, nth: Int, nth_key: Int) {
   spec filed = u16.wrap(turned(word, entry_turns(nth, nth_key)))
   claim key < 1 << 16 and bucket_of(key) == bucket_of(filed)
 
-  prove key == if nth < 4 { filed } else { u16.wrap(reflected(filed)) } by { cases nth, nth_key }
+  prove key == if nth < 4 { filed } else { u16.wrap(reflected(filed)) }
   reflection_shares_bucket(filed)
 }
 
@@ -200,11 +188,9 @@ proof fn entry_seems_close(entry: u64, word: u64, nth: Int, nth_key: Int, query:
   unfold quarter_keys[nth_key].share(wrong)
   entry_is_turned_form(word, nth, nth_key)
   if nth < 4 {
-    prove owned.rotate_left(16 * (-nth_key & 3)) & word_bits == 0 by { cases nth_key }
     bits.omitted_bits_are_not_counted(wrong, owned, 16 * (-nth_key & 3), word_bits)
     bits.rotated_parts(entry, form, query.bits, query.visible, 16 * (-nth_key & 3), word_bits)
   } else {
-    prove reflected(owned).rotate_left(16 * nth_key) & word_bits == 0 by { cases nth_key }
     bits.omitted_bits_are_not_counted(reflected(wrong), reflected(owned), 16 * nth_key, word_bits)
     bits.rotated_parts(
       entry,
@@ -218,7 +204,6 @@ proof fn entry_seems_close(entry: u64, word: u64, nth: Int, nth_key: Int, query:
     reflection_goes_bit_by_bit(form ^ query.bits, query.visible)
     reflection_goes_bit_by_bit(wrong, owned)
     reflection_keeps_count(wrong)
-    reflection_keeps_count(wrong & owned)
   }
 }
 
@@ -228,8 +213,6 @@ proof fn entry_is_turned_form(word: u64, nth: Int, nth_key: Int) {
   spec form = form_of(word, nth)
   claim turned(word, entry_turns(nth, nth_key))
     == if nth < 4 { turned(form, -nth_key) } else { turned(reflected(form), nth_key) }
-
-  cases nth, nth_key
 }
 
 proof fn reflection_goes_bit_by_bit(a: u64, b: u64) {

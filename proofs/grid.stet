@@ -17,28 +17,24 @@ pub spec fn Grid.mirrored(self, squares: u64) -> u64 {
 
 proof fn moves_undo_each_other(grid: Grid, squares: u64) {
   require grid.holds(squares)
-  claim grid.holds(grid.turned(squares)) by { cases grid.side }
-  claim grid.holds(grid.mirrored(squares)) by { cases grid.side }
-  claim grid.turned(grid.turned(grid.turned(grid.turned(squares)))) == squares by {
-    cases grid.side
-  }
+  claim grid.holds(grid.turned(squares))
+  claim grid.holds(grid.mirrored(squares))
+  claim grid.turned(grid.turned(grid.turned(grid.turned(squares)))) == squares
 
-  claim grid.mirrored(grid.mirrored(squares)) == squares by { cases grid.side }
+  claim grid.mirrored(grid.mirrored(squares)) == squares
   claim grid.mirrored(grid.turned(squares))
-      == grid.turned(grid.turned(grid.turned(grid.mirrored(squares)))) by {
-    cases grid.side
-  }
+    == grid.turned(grid.turned(grid.turned(grid.mirrored(squares))))
 }
 
 proof fn moves_keep_counts(grid: Grid, squares: u64) {
   require grid.holds(squares)
   claim grid.turned(squares).count_ones() == squares.count_ones() by { cases grid.side }
-  claim grid.mirrored(squares).count_ones() == squares.count_ones() by { cases grid.side }
+  claim grid.mirrored(squares).count_ones() == squares.count_ones()
 }
 
 proof fn moves_go_square_by_square(grid: Grid, a: u64, b: u64) {
-  claim grid.turned(a ^ b) == grid.turned(a) ^ grid.turned(b) by { cases grid.side }
-  claim grid.mirrored(a ^ b) == grid.mirrored(a) ^ grid.mirrored(b) by { cases grid.side }
+  claim grid.turned(a ^ b) == grid.turned(a) ^ grid.turned(b)
+  claim grid.mirrored(a ^ b) == grid.mirrored(a) ^ grid.mirrored(b)
 }
 
 proof fn squares_decide_moves(grid: Grid, before: u64, after: u64) {
@@ -54,8 +50,8 @@ proof fn squares_decide_moves(grid: Grid, before: u64, after: u64) {
 
 proof fn moves_are_true(grid: Grid, squares: u64) {
   require grid.holds(squares)
-  claim is_quarter_turn(grid.side, squares, grid.turned(squares)) by { cases grid.side }
-  claim is_mirror_image(grid.side, squares, grid.mirrored(squares)) by { cases grid.side }
+  claim is_quarter_turn(grid.side, squares, grid.turned(squares))
+  claim is_mirror_image(grid.side, squares, grid.mirrored(squares))
 }
 
 proof fn same_squares(grid: Grid, a: u64, b: u64) {
@@ -68,11 +64,7 @@ proof fn same_squares(grid: Grid, a: u64, b: u64) {
 
   claim a == b
 
-  prove every bit in 0..64 { has_bit(a, bit) == has_bit(b, bit) } by {
-    cases grid.side
-    prove is_dark(grid.side, a, bit / grid.side, bit % grid.side) == has_bit(a, bit)
-    prove is_dark(grid.side, b, bit / grid.side, bit % grid.side) == has_bit(b, bit)
-  }
+  prove every bit in 0..64 { has_bit(a, bit) == has_bit(b, bit) }
 }
 
 pub proof fn forms_fit(grid: Grid, pattern: u64) {
@@ -89,7 +81,6 @@ pub proof fn forms_by_moves(grid: Grid, pattern: u64) {
   }
 
   forms = grid.forms(pattern)
-  prove every nth in 0..form_count { grid.form(pattern, nth) == forms[nth] }
   squares_decide_moves(grid, pattern, forms[4])
   prove every nth in 1..form_count { nth == 4 or forms[nth] == grid.turned(forms[nth - 1]) } by {
     squares_decide_moves(grid, forms[nth - 1], forms[nth])
@@ -110,8 +101,6 @@ proof fn form_of_form(grid: Grid, pattern: u64, first: Int, second: Int) {
   claim grid.form(grid.form(pattern, first), second) == grid.form(pattern, combined(first, second))
   decreases second
 
-  forms_fit(grid, pattern)
-  forms_by_moves(grid, pattern)
   forms_fit(grid, grid.form(pattern, first))
   forms_by_moves(grid, grid.form(pattern, first))
   if second == 4 {
@@ -126,9 +115,7 @@ proof fn form_of_form(grid: Grid, pattern: u64, first: Int, second: Int) {
 
 proof fn turn_of_form(grid: Grid, pattern: u64, nth: Int) {
   require grid.holds(pattern), 0 <= nth < form_count
-  claim grid.turned(grid.form(pattern, nth)) == grid.form(pattern, combined(nth, 1)) by {
-    cases nth
-  }
+  claim grid.turned(grid.form(pattern, nth)) == grid.form(pattern, combined(nth, 1))
 
   forms_fit(grid, pattern)
   forms_by_moves(grid, pattern)

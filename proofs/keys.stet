@@ -25,7 +25,6 @@ proof fn shares_fit(keys: [Key], squares: u64) {
   claim shares(keys, keys.size, squares) <= squares.count_ones()
 
   shares_add_up(keys, keys.size, squares)
-  bits.count_splits(squares, owned_by(keys, keys.size))
 }
 
 proof fn shares_add_up(keys: [Key], count: Int, squares: u64) {
@@ -37,7 +36,6 @@ proof fn shares_add_up(keys: [Key], count: Int, squares: u64) {
     shares_add_up(keys, count - 1, squares)
     later_key_is_apart(keys, count - 1, count - 1)
     bits.counts_add_up(squares, owned_by(keys, count - 1), keys[count - 1].owned)
-    unfold keys[count - 1].share(squares)
   }
 }
 
@@ -46,10 +44,7 @@ proof fn later_key_is_apart(keys: [Key], count: Int, nth: Int) {
   claim owned_by(keys, count) & keys[nth].owned == 0
   decreases count
 
-  if count > 0 {
-    later_key_is_apart(keys, count - 1, nth)
-    prove keys[count - 1].owned & keys[nth].owned == 0
-  }
+  if count > 0 { later_key_is_apart(keys, count - 1, nth) }
 }
 
 // The bits of a key that a query doesn't give.
@@ -76,16 +71,8 @@ proof fn sweep_reaches(key: Key, query: Query, word: u64) {
   claim key.of(word)
     == key.of(query.bits) ^ key.guess(query, word) ^ (key.flip(query, word) <<% key.low)
 
-  unfold key.is_sound()
-  unfold key.guess(query, word)
-  unfold key.flip(query, word)
   differing = u32.wrap((word ^ query.bits) >> key.shift)
-  known = u32.wrap((key.owned & query.visible) >> key.shift)
-  wrong = (query.wrong_places(word) & key.owned) >> key.shift
   shifted_parts(word, query.bits, query.visible, key.owned, key.shift)
-  part_of_run(wrong, key.size, key.low)
-  prove key.flip(query, word) <<% key.low == differing & known
-  prove known & ~key.mask == 0
   prove key.of(word) == key.of(query.bits) ^ (differing & key.mask)
 }
 
@@ -94,9 +81,6 @@ proof fn flip_has_wrong_bits(key: Key, query: Query, word: u64) {
   claim key.flip(query, word).count_ones() == key.share(query.wrong_places(word))
   claim key.flip(query, word) >> key.size == 0
 
-  unfold key.is_sound()
-  unfold key.flip(query, word)
-  unfold key.share(query.wrong_places(word))
   wrong = query.wrong_places(word) & key.owned
   shifted_parts(word, query.bits, query.visible, key.owned, key.shift)
   part_of_run(wrong >> key.shift, key.size, key.low)
@@ -108,7 +92,6 @@ proof fn shifts_keep_count(wrong: u64, shift: Shift, low: KeySize, flip: u32) {
   require ((wrong >> shift) >> low) <<% low == wrong >> shift, u64(flip) == (wrong >> shift) >> low
   claim flip.count_ones() == wrong.count_ones()
 
-  bits.shift_keeps_count(wrong, shift)
   bits.shift_keeps_count(wrong >> shift, low)
   bits.widening_keeps_count(flip)
 }
@@ -121,8 +104,6 @@ proof fn shifted_parts(word: u64, sample: u64, visible: u64, owned: u64, shift: 
   claim wrong >> shift == ((word ^ sample) >> shift) & ((owned & visible) >> shift)
   claim (owned & visible) >> shift == (owned >> shift) & (visible >> shift)
   claim (word ^ sample) >> shift == (word >> shift) ^ (sample >> shift)
-
-  cases shift
 }
 
 proof fn part_of_run(part: u64, size: KeySize, low: KeySize) {
@@ -131,8 +112,6 @@ proof fn part_of_run(part: u64, size: KeySize, low: KeySize) {
   claim u64(u32.wrap(part >> low)) == part >> low
   claim u32.wrap(part >> low) <<% low == u32.wrap(part)
   claim u32.wrap(part >> low) >> size == 0
-
-  cases low
 }
 
 // Counting up through the subsets of `unknown` passes over none.

@@ -29,6 +29,5 @@ proof fn forms_have_known_parities(lookup: Lookup) {
     pattern = lookup.patterns[at / form_count]
     grid.forms_keep_differences(lookup.grid, pattern, pattern, at % form_count)
     folded.quarters_keep_counts(lookup.form(at))
-    prove has_parity(lookup.parities, pattern)
   }
 }

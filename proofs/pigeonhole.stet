@@ -23,15 +23,6 @@ spec fn weight(keys: [Key], wrong: u64, mask: u64, end: Int) -> Int {
     + if has_bit(mask, end - 1) and nth < keys.size { keys[nth].share(wrong) } else { 0 }
 }
 
-proof fn no_keys(keys: [Key], wrong: u64, end: Int) {
-  claim weight(keys, wrong, 0, end) == 0 and names_keys(0, 0)
-  decreases max(end, 0)
-
-  unfold names_keys(0, 0)
-  unfold weight(keys, wrong, 0, end)
-  if end > 0 { no_keys(keys, wrong, end - 1) }
-}
-
 spec fn has_one_more(more: u64, fewer: u64, bit: Int) -> Bool {
   0 <= bit < 64
     and not has_bit(fewer, bit)
@@ -44,15 +35,13 @@ proof fn weight_of_one_more(keys: [Key], wrong: u64, more: u64, fewer: u64, bit:
     == weight(keys, wrong, fewer, end) + if bit < end { keys[bit % 8].share(wrong) } else { 0 }
   decreases end
 
-  unfold weight(keys, wrong, more, end)
-  unfold weight(keys, wrong, fewer, end)
   if end > 0 { weight_of_one_more(keys, wrong, more, fewer, bit, end - 1) }
 }
 
 proof fn setting_a_bit(mask: u64, bit: Int) {
   require 0 <= bit < 64, not has_bit(mask, bit)
   claim has_one_more(mask | (u64(1) << bit), mask, bit)
-  claim (mask | (u64(1) << bit)).count_ones() == mask.count_ones() + 1 by { cases bit }
+  claim (mask | (u64(1) << bit)).count_ones() == mask.count_ones() + 1
 }
 
 proof fn adding_a_key(keys: [Key], wrong: u64, all: u64, nth: Int, hidden: Int) {
@@ -66,7 +55,6 @@ proof fn adding_a_key(keys: [Key], wrong: u64, all: u64, nth: Int, hidden: Int) 
 
   bit = 8 * hidden + nth
   unfold names_keys(before, nth)
-  unfold names_keys(after, nth + 1)
   if hidden < 4 {
     prove after == before | (u64(1) << bit)
     setting_a_bit(before, bit)
@@ -89,7 +77,6 @@ proof fn taking_a_key(keys: [Key], wrong: u64, mask: u64) {
   prove bit < 64 and not has_bit(rest, bit) and mask == rest | (u64(1) << bit)
   setting_a_bit(rest, bit)
   unfold names_keys(mask, keys.size)
-  unfold names_keys(rest, keys.size)
   weight_of_one_more(keys, wrong, mask, rest, bit, 64)
 }
 

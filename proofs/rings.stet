@@ -98,11 +98,7 @@ proof fn flip_is_in_its_ring(flip: u32) {
   lowest_bit(third)
   prove third & (third -% 1) == 0
   (a, b, c) = (flip.trailing_zeros(), second.trailing_zeros(), third.trailing_zeros())
-  prove 0 <= a <= b <= c <= 32
-  prove three_bits(a, b, c) == flip by { unfold three_bits(a, b, c) }
-  prove are_all_listed(flips)
-  prove lists_up_to(flips, 33)
-  prove is_in_ring(flips, three_bits(a, b, c))
+  prove three_bits(a, b, c) == flip
 }
 
 proof fn lowest_bit(flip: u32) {
@@ -134,6 +130,5 @@ proof fn ring_is_narrow(size: KeySize, ring: Int) {
   claim ring_start(ring) <= end <= flips.size
     and every at in ring_start(ring)..end { flips[at] >> size == 0 }
 
-  prove are_all_narrow(flips)
   prove is_narrow(flips, size, ring)
 }

@@ -29,41 +29,24 @@ proof fn run_is_sound(key: Key, start: Shift, bits: KeySize, nth: Int) {
   require key.mask == (u32(1) << bits) - 1, key.table == nth << bits
   require key.owned == ((u64(1) << key.size) - 1) << start
   claim key.is_sound() and is_run(key, start)
-  claim key.mask | key.table < (nth + 1) << bits by { cases bits }
+  claim key.mask | key.table < (nth + 1) << bits
 
-  run = ((u64(1) <<% key.size) -% 1) <<% key.low
   prove key.owned == ((u64(1) <<% key.size) -% 1) <<% start
-  prove key.owned == run <<% key.shift and key.owned >> key.shift == run by { cases key.size }
-  prove run & ~u64(key.mask) == 0
-  prove key.mask & key.table == 0 by { cases bits }
-  unfold key.is_sound()
-  unfold is_run(key, start)
 }
 
 proof fn run_ends(key: Key, start: Shift, end: Int) {
   require is_run(key, start), start + key.size <= end
   claim ends_by(key, end)
-
-  unfold is_run(key, start)
-  unfold ends_by(key, end)
 }
 
 proof fn earlier_key_is_apart(earlier: Key, key: Key, start: Shift, end: Int) {
   require ends_by(earlier, start), is_run(key, start), start <= end
   claim earlier.owned & key.owned == 0 and ends_by(earlier, end)
-
-  unfold is_run(key, start)
-  unfold ends_by(earlier, start)
-  unfold ends_by(earlier, end)
 }
 
 proof fn run_is_omitted(key: Key, start: Shift, position_shift: Shift) {
   require is_run(key, start), start + key.size > 0, key.size + position_shift <= 64
   claim is_omitted(key, 64 - start - key.size, (u64(1) << position_shift) - 1)
-
-  unfold is_run(key, start)
-  unfold is_omitted(key, 64 - start - key.size, (u64(1) << position_shift) - 1)
-  cases key.size
 }
 
 spec fn entry_of(at: Int, word: u64, spin: Shift, position_shift: Shift) -> u64 {
@@ -104,8 +87,6 @@ proof fn entry_passes(tables: Split, nth: Int, at: Int, query: Query) {
   if tables.is_whole {
     bits.omitted_bits_are_not_counted(wrong, 0, spin, tables.word_bits)
   } else {
-    unfold is_omitted(key, spin, tables.word_bits)
-    unfold key.share(wrong)
     bits.omitted_bits_are_not_counted(wrong, key.owned, spin, tables.word_bits)
   }
 }
@@ -117,7 +98,4 @@ proof fn entry_has_parts(at: Int, word: u64, spin: Shift, position_shift: Shift)
   spec word_bits = (u64(1) << position_shift) - 1
   claim entry >> position_shift == at + 1
   claim entry & word_bits == word.rotate_left(spin) & word_bits
-
-  unfold entry_of(at, word, spin, position_shift)
-  cases position_shift
 }

@@ -100,10 +100,6 @@ proof fn bucket_is_lead<T: Tables>(tables: T, query: Query, limit: Int, nth: Int
 
   spec home = tables.bucket(tables.keys()[nth].of(sought_word(tables, query)))
   claim is_lead(tables, query, limit, nth, home)
-
-  at = sought(tables, query)
-  unfold stands_for_word(tables, nth, at, query, tables.entry(nth, at, query))
-  unfold is_lead(tables, query, limit, nth, home)
 }
 
 proof fn follow_lead<T: Tables>(tables: T, query: Query, limit: Int, nth: Int, row: Int) {
@@ -126,9 +122,7 @@ proof fn follow_lead<T: Tables>(tables: T, query: Query, limit: Int, nth: Int, r
     at = sought(tables, query)
     unfold is_lead(tables, query, limit, nth, row)
     unfold lane_of(tables, query, nth, row)
-    unfold stands_for_word(tables, nth, at, query, tables.entry(nth, at, query))
     unfold all.has(row, tables.entry(nth, at, query))
-    unfold is_lead(tables, query, limit, nth, all.links[row])
   }
 }
 
@@ -148,8 +142,6 @@ proof fn put_off<T: Tables>(
       or (link != 0 and is_lead(tables, query, limit, nth, link)) {
     has_lead(tables, query, limit, after, count + Int(link != 0))
   }
-
-  prove after[count] % max_keys == nth and after[count] / max_keys == link
 }
 
 // The rest shows that a sweep reads only rows that are there.
@@ -172,7 +164,6 @@ proof fn change_stays_in_table(key: Key, query: Query, guess: u32, flip: u32) {
   run = ((u64(1) <<% key.size) -% 1) <<% key.low
   shifted_parts(0, 0, query.visible, key.owned, key.shift)
   prove key.unknown(query) & ~key.mask == 0
-  prove u64(flip <<% key.low) & ~run == 0 by { cases key.low }
   parts_stay_inside(
     key.of(query.bits),
     guess,
@@ -203,6 +194,5 @@ proof fn first_rings_are_changes<T: Tables>(tables: T, nth: Int, second_ring: In
   require changes == flips[..1 + second_ring * tables.keys()[nth].size]
   claim are_changes(tables, nth, changes)
 
-  ring_is_narrow(tables.keys()[nth].size, 0)
   ring_is_narrow(tables.keys()[nth].size, 1)
 }
