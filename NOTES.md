@@ -24,4 +24,6 @@
 - A sample with a bit set beyond the grid is refused, in its dark squares or in its hidden ones.
 - At an even distance, grown markers have an even number of dark squares. Added ones needn't.
 - `grow_to` does nothing if the dictionary is already that large.
+- A sample with at least as many hidden squares as the distance is refused as too hidden, even if
+  it's of a reflection. A stray bit beyond the grid is reported first.
 - When an added pattern is too close to several markers, the failure names any one of them.

@@ -95,26 +95,45 @@ to 0.06 µs a sample.
 
 ## What's proved, and what's tested
 
-Proved:
-- Extending a dictionary never changes a marker's pattern or id, the grid, or the `distance` that it
-  states. A pattern that's refused changes nothing.
-- `grid.forms` and `grid.mirror` give a pattern's true rotations and mirror images, square by square.
-- No sample is within the limit of two forms that are `distance` apart.
-- An answer's `margin` is exactly what's left by the hidden squares and the `wrong` ones that it
-  reports. That it counts those rightly is only tested.
+Proved, for every dictionary and whichever tables it uses:
+- **A sample within the limit is identified,** with the right id and rotation, if it has no bit set
+  beyond the grid. No sample is within the limit of two forms.
+- **An answer is exact.** Its `id` is a marker's, `wrong` is the true count for that marker and
+  rotation, and `margin` is what's left of the limit.
+- **A reflection is never accepted,** whether it's clean with any number of squares hidden, or worn
+  within the limit.
+- **Each refusal is given just when it should be:** `:outside_grid` for a bit beyond the grid, or
+  else `:too_hidden` if `distance` or more squares are hidden, or else `:mirrored` if a mirror image
+  is within the limit, and `:unknown` if no form is.
+- `identify` never panics, and always ends.
+- **A dictionary keeps its distance,** between any two forms of its markers. For `grow_to`, that
+  rests on the check below.
+- `add` accepts a pattern just if it's on the grid and the distance would still be kept. It then gets
+  the next id. Otherwise nothing changes, and the flaw that's named is one that the pattern has.
+- `Dictionary.of` accepts a list on the same terms, and gives each pattern its position as its id. So
+  it never refuses what `patterns()` returned, given the same side and distance.
+- Extending a dictionary never changes a marker's pattern or id, the grid, or the `distance`. If
+  `grow_to` succeeds, the dictionary has the size that was asked for, unless it was already larger.
+- `grid.forms`, `grid.turn` and `grid.mirror` give a pattern's true rotations and mirror images,
+  square by square. Those are the forms that all of the above is about.
 
-Checked on every call: an answer is within the limit of the lookup's own copy of the form.
+Checked on every call: `grow_to` tests each pattern that its search proposes, with the proved
+lookup, before it keeps it. Nothing is proved about the walk that finds gaps in a crowded
+dictionary, so a bug there could cause a panic or a `NoRoom`, but not a bad marker.
+
+Where the proofs stop: those of `add`, `Dictionary.of` and `grow_to` are about calls that return or
+fail. That they don't panic while they build larger tables is only tested.
 
 Only tested:
-- That the lookup holds the markers' true forms, and so that an answer's `wrong` is exact for the
-  marker and rotation that it names.
-- That a sample within the limit is never given the wrong id or rotation, and that a reflection is
-  never accepted, whether it's clean with any number of squares hidden, or worn within the limit.
-- That the lookup tables miss nothing, that a dictionary really keeps its distance as it grows, and
-  that a sample within the limit is identified and not refused.
-- That a seed repeats its markers.
+- That `grow_to` finds markers when there's room, and that a seed repeats them.
+- That a failure of `Dictionary.of` names the right pattern and flaw.
+- `grid.square`, `grid.squares_where`, `grid.draw` and the wording of failures.
 
-The tests compare the package with a plain model that goes square by square, the tables with a look
-at every form, and the search for new markers with a plain version of it. test/large.stet checks
-every pair of markers, and a damaged sample of every form, in dictionaries of up to 20,000, and
-slow/outgrown.stet does so for 107,000.
+Speed and memory are only measured, by the programs in bench/.
+
+The claims are in markers.stet and proved.stet, and the lemmas in proofs/. The tests also compare the
+package with a plain model that goes square by square, the tables with a look at every form, and the
+search for new markers with a plain version of it. test/large.stet checks every pair of markers, and
+a damaged sample of every form, in dictionaries of up to 20,000. It also fills the two smallest
+grids, and checks samples on both sides of the change from folded tables to split ones, at 106,496
+markers. slow/outgrown.stet compares every pair in a dictionary that's past that.
