@@ -135,5 +135,5 @@ The claims are in markers.stet and proved.stet, and the lemmas in proofs/. The t
 package with a plain model that goes square by square, the tables with a look at every form, and the
 search for new markers with a plain version of it. test/large.stet checks every pair of markers, and
 a damaged sample of every form, in dictionaries of up to 20,000. It also fills the two smallest
-grids, and checks samples on both sides of the change from folded tables to split ones, at 106,496
-markers. slow/outgrown.stet compares every pair in a dictionary that's past that.
+grids. test/outgrowing.stet checks samples on both sides of the change from folded tables to split
+ones, at 106,496 markers, and slow/outgrown.stet compares every pair in a dictionary that's past it.

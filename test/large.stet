@@ -84,6 +84,12 @@ fn check_clashes(edit dictionary: Dictionary, forms: [u64]) {
   }
 }
 
+pub fn check_answers(edit dictionary: Dictionary, forms: [u64]) {
+  check_samples(dictionary, forms)
+  check_refusals(dictionary, forms)
+  check_clashes(edit dictionary, forms)
+}
+
 pub fn check(side: Side, distance: Distance, size: Size) {
   var dictionary = Dictionary.new(side, distance)
   dictionary.grow_to(size / 2)
@@ -96,23 +102,6 @@ pub fn check(side: Side, distance: Distance, size: Size) {
   check_samples(dictionary, forms)
   check_refusals(Dictionary.of(side, distance, dictionary.patterns()), forms)
   check_clashes(edit dictionary, forms)
-}
-
-// The folded tables are full at 106,496 markers, and the next one moves them all to split tables.
-// Comparing every pair at this size is left to slow/outgrown.stet.
-fn check_outgrowing(distance: Distance) {
-  var dictionary = Dictionary.new(8, distance), forms = List<u64>()
-  for size in [106_496, 106_497, 106_600] {
-    dictionary.grow_to(size)
-    for id in forms.size / 8..size {
-      pattern = dictionary.pattern(id) else panic("marker {id} is missing")
-      forms.extend(dictionary.grid.forms(pattern))
-    }
-
-    check_samples(dictionary, forms)
-    check_refusals(dictionary, forms)
-    check_clashes(edit dictionary, forms)
-  }
 }
 
 // Offers every pattern at distance 1, which gives the fullest tables that a grid can have. Those
@@ -147,7 +136,6 @@ fn main() {
   check(side: 8, distance: 16, size: 12_000)
   check(side: 8, distance: 20, size: 4_000)
   check(side: 8, distance: 28, size: 17)
-  check_outgrowing(distance: 10)
   check_filling(side: 3)
   check_filling(side: 4)
 
