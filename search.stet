@@ -287,6 +287,8 @@ inline fn sweep_in_parts<T: Tables>(
 
 // How many buckets `find_far` opens if it finds nothing.
 pub fn far_cost(keys: [Key], max_wrong: BitCount) -> Int {
+  proved require max_wrong < 4 * keys.size
+
   var cost = 0
   for i in 0..=max_wrong {
     key = keys[i % keys.size]
