@@ -243,3 +243,14 @@ test "the search fills a crowded dictionary" {
   dictionary.grow_to(28)
   expect model.are_apart(6, 14, dictionary.patterns())
 }
+
+test "a dictionary of patterns with odd numbers of dark squares can be filled" {
+  var grown = Dictionary.new(3, 2)
+  grown.grow_to(18)
+
+  // Flipping the center changes no difference between forms, so there's room for the other nine.
+  center = grown.grid.square(1, 1)
+  var own = Dictionary.of(3, 2, grown.patterns()[..9].map(pattern => pattern ^ center))
+  own.grow_to(18)
+  expect model.are_apart(3, 2, own.patterns())
+}
