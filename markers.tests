@@ -254,3 +254,18 @@ test "a dictionary of patterns with odd numbers of dark squares can be filled" {
   own.grow_to(18)
   expect model.are_apart(3, 2, own.patterns())
 }
+
+test "growing leaves no room on a 3 by 3 grid, whatever was added first" (seed: u64) {
+  var rng = random.new(seed), dictionary = Dictionary.new(3, rng.between(1, 2))
+  share_of_odd = [0.0, 0.3, 0.7, 1.0][rng.below(4)]
+  for _ in 0..rng.below(30) {
+    var pattern = rng.next() & dictionary.grid.all_squares()
+    if (pattern.count_ones() % 2 == 1) != rng.chance(share_of_odd) { pattern ^= 1 }
+    _ = dictionary.add(pattern) catch _ { continue }
+  }
+
+  expect dictionary.grow_to(100, seed, effort: 1000) fails NoRoom { .. }
+  for pattern in 0..=dictionary.grid.all_squares() {
+    expect dictionary.add(pattern) fails UnfitPattern { .. }
+  }
+}

@@ -118,6 +118,27 @@ fn check_filling(side: Side) {
   check_samples(dictionary, dictionary.patterns().flat_map(pattern => copy grid.forms(pattern)[..]))
 }
 
+// Extends a plant's own markers until the search gives up, and then offers every pattern. Some of
+// its own have an even number of dark squares, and some an odd number. Returns the size.
+fn check_extending(side: Side, distance: Distance, even: Size, odd: Size) -> Size {
+  var dictionary = Dictionary.new(side, distance), rng = random.new(4)
+  for _ in 0..100_000 {
+    if dictionary.size() == even + odd { break }
+    pattern = rng.next() & dictionary.grid.all_squares()
+    if (pattern.count_ones() % 2 == 0) != (dictionary.size() < even) { continue }
+    _ = dictionary.add(pattern) catch _ { continue }
+  }
+
+  if dictionary.size() < even + odd { panic("only {dictionary.size()} of its own markers fit") }
+  dictionary.grow_to(1 << dictionary.grid.area()) catch _ {}
+  for pattern in 0..=dictionary.grid.all_squares() {
+    _ = dictionary.add(pattern) catch _ { continue }
+    panic("the search left room beside {even} even markers and {odd} odd ones")
+  }
+
+  dictionary.size()
+}
+
 // The checksums are of what the first, plain search grew with the default seed and effort.
 fn check_repeats(side: Side, distance: Distance, size: Size, expected: u64) {
   var dictionary = Dictionary.new(side, distance), checksum: u64 = 0
@@ -138,6 +159,18 @@ fn main() {
   check(side: 8, distance: 28, size: 17)
   check_filling(side: 3)
   check_filling(side: 4)
+
+  for (even, odd) in [(60, 0), (25, 12), (12, 25), (0, 60)] {
+    _ = check_extending(side: 4, distance: 4, even, odd)
+  }
+
+  // An empty dictionary grows to 106, and one that's nearly all of either kind does about as well.
+  for (even, odd) in [(20, 0), (20, 1), (1, 20), (0, 20)] {
+    size = check_extending(side: 4, distance: 4, even, odd)
+    if size < 95 {
+      panic("{even} even markers and {odd} odd ones only grew to {size}")
+    }
+  }
 
   check_repeats(side: 6, distance: 12, size: 150, expected: 0xa779_eb68_5440_42a5)
   check_repeats(side: 6, distance: 10, size: 1_500, expected: 0x26a4_c573_bd83_8a79)
