@@ -22,7 +22,9 @@
 
 ## Other rules
 - A sample with a bit set beyond the grid is refused, in its dark squares or in its hidden ones.
-- At an even distance, grown markers have an even number of dark squares. Added ones needn't.
+- At an even distance, a grown marker has an odd number of dark squares if most markers so far do,
+  and otherwise an even number. If none is found and there are markers of both kinds, a second
+  search, with the same effort, takes either kind. Added markers can always be of either kind.
 - `grow_to` does nothing if the dictionary is already that large.
 - A sample with at least as many hidden squares as the distance is refused as too hidden, even if
   it's of a reflection. A stray bit beyond the grid is reported first.

@@ -23,10 +23,43 @@ pub type Search { grid: Grid, distance: Int, crowd: Crowd? = none }
 
 pub fn Search.new(grid: Grid, distance: Int) -> Search { Search { grid, distance } }
 
-// A random pattern is the cheapest to try while there's plenty of room. When few of those fit, a
-// walk finds the gaps that are left. `taken` has to begin with the forms that it had last time.
+// Whether a new pattern's number of dark squares has to be even or odd.
+type Parity = even | odd | either
+
+fn Parity.allows(self, pattern: u64) -> Bool {
+  match self {
+    :even => pattern.count_ones() % 2 == 0
+    :odd => pattern.count_ones() % 2 == 1
+    :either => true
+  }
+}
+
+// `taken` has to begin with the forms that it had last time.
 pub fn Search.find_pattern(
   edit self,
+  taken: Lookup,
+  edit rng: random.Rng,
+  max_steps: Size,
+) -> u64? {
+  claim if result is some(pattern) { taken.grid.fits(taken.distance, taken.patterns, pattern) }
+
+  if @distance % 2 == 1 { return @find_with(:either, taken, edit rng, max_steps) }
+
+  // Patterns of one parity always differ by an even number, so two of them never miss an even
+  // distance by just one. Keeping to one parity fits up to three quarters more markers.
+  [even, odd] = taken.parity_counts
+  found = @find_with(if odd > even { :odd } else { :even }, taken, edit rng, max_steps)
+  if found is not none or even == 0 or odd == 0 { return found }
+
+  // Markers of the rarer parity can leave gaps that only their own kind fits.
+  @find_with(:either, taken, edit rng, max_steps)
+}
+
+// A random pattern is the cheapest to try while there's plenty of room. When few of those fit, a
+// walk finds the gaps that are left.
+fn Search.find_with(
+  edit self,
+  parity: Parity,
   taken: Lookup,
   edit rng: random.Rng,
   max_steps: Size,
@@ -36,7 +69,7 @@ pub fn Search.find_pattern(
   // A step of the walk counts for every form, so a larger dictionary is worth more draws first.
   for _ in 0..16 + taken.patterns.size / 64 {
     var pattern = rng.next() & @grid.all_squares()
-    if not has_good_parity(@distance, pattern) { pattern ^= 1 }
+    if not parity.allows(pattern) { pattern ^= 1 }
     if fits(taken, pattern) { return pattern }
   }
 
@@ -45,7 +78,7 @@ pub fn Search.find_pattern(
     for form in @grid.forms(pattern) { crowd.push(form) }
   }
 
-  found = walk(@grid, @distance, edit crowd, edit rng, max_steps)
+  found = walk(@grid, @distance, parity, edit crowd, edit rng, max_steps)
   @crowd = crowd
 
   // Nothing is proved about the walk or its counters, so what it finds is checked.
@@ -66,6 +99,7 @@ fn fits(taken: Lookup, pattern: u64) -> Bool {
 simd fn walk(
   grid: Grid,
   distance: Int,
+  parity: Parity,
   edit crowd: Crowd,
   edit rng: random.Rng,
   max_steps: Size,
@@ -84,7 +118,7 @@ simd fn walk(
       add_own_form(edit crowding, distance, pattern ^ forms[nth], square_forms[nth])
     }
 
-    if crowding.is_clear and has_good_parity(distance, pattern) { return pattern }
+    if crowding.is_clear and parity.allows(pattern) { return pattern }
 
     free = masks.bitmask_x64(square => frozen_until[square] <= step) & grid.all_squares()
     best = best_square(crowding.after_flip, free, edit rng)
@@ -121,10 +155,4 @@ inline fn add_own_form(edit crowding: Crowding, distance: Int, differing: u64, m
       penalty(distance, (differing ^ (u64(1) << k) ^ moved[k]).count_ones())
     )
   }
-}
-
-// Patterns with an even number of dark squares always differ by an even number, so two of them
-// never miss an even distance by just one. Keeping to those fits up to three quarters more markers.
-fn has_good_parity(distance: Int, pattern: u64) -> Bool {
-  distance % 2 == 1 or pattern.count_ones() % 2 == 0
 }

@@ -6,13 +6,15 @@ fn crowd_of(grid: Grid, distance: Int, forms: [u64]) -> Crowd {
   crowd
 }
 
-test "a walk alone finds patterns that stay apart" (grid: Grid, seed: u64) {
+test "a walk alone finds patterns that stay apart" (grid: Grid, parity: Parity, seed: u64) {
   var rng = random.new(seed), patterns = List<u64>()
   distance = rng.between(1, grid.area() / 2)
   for _ in 0..4 {
     taken = patterns.flat_map(pattern => model.forms(grid.side, pattern))
     var crowd = crowd_of(grid, distance, taken)
-    if walk(grid, distance, edit crowd, edit rng, 20) is some(found) { patterns.push(found) }
+    if walk(grid, distance, parity, edit crowd, edit rng, 20) is some(found) {
+      patterns.push(found)
+    }
   }
 
   expect patterns.all(pattern => grid.holds(pattern))
@@ -33,16 +35,15 @@ fn plain_crowding(grid: Grid, distance: Int, taken: [u64], pattern: u64) -> Int 
 fn plain_walk(
   grid: Grid,
   distance: Int,
+  parity: Parity,
   taken: [u64],
   edit rng: random.Rng,
   max_steps: Size,
 ) -> u64? {
   var pattern = rng.next() & grid.all_squares(), frozen_until = [0; 64]
   for step in 0..max_steps {
-    if plain_crowding(grid, distance, taken, pattern) == 0
-        and (distance % 2 == 1 or pattern.count_ones() % 2 == 0) {
-      return pattern
-    }
+    opposite = if pattern.count_ones() % 2 == 0 { Parity.odd } else { Parity.even }
+    if plain_crowding(grid, distance, taken, pattern) == 0 and parity != opposite { return pattern }
 
     var best = 0, best_rank = Int.max_value()
     for square in 0..grid.area() {
@@ -59,14 +60,14 @@ fn plain_walk(
   none
 }
 
-test "a walk takes the plain walk's steps" (grid: Grid, seed: u64) {
+test "a walk takes the plain walk's steps" (grid: Grid, parity: Parity, seed: u64) {
   var rng = random.new(seed)
   distance = rng.between(1, grid.area() / 2 + 2)
   taken = List.filled_by(rng.below(30), _ => rng.next() & grid.all_squares())
   var crowd = crowd_of(grid, distance, taken), plain_rng = copy rng
   for _ in 0..2 {
-    expect walk(grid, distance, edit crowd, edit rng, 8)
-      == plain_walk(grid, distance, taken, edit plain_rng, 8)
+    expect walk(grid, distance, parity, edit crowd, edit rng, 8)
+      == plain_walk(grid, distance, parity, taken, edit plain_rng, 8)
     expect rng.next() == plain_rng.next()
   }
 }

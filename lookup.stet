@@ -19,15 +19,15 @@ pub type Lookup {
   pub readonly grid: Grid,
   pub readonly distance: Int where 1 <= it <= 64,
   pub readonly patterns: List<u64> = [],
-  // Bit 0 is set if some pattern has an even number of dark squares, and bit 1 for an odd number.
-  parities: u8 = 0,
+  // How many patterns have an even number of dark squares, and how many an odd number.
+  pub readonly parity_counts: [Size; 2] = [0, 0],
   index: Index = :scanned([]),
 }
   claim every pattern in @patterns { @grid.holds(pattern) }
   claim @grid.are_apart(@distance, @patterns)
-  claim @parities
-    == Int(@patterns.any(pattern => pattern.count_ones() % 2 == 0))
-      + 2 * Int(@patterns.any(pattern => pattern.count_ones() % 2 == 1))
+  claim every parity, count in @parity_counts {
+    count == @patterns.count(pattern => pattern.count_ones() % 2 == parity)
+  }
   claim @index.stands_for(@grid, @distance, @patterns)
 
 pub fn Lookup.new(grid: Grid, distance: Int) -> Lookup { Lookup { grid, distance } }
@@ -39,7 +39,7 @@ pub fn Lookup.push(edit self, pattern: u64) {
 
   proof grid.one_more_pattern(@grid, @distance, @patterns, pattern)
   @patterns.push(pattern)
-  @parities |= parity(pattern.count_ones())
+  @parity_counts[pattern.count_ones() % 2] += 1
   if @patterns.size <= @index.capacity() {
     @index.file(@grid, pattern, proof_only(@distance), proof_only(old @patterns))
   } else {
@@ -165,14 +165,14 @@ pub simd fn Lookup.find_clash(self, pattern: u64) -> Size? {
   found?.at
 }
 
-// Grown markers are often all even. If nothing's hidden, they then all have an odd number of wrong
-// squares or all an even number, and a limit of the other kind can come down by one. That saves the
-// last ring, which is the largest.
+// Markers are often all even or all odd. If nothing's hidden, they then all have an odd number of
+// wrong squares or all an even number, and a limit of the other kind can come down by one. That
+// saves the last ring, which is the largest.
 inline fn Lookup.tightened(self, query: Query) -> Query {
   claim result.bits == query.bits and result.visible == query.visible
   claim result.max_wrong <= query.max_wrong
   claim every word: u64 {
-    if has_parity(@parities, word) and query.accepts(word) { result.accepts(word) }
+    if @has_parity_of(word) and query.accepts(word) { result.accepts(word) }
   }
 
   prove every word: u64 {
@@ -183,11 +183,9 @@ inline fn Lookup.tightened(self, query: Query) -> Query {
 
   is_slack = (query.visible == u64.max_value())
     & (query.max_wrong > 0)
-    & (@parities == parity(query.bits.count_ones() + query.max_wrong + 1))
+    & (@parity_counts[(query.bits.count_ones() + query.max_wrong) % 2] == 0)
   Query { ..query, max_wrong: query.max_wrong - Int(is_slack) }
 }
-
-inline fn parity(count: Size) -> u8 { u8(1) << (count % 2) }
 
 // The claims are written in these terms, which don't use the index.
 

@@ -148,7 +148,7 @@ fn Dictionary.flaw(self, pattern: u64) -> Flaw? {
 // Designs new markers until there are at least `size`. If it fails, it keeps those that it found.
 //
 // The same seed gives the same markers, whether they're grown at once or a few at a time. `effort`
-// limits the steps of the search for each one.
+// limits the steps of a search, and there are at most two searches for each marker.
 pub fn Dictionary.grow_to(edit self, size: Size, seed: u64 = 0, effort: Size = 20_000)
     fails NoRoom {
   claim if succeeds { @size() == max(size, (old self).size()) } else { @size() < size }

@@ -19,12 +19,12 @@ spec fn Index.stands_for(self, grid: Grid, distance: Int, patterns: [u64]) -> Bo
   }
 }
 
-spec fn has_parity(parities: u8, word: u64) -> Bool { parities & parity(word.count_ones()) != 0 }
+spec fn Lookup.has_parity_of(self, word: u64) -> Bool { @parity_counts[word.count_ones() % 2] > 0 }
 
 proof fn forms_have_known_parities(lookup: Lookup) {
   claim every at in 0..lookup.size() {
-    has_parity(lookup.parities, lookup.form(at))
-      and has_parity(lookup.parities, folded.quartered(lookup.form(at)))
+    lookup.has_parity_of(lookup.form(at))
+      and lookup.has_parity_of(folded.quartered(lookup.form(at)))
   } by {
     pattern = lookup.patterns[at / form_count]
     grid.forms_keep_differences(lookup.grid, pattern, pattern, at % form_count)
