@@ -99,7 +99,8 @@ Proved, for every dictionary and whichever tables it uses:
 - **A sample within the limit is identified,** with the right id and rotation, if it has no bit set
   beyond the grid. No sample is within the limit of two forms.
 - **An answer is exact.** Its `id` is a marker's, `wrong` is the true count for that marker and
-  rotation, and `margin` is what's left of the limit.
+  rotation, and `margin` is what's left of the limit. A rotation's name and `degrees` are those of
+  its turn.
 - **A reflection is never accepted,** whether it's clean with any number of squares hidden, or worn
   within the limit.
 - **Each refusal is given just when it should be:** `:outside_grid` for a bit beyond the grid, or

@@ -10,6 +10,17 @@ pub proof fn forms_are_the_patterns(dictionary: Dictionary, id: Size, nth: Int) 
     and dictionary.form(id, nth) == dictionary.grid.forms(pattern)[nth]
 }
 
+// The robot turns by these angles, so each has to be its form's number of quarter turns exactly.
+pub proof fn angles_are_exact(rotation: Rotation) {
+  claim rotation.degrees == 90 * Int(rotation)
+  claim Int(rotation) == match rotation {
+    :upright => 0
+    :clockwise => 1
+    :upside_down => 2
+    :counterclockwise => 3
+  }
+}
+
 pub proof fn no_sample_fits_two_forms(dictionary: Dictionary, sample: Sample, id: Size, nth: Int) {
   require id < dictionary.size(), 0 <= nth < form_count, dictionary.is_within_limit(id, nth, sample)
   claim every at in 0..dictionary.size() * form_count {
