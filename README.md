@@ -112,7 +112,8 @@ Proved, for every dictionary and whichever tables it uses:
 - `add` accepts a pattern just if it's on the grid and the distance would still be kept. It then gets
   the next id. Otherwise nothing changes, and the flaw that's named is one that the pattern has.
 - `Dictionary.of` accepts a list on the same terms, and gives each pattern its position as its id. So
-  it never refuses what `patterns()` returned, given the same side and distance.
+  it never refuses what `patterns()` returned, given the same side and distance. A failure names the
+  first unfit pattern, and a flaw that it has.
 - Extending a dictionary never changes a marker's pattern or id, the grid, or the `distance`. If
   `grow_to` succeeds, the dictionary has the size that was asked for, unless it was already larger.
 - `grid.forms`, `grid.turn` and `grid.mirror` give a pattern's true rotations and mirror images,
@@ -127,7 +128,6 @@ fail. That they don't panic while they build larger tables is only tested.
 
 Only tested:
 - That `grow_to` finds markers when there's room, and that a seed repeats them.
-- That a failure of `Dictionary.of` names the right pattern and flaw.
 - `grid.square`, `grid.squares_where`, `grid.draw` and the wording of failures.
 
 Speed and memory are only measured, by the programs in bench/.

@@ -91,6 +91,15 @@ pub fn Dictionary.of(side: Side, distance: Distance, patterns: [u64]) -> Diction
       and every id, pattern in patterns { result.pattern(id) == pattern }
   }
 
+  // A failure names the first pattern that's unfit.
+  claim if fails unfit {
+    any id in 0..patterns.size {
+      unfit.pattern == patterns[id]
+        and grid.are_apart(distance, patterns[..id])
+        and unfit.is_justified(grid, distance, patterns[..id])
+    }
+  }
+
   var dictionary = Dictionary.new(side, distance)
   for id, pattern in patterns {
     invariant dictionary.patterns() == patterns[..id]
@@ -227,11 +236,16 @@ pub spec fn Dictionary.is_within_limit(self, id: Int, nth: Int, sample: Sample) 
 }
 
 pub spec fn Dictionary.has_flaw(self, pattern: u64, flaw: Flaw) -> Bool {
-  match flaw {
-    :outside_grid => not @grid.holds(pattern)
-    :too_symmetric => @grid.holds(pattern) and not @grid.is_lopsided(@distance, pattern)
-    :too_close(id) => id < @size() and any at in id * form_count..(id + 1) * form_count {
-      difference(@lookup.form(at), pattern) < @distance
+  UnfitPattern { pattern, flaw }.is_justified(@grid, @distance, @lookup.patterns)
+}
+
+// Whether the pattern really has the flaw, beside these markers.
+pub spec fn UnfitPattern.is_justified(self, grid: Grid, distance: Int, markers: [u64]) -> Bool {
+  match @flaw {
+    :outside_grid => not grid.holds(@pattern)
+    :too_symmetric => grid.holds(@pattern) and not grid.is_lopsided(distance, @pattern)
+    :too_close(id) => id < markers.size and any at in id * form_count..(id + 1) * form_count {
+      difference(grid.form_at(markers, at), @pattern) < distance
     }
   }
 }

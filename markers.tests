@@ -28,6 +28,14 @@ test "a pattern has to fit the grid, and differ from its own forms" {
   expect Dictionary.of(3, 3, [flag]) fails UnfitPattern { flaw: :too_symmetric, .. }
 }
 
+test "a damaged list is refused at its first unfit pattern" {
+  turned = model.forms(3, flag)[1]
+  expect Dictionary.of(3, 2, [0b111_111_100, flag, turned, 0x200]) fails UnfitPattern {
+    pattern: turned,
+    flaw: :too_close(1),
+  }
+}
+
 test "an unfit pattern is named in the message" {
   unfit = UnfitPattern { pattern: 0x1b, flaw: :too_close(4) }
   expect "{unfit}" == "pattern 0x1b is too much like marker 4"
