@@ -104,6 +104,9 @@ test "a refusal says why" {
   expect dictionary.identify(Sample { dark: each(0, 0xf_ffff_ffff) }) fails :unknown
   expect Dictionary.new(6, 11).identify(Sample { dark: printed[0] }) fails :unknown
   expect "{Refusal.mirrored}" == "the sample is a marker's mirror image"
+  expect "{Refusal.outside_grid}" == "the sample has a square outside the grid"
+  expect "{Refusal.too_hidden}" == "too many squares are hidden to tell markers apart"
+  expect "{Refusal.unknown}" == "no marker is close enough to the sample"
 }
 
 test "a marker is identified under any damage within the limit" (side: Side, seed: u64) {
