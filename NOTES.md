@@ -8,6 +8,11 @@
   markers that fit, but a worn reflection is refused as surely as a clean one.
 - **What about a sample that's outside the promised limit?** Here it's refused, even if one marker
   is much the nearest, since a robot is better off looking again than guessing.
+- **Should a match with little margin be refused?** Here it's accepted, as the spec promises, so
+  squares that aren't a marker sometimes pass for one. README.md has the odds. The alternative is a
+  least margin that the caller sets, which would give up some worn markers.
+- **Will a plant load many thousands of its own patterns that share whole rows?** Here it's assumed
+  not to, and they load slowly. The alternative is keys made of scattered squares.
 
 ## Rules that must always hold
 1. A pallet gets its own identity and rotation whenever twice its wrong squares plus its hidden

@@ -43,12 +43,14 @@ from the top left, is bit `r * side + c`.
 | `size()`, `pattern(id)`, `patterns()` | Read the markers. Ids count from 0. |
 | `Dictionary.of(side, distance, patterns)` | Rebuilds a dictionary that you saved, and checks it. |
 | `identify(Sample { dark, hidden })` | Returns the `id`, the clockwise `rotation`, the number of `wrong` squares and the `margin`. Or it fails with a `Refusal`: `:unknown`, `:mirrored`, `:too_hidden` or `:outside_grid`. |
-| `dictionary.grid` | Has `square`, `squares_where`, `turn`, `mirror`, `forms` and `draw`. |
+| `dictionary.grid` | Has `square`, `squares_where`, `turn`, `mirror`, `forms` and `draw`. They panic on a square beyond the grid, so test a camera's bits with `holds` before you draw them. |
 
 **A marker is identified whenever `2 * wrong + hidden < distance`.** The margin is how many more
 squares could be hidden, and each further wrong square uses up two. Past that limit a sample is
-usually refused, but it can look like another marker, most of all when much is hidden. Such a match
-tends to have little margin, so look again if that's low and a mistake is costly.
+usually refused, but it can look like another marker. So can squares that aren't a marker at all,
+even with nothing hidden: random ones match about once in 400 tries in the example above, and once in
+10 with 100 markers of 4 by 4 at distance 4. Such a match tends to have little margin, so look again
+if that's low and a mistake is costly.
 
 **Once you've printed markers, save the side, the distance and `patterns()`.** A seed repeats its
 markers, but a later version of the search may choose others.
@@ -57,7 +59,8 @@ markers, but a later version of the search may choose others.
 
 This is how many markers the default search finds before it gives up. The slowest take about a
 second. An even distance is better value, and the distance can't be changed later, so leave room to
-grow.
+grow. At an even distance, the most markers fit if your own all have an even number of dark squares,
+or all an odd number.
 
 | Grid | Distance: markers |
 |-|-|
@@ -76,7 +79,7 @@ least hidden. A dictionary of up to 16 markers is scanned instead. An 8 by 8 one
 100,000 markers, at a distance of up to 16, keeps one table that serves every turn and mirror image.
 
 These are mean times from bench/main.stet, on one server core with AVX-512. Without AVX-512, they're
-up to four times as long, and up to eight for the last two rows.
+about three to ten times as long.
 
 | Grid | Distance | Markers | Grow or reload | Identify: clean | Most wrong squares | No marker |
 |-|-:|-:|-:|-:|-:|-:|
@@ -88,6 +91,10 @@ up to four times as long, and up to eight for the last two rows.
 
 50,000 markers of 8 by 8 at distance 14 take about 4 MB. The benchmark holds two dictionaries of a
 million at once, and peaks at about 560 MB.
+
+Those times are for grown markers. Patterns of your own that share whole rows crowd into the same
+buckets, and the time to reload them can grow with the square of their number. 50,000 of 8 by 8 at
+distance 4 with the same top half take about 2 s to reload, and 6 µs to identify a badly worn one.
 
 bench/plant.stet times a plant's whole load, which takes about 2.2 s and 11 MB. It grows and rebuilds
 four dictionaries of 150 to 50,000 markers, and identifies ten million mixed samples in each, at 0.02
@@ -127,7 +134,8 @@ Where the proofs stop: those of `add`, `Dictionary.of` and `grow_to` are about c
 fail. That they don't panic while they build larger tables is only tested.
 
 Only tested:
-- That `grow_to` finds markers when there's room, and that a seed repeats them.
+- That a seed repeats its markers, and that `grow_to` fills some dictionaries of the two smallest
+  grids, starting from markers of your own. In general it can miss the last few gaps.
 - `grid.square`, `grid.squares_where`, `grid.draw` and the wording of failures.
 
 Speed and memory are only measured, by the programs in bench/.
