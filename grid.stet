@@ -100,8 +100,20 @@ pub fn Grid.forms(self, pattern: u64) -> [u64; form_count] {
   forms
 }
 
+// The move that takes a pattern's nth form back to the pattern.
+pub inline fn undoing(nth: Int) -> Int {
+  require 0 <= nth < form_count
+
+  if nth < 4 { (4 - nth) % 4 } else { nth }
+}
+
 // Counts the squares that are in just one of two sets.
 pub inline fn difference(a: u64, b: u64) -> Int { (a ^ b).count_ones() }
+
+// The same, but it leaves out the hidden squares.
+pub inline fn difference_outside(hidden: u64, a: u64, b: u64) -> Int {
+  ((a ^ b) & ~hidden).count_ones()
+}
 
 // A board has a byte for each row, whatever the side, so one set of masks serves every grid.
 fn Grid.to_board(self, squares: u64) -> u64 {

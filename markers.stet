@@ -9,6 +9,7 @@ import ./design
 import ./grid as geometry { difference, form_count }
 import ./lookup { Lookup }
 import ./query { Query }
+import ./wrap
 
 pub type Side = geometry.Side
 pub type Grid = geometry.Grid
@@ -60,12 +61,13 @@ pub data Sample { dark: u64, hidden: u64 = 0 }
 // be hidden with the marker still identified, and each further wrong square uses up two of those.
 pub data Match { id: Size, rotation: Rotation, wrong: Size, margin: Size }
 
-// Why a sample wasn't identified.
+// Why a sample wasn't identified. Only `read_wrapped` gives `too_weak`.
 pub table Refusal | message: Str {
   outside_grid    | "the sample has a square outside the grid"
   too_hidden      | "too many squares are hidden to tell markers apart"
   mirrored        | "the sample is a marker's mirror image"
   unknown         | "no marker is close enough to the sample"
+  too_weak        | "a marker fits the sample, but with too little margin"
 }
 
 Refusal is Shown {
@@ -188,6 +190,7 @@ pub simd fn Dictionary.identify(self, sample: Sample) -> Match fails Refusal {
 
   // Each refusal is given just when it should be. No sample is within the limit of two forms.
   spec is_inside = @grid.holds(sample.dark | sample.hidden)
+  claim never (fails :too_weak)
   claim (fails :outside_grid) == not is_inside
   claim (fails :too_hidden) == (is_inside and sample.hidden.count_ones() >= @distance)
   claim if fails :mirrored {
@@ -219,6 +222,27 @@ pub simd fn Dictionary.identify(self, sample: Sample) -> Match fails Refusal {
     wrong: found.wrong,
     margin: allowance - 2 * found.wrong,
   }
+}
+
+// Reads a sample that may hide too much for `identify`, by looking at every marker.
+//
+// A form's clearance is the fewest visible squares in which it differs from any other form, and it
+// fits if twice its wrong squares is less than that. There can't be two that fit. A larger
+// `least_margin` refuses more worn markers, and misreads fewer.
+pub fn Dictionary.read_wrapped(self, sample: Sample, least_margin: Size) -> Match fails Refusal {
+  if not @grid.holds(sample.dark | sample.hidden) { fail :outside_grid }
+
+  // A form that fits is nearer than any other, so only the nearest has to be tried.
+  found = wrap.nearest(@grid, @lookup.patterns, sample.dark, sample.hidden) else fail :unknown
+  clearance = wrap.clearance(@grid, @lookup.patterns, found.at, sample.hidden)
+  if clearance == 0 and found.wrong == 0 { fail :too_hidden }
+
+  margin = clearance - 1 - 2 * found.wrong
+  if margin < 0 { fail :unknown }
+
+  rotation = Rotation.all.get(found.at % form_count) else fail :mirrored
+  if margin < least_margin { fail :too_weak }
+  Match { id: found.at / form_count, rotation, wrong: found.wrong, margin }
 }
 
 // The claims are written in these terms.

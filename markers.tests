@@ -107,6 +107,7 @@ test "a refusal says why" {
   expect "{Refusal.outside_grid}" == "the sample has a square outside the grid"
   expect "{Refusal.too_hidden}" == "too many squares are hidden to tell markers apart"
   expect "{Refusal.unknown}" == "no marker is close enough to the sample"
+  expect "{Refusal.too_weak}" == "a marker fits the sample, but with too little margin"
 }
 
 test "a marker is identified under any damage within the limit" (side: Side, seed: u64) {

@@ -59,3 +59,10 @@ pub fn are_apart(side: Int, distance: Int, patterns: [u64]) -> Bool {
 
   true
 }
+
+// The fewest visible squares in which one of the forms differs from any other.
+pub fn clearance(all: [u64], at: Int, hidden: u64) -> Int {
+  others = all[..at] + all[at + 1..]
+  others.map(other => wrong_squares(all[at], other, hidden)).min()
+    else panic("a marker has 8 forms")
+}

@@ -58,11 +58,6 @@ proof fn new_form_is_apart(
   }
 }
 
-// The move that takes a pattern's nth form back to the pattern.
-spec fn undoing(nth: Int) -> Int {
-  if nth < 4 { (4 - nth) % 4 } else { nth }
-}
-
 proof fn undo_second_form(grid: Grid, a: u64, b: u64, i: Int, j: Int) {
   require grid.holds(a), grid.holds(b), 0 <= i < form_count, 0 <= j < form_count
 

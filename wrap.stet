@@ -1,0 +1,58 @@
+// Compares forms by just the squares that wrap leaves visible.
+//
+// The lookup's tables only serve samples that hide fewer squares than the distance, so everything
+// here looks at every pattern. Positions are the lookup's: an id times form_count, plus a place in
+// Grid.forms.
+
+import cpu/simd512
+import ./grid { Grid, difference_outside, form_count, undoing }
+import ./query { BitCount, Found, Query }
+
+// Returns a form that has the fewest wrong squares, unless there are no patterns.
+pub simd fn nearest(grid: Grid, patterns: [u64], dark: u64, hidden: u64) -> Found? {
+  require grid.holds(dark), grid.holds(hidden)
+
+  simd512.enable()
+
+  // The sample is turned back to meet the patterns, so their own forms are never needed.
+  (darks, hiddens) = (grid.forms(dark), grid.forms(hidden))
+  var best = 0, least: BitCount = 64
+  for nth in 0..form_count {
+    wrong = least_difference(patterns, darks[undoing(nth)], hiddens[undoing(nth)])
+    if wrong < least { (best, least) = (nth, wrong) }
+  }
+
+  query = Query { bits: darks[undoing(best)], visible: ~hiddens[undoing(best)], max_wrong: least }
+  found = try query.scan(patterns)
+  Found { at: found.at * form_count + best, wrong: least }
+}
+
+inline fn least_difference(words: [u64], dark: u64, hidden: u64) -> BitCount {
+  var least: BitCount = 64
+  for word in words { least = min(least, difference_outside(hidden, word, dark)) }
+  least
+}
+
+// Returns the fewest visible squares in which the form at a position differs from any other.
+pub fn clearance(grid: Grid, patterns: [u64], at: Size, hidden: u64) -> BitCount {
+  require at < patterns.size * form_count, grid.holds(hidden)
+
+  (id, nth) = (at / form_count, at % form_count)
+  forms = grid.forms(patterns[id])
+  var least: BitCount = 64
+  for other, form in forms {
+    if other != nth {
+      least = min(least, difference_outside(hidden, form, forms[nth]))
+    }
+  }
+
+  if nearest(grid, patterns[..id], forms[nth], hidden) is some(earlier) {
+    least = min(least, earlier.wrong)
+  }
+
+  if nearest(grid, patterns[id + 1..], forms[nth], hidden) is some(later) {
+    least = min(least, later.wrong)
+  }
+
+  least
+}

@@ -1,0 +1,102 @@
+import random
+import ./markers { Dictionary, Match, Refusal, Rotation, Sample, Side }
+import ./model
+import ./plain { random_bits }
+
+// A 4 by 4 dictionary with distance 6, and its bottom two rows.
+const printed: List<u64> = [0xf508, 0x51f2]
+const bottom: u64 = 0xff00
+
+// Marker 1 at 90 degrees, with no wear.
+const pallet = Sample { dark: 0x00c7, hidden: bottom }
+
+fn as_pallet(wrong: Size, margin: Size) -> Match {
+  Match { id: 1, rotation: :clockwise, wrong, margin }
+}
+
+test "a pallet that's too hidden to identify is read, if it has the least margin" {
+  dictionary = Dictionary.of(4, 6, printed)
+  expect dictionary.read_wrapped(pallet, each(0, 2)) == as_pallet(wrong: 0, margin: 2)
+  expect dictionary.read_wrapped(pallet, 3) fails :too_weak
+  expect dictionary.identify(pallet) fails :too_hidden
+}
+
+test "a wrapped reading's margin comes from the form's own clearance" {
+  dictionary = Dictionary.of(4, 6, printed)
+  worn = Sample { dark: 0x00c6, hidden: bottom }
+  expect dictionary.read_wrapped(worn, 0) == as_pallet(wrong: 1, margin: 0)
+
+  one_row = Sample { dark: 0x05c7, hidden: 0xf000 }
+  expect dictionary.read_wrapped(one_row, 0) == as_pallet(wrong: 0, margin: 4)
+  expect dictionary.identify(one_row) == as_pallet(wrong: 0, margin: 1)
+}
+
+test "a wrapped reading's refusal says why" {
+  dictionary = Dictionary.of(4, 6, printed)
+  expect dictionary.read_wrapped(
+    Sample { dark: 0x0039, hidden: bottom },
+    each(0, 9),
+  ) fails :mirrored
+  expect dictionary.read_wrapped(Sample { dark: 0x0038, hidden: bottom }, 0) fails :mirrored
+  expect dictionary.read_wrapped(Sample { dark: 0x0066, hidden: bottom }, 0) fails :unknown
+  expect dictionary.read_wrapped(Sample { dark: 0x100c7, hidden: bottom }, 0) fails :outside_grid
+  expect dictionary.read_wrapped(Sample { dark: 0x00c7, hidden: 0x1ff00 }, 0) fails :outside_grid
+
+  covered = Sample { dark: 0, hidden: 0xffff }
+  expect dictionary.read_wrapped(covered, 0) fails :too_hidden
+  expect Dictionary.new(4, 6).read_wrapped(covered, 0) fails :unknown
+}
+
+// Adds whichever of a few random patterns fit, which may be none.
+fn random_dictionary(edit rng: random.Rng, side: Side) -> Dictionary {
+  var dictionary = Dictionary.new(side, rng.between(1, side * side / 3))
+  for _ in 0..rng.between(1, 4) {
+    _ = dictionary.add(rng.next() & dictionary.grid.all_squares()) catch _ { continue }
+  }
+
+  dictionary
+}
+
+// Anything from none of the squares to all of them.
+fn random_zone(edit rng: random.Rng, grid: Grid) -> u64 {
+  random_bits(edit rng, grid.all_squares(), rng.between(0, grid.area()))
+}
+
+// Works out the clearance of every form, and takes the first answer that applies.
+fn plain_reading(forms: [u64], sample: Sample, least_margin: Int) -> Match fails Refusal {
+  wrongs = forms.map(form => model.wrong_squares(form, sample.dark, sample.hidden))
+  for at, wrong in wrongs {
+    clearance = model.clearance(forms, at, sample.hidden)
+    if 2 * wrong >= clearance { continue }
+    if at % 8 >= 4 { fail :mirrored }
+
+    margin = clearance - 1 - 2 * wrong
+    if margin < least_margin { fail :too_weak }
+    return Match { id: at / 8, rotation: Rotation.all[at % 8], wrong, margin }
+  }
+
+  if wrongs.count(wrong => wrong == 0) >= 2 { fail :too_hidden }
+  fail :unknown
+}
+
+test "a wrapped reading gets the plain answer, however much is hidden" (side: Side, seed: u64) {
+  var rng = random.new(seed)
+  dictionary = random_dictionary(edit rng, side)
+  forms = dictionary.patterns().flat_map(pattern => model.forms(side, pattern))
+  for _ in 0..3 {
+    hidden = random_zone(edit rng, dictionary.grid)
+    flips = random_bits(edit rng, dictionary.grid.all_squares() & ~hidden, rng.below(side))
+    sample = Sample { dark: (rng.choice(forms) else 0) ^ flips ^ (rng.next() & hidden), hidden }
+    least_margin = rng.below(side)
+    expected = plain_reading(forms, sample, least_margin) catch refusal {
+      _ = dictionary.read_wrapped(sample, least_margin) catch given {
+        expect given == refusal
+        continue
+      }
+
+      panic("a sample was read, though {refusal}")
+    }
+
+    expect dictionary.read_wrapped(sample, least_margin) == expected
+  }
+}
