@@ -54,6 +54,13 @@ NoRoom is Shown {
   }
 }
 
+// A zone of wrap has a square beyond the grid.
+pub data ZoneOutsideGrid { zone: u64 }
+
+ZoneOutsideGrid is Shown {
+  fn text(self) -> Text { "zone 0x{@zone.hex(1)} has a square outside the grid" }
+}
+
 // What the camera saw. It doesn't matter what `dark` says of a square that's hidden.
 pub data Sample { dark: u64, hidden: u64 = 0 }
 
@@ -243,6 +250,14 @@ pub fn Dictionary.read_wrapped(self, sample: Sample, least_margin: Size) -> Matc
   rotation = Rotation.all.get(found.at % form_count) else fail :mirrored
   if margin < least_margin { fail :too_weak }
   Match { id: found.at / form_count, rotation, wrong: found.wrong, margin }
+}
+
+// Returns the fewest squares outside a zone in which any two forms differ, or none if there are no
+// markers. The zone is as the camera sees it, so it doesn't turn with a marker. This compares every
+// pair of markers.
+pub fn Dictionary.wrapped_distance(self, zone: u64) -> Size? fails ZoneOutsideGrid {
+  if not @grid.holds(zone) { fail ZoneOutsideGrid { zone } }
+  wrap.distance_outside(@grid, @lookup.patterns, zone)
 }
 
 // The claims are written in these terms.

@@ -66,3 +66,9 @@ pub fn clearance(all: [u64], at: Int, hidden: u64) -> Int {
   others.map(other => wrong_squares(all[at], other, hidden)).min()
     else panic("a marker has 8 forms")
 }
+
+// The fewest squares outside a zone in which any two forms differ.
+pub fn wrapped_distance(side: Int, patterns: [u64], zone: u64) -> Int? {
+  all = patterns.flat_map(pattern => forms(side, pattern))
+  List.filled_by(all.size, at => clearance(all, at, zone)).min()
+}

@@ -56,3 +56,20 @@ pub fn clearance(grid: Grid, patterns: [u64], at: Size, hidden: u64) -> BitCount
 
   least
 }
+
+// Returns the fewest squares outside a zone in which two forms differ, unless there are no
+// patterns.
+pub fn distance_outside(grid: Grid, patterns: [u64], zone: u64) -> BitCount? {
+  require grid.holds(zone)
+
+  if patterns.is_empty() { return none }
+
+  // The zone doesn't turn with a marker, so each of its forms has to be measured.
+  var least: BitCount = 64
+  for at in 0..patterns.size * form_count {
+    least = min(least, clearance(grid, patterns[..at / form_count + 1], at, zone))
+    if least == 0 { break }
+  }
+
+  least
+}

@@ -1,5 +1,5 @@
 import random
-import ./markers { Dictionary, Match, Refusal, Rotation, Sample, Side }
+import ./markers { Dictionary, Match, Refusal, Rotation, Sample, Side, ZoneOutsideGrid }
 import ./model
 import ./plain { random_bits }
 
@@ -99,4 +99,31 @@ test "a wrapped reading gets the plain answer, however much is hidden" (side: Si
 
     expect dictionary.read_wrapped(sample, least_margin) == expected
   }
+}
+
+test "the wrapped distance falls as the zone grows" {
+  (zone, distance) = each((0, 6), (0xf000, 3), (0xff00, 2), (0xfff0, 0))
+  expect Dictionary.of(4, 6, printed).wrapped_distance(u64(zone)) == distance
+  expect Dictionary.new(4, 6).wrapped_distance(u64(zone)) is none
+}
+
+test "a zone beyond the grid can't be measured" {
+  dictionary = Dictionary.of(4, 6, printed[..each(0, 2)])
+  expect dictionary.wrapped_distance(0x10000) fails ZoneOutsideGrid { zone: 0x10000 }
+  expect "{ZoneOutsideGrid { zone: 0x10000 }}" == "zone 0x10000 has a square outside the grid"
+}
+
+test "without a promise, a new marker can lower a clearance" {
+  var dictionary = Dictionary.of(4, 6, printed)
+  expect dictionary.add(0x057c) == 2
+  expect dictionary.wrapped_distance(bottom) == 1
+  expect dictionary.read_wrapped(pallet, 0) == as_pallet(wrong: 0, margin: 1)
+}
+
+test "the wrapped distance is the plain one" (side: Side, seed: u64) {
+  var rng = random.new(seed)
+  dictionary = random_dictionary(edit rng, side)
+  zone = random_zone(edit rng, dictionary.grid)
+  expect dictionary.wrapped_distance(zone)
+    == model.wrapped_distance(side, dictionary.patterns(), zone)
 }
