@@ -9,6 +9,7 @@ import cpu/simd512
 import ./crowd { Crowd, Crowding, penalty }
 import ./grid { Grid, difference, form_count }
 import ./lookup { Lookup }
+import ./wrap { Promise }
 
 // Whether each of a pattern's other forms is at least `distance` from it.
 pub fn is_lopsided(grid: Grid, distance: Int, pattern: u64) -> Bool {
@@ -19,9 +20,11 @@ pub fn is_lopsided(grid: Grid, distance: Int, pattern: u64) -> Bool {
 
 // What the search for one marker leaves ready for the next. It's filled in when it's first needed,
 // so a dictionary with plenty of room never pays for it.
-pub type Search { grid: Grid, distance: Int, crowd: Crowd? = none }
+pub type Search { grid: Grid, distance: Int, pub readonly promise: Promise?, crowd: Crowd? = none }
 
-pub fn Search.new(grid: Grid, distance: Int) -> Search { Search { grid, distance } }
+pub fn Search.new(grid: Grid, distance: Int, promise: Promise?) -> Search {
+  Search { grid, distance, promise }
+}
 
 // Whether a new pattern's number of dark squares has to be even or odd.
 type Parity = even | odd | either
@@ -70,8 +73,11 @@ fn Search.find_with(
   for _ in 0..16 + taken.patterns.size / 64 {
     var pattern = rng.next() & @grid.all_squares()
     if not parity.allows(pattern) { pattern ^= 1 }
-    if fits(taken, pattern) { return pattern }
+    if fits(taken, @promise, pattern) { return pattern }
   }
+
+  // The walk knows nothing of wrap.
+  if @promise is not none { return none }
 
   var crowd = @crowd.take() else Crowd.new(@grid.area(), @distance)
   for pattern in taken.patterns[crowd.forms.size / form_count..] {
@@ -82,15 +88,25 @@ fn Search.find_with(
   @crowd = crowd
 
   // Nothing is proved about the walk or its counters, so what it finds is checked.
-  if found is some(pattern) and not fits(taken, pattern) { panic("a walk only stops in a gap") }
+  if found is some(pattern) and not fits(taken, @promise, pattern) {
+    panic("a walk only stops in a gap")
+  }
+
   found
 }
 
-fn fits(taken: Lookup, pattern: u64) -> Bool {
+fn fits(taken: Lookup, promise: Promise?, pattern: u64) -> Bool {
   require taken.grid.holds(pattern)
-  claim result == taken.grid.fits(taken.distance, taken.patterns, pattern)
+  claim result
+    == (taken.grid.fits(taken.distance, taken.patterns, pattern)
+      and wrap.allows(promise, taken.grid, taken.patterns, pattern))
 
-  taken.find_clash(pattern) is none and is_lopsided(taken.grid, taken.distance, pattern)
+  if taken.find_clash(pattern) is not none { return false }
+  if not is_lopsided(taken.grid, taken.distance, pattern) { return false }
+
+  kept = promise else return true
+  kept.suits_own_forms(taken.grid, pattern)
+    and kept.find_clash(taken.grid, taken.patterns, pattern) is none
 }
 
 // A tabu search: each step flips the square that leaves the least crowding, even if that's more

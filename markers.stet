@@ -14,24 +14,38 @@ import ./wrap
 pub type Side = geometry.Side
 pub type Grid = geometry.Grid
 pub type Rotation = geometry.Rotation
+pub type WrapPromise = wrap.Promise
 
 // A number of squares that differ. No grid has more than 64.
 pub type Distance = Int where 1 <= it <= 64
 
 // A list of markers. Any two of them differ in at least `distance` squares, however each is turned
 // or mirrored, and so do any two forms of one marker. A marker's id is its position in the list.
-pub type Dictionary { pub readonly grid: Grid, pub readonly distance: Distance, lookup: Lookup }
+pub type Dictionary {
+  pub readonly grid: Grid,
+  pub readonly distance: Distance,
+  pub readonly promise: WrapPromise? = none,
+  lookup: Lookup,
+}
   claim @lookup.grid == @grid and @lookup.distance == @distance
   claim @is_apart()
   // What's already printed keeps working, whichever method is called.
   claim every pub method {
     @grid == old @grid
       and @distance == old @distance
+      and @promise == old @promise
       and every id in 0..(old self).size() { @pattern(id) == (old self).pattern(id) }
   }
 
-// Why a pattern can't be a marker. `too_close` has the id of a marker that it's too much like.
-pub type Flaw = outside_grid | too_symmetric | too_close(Size)
+// Why a pattern can't be a marker. One that's too close has the id of a marker that it's too much
+// like. The last two would break the wrap promise, and are only given if no earlier one applies.
+pub type Flaw =
+  | outside_grid
+  | too_symmetric
+  | too_close(Size)
+  | too_symmetric_under_wrap
+  | too_close_under_wrap(Size)
+
 pub data UnfitPattern { pattern: u64, flaw: Flaw }
 
 UnfitPattern is Shown {
@@ -41,6 +55,8 @@ UnfitPattern is Shown {
       :outside_grid => "{name} has a square outside the grid"
       :too_symmetric => "{name} is too much like its own turned or mirrored form"
       :too_close(id) => "{name} is too much like marker {id}"
+      :too_symmetric_under_wrap => "{name} is too like its own forms under wrap"
+      :too_close_under_wrap(id) => "{name} is too like marker {id} under wrap"
     }
   }
 }
@@ -84,6 +100,7 @@ Refusal is Shown {
 // Returns a dictionary with no markers yet, for a grid of `side` by `side` squares.
 pub fn Dictionary.new(side: Side, distance: Distance) -> Dictionary {
   claim result.grid.side == side and result.distance == distance and result.size() == 0
+  claim result.promise is none
 
   Dictionary { grid: Grid { side }, distance, lookup: Lookup.new(Grid { side }, distance) }
 }
@@ -96,6 +113,7 @@ pub fn Dictionary.of(side: Side, distance: Distance, patterns: [u64]) -> Diction
   claim if succeeds {
     result.grid == grid
       and result.distance == distance
+      and result.promise is none
       and result.size() == patterns.size
       and every id, pattern in patterns { result.pattern(id) == pattern }
   }
@@ -105,7 +123,7 @@ pub fn Dictionary.of(side: Side, distance: Distance, patterns: [u64]) -> Diction
     any id in 0..patterns.size {
       unfit.pattern == patterns[id]
         and grid.are_apart(distance, patterns[..id])
-        and unfit.is_justified(grid, distance, patterns[..id])
+        and unfit.is_justified(grid, distance, none, patterns[..id])
     }
   }
 
@@ -117,6 +135,26 @@ pub fn Dictionary.of(side: Side, distance: Distance, patterns: [u64]) -> Diction
     _ = dictionary.add(pattern)
   }
 
+  dictionary
+}
+
+// Like `new`, but the dictionary keeps a wrap promise too, for good.
+pub fn Dictionary.new_wrapped(side: Side, distance: Distance, promise: WrapPromise) -> Dictionary
+    fails ZoneOutsideGrid {
+  grid = Grid { side }
+  if not grid.holds(promise.zone) { fail ZoneOutsideGrid { zone: promise.zone } }
+  Dictionary { grid, distance, promise, lookup: Lookup.new(grid, distance) }
+}
+
+// Like `of`, but it checks a wrap promise too, which the dictionary then keeps.
+pub fn Dictionary.of_wrapped(
+  side: Side,
+  distance: Distance,
+  patterns: [u64],
+  promise: WrapPromise,
+) -> Dictionary fails ZoneOutsideGrid | UnfitPattern {
+  var dictionary = Dictionary.new_wrapped(side, distance, promise)
+  for pattern in patterns { _ = dictionary.add(pattern) }
   dictionary
 }
 
@@ -139,7 +177,7 @@ pub fn Dictionary.patterns(self) -> List<u64> {
 // Adds a pattern of your own, and returns its id. If it's unfit, nothing changes.
 pub fn Dictionary.add(edit self, pattern: u64) -> Size fails UnfitPattern {
   spec with_it = (old self).patterns() + [pattern]
-  claim succeeds == @grid.are_apart(@distance, with_it)
+  claim succeeds == (@grid.are_apart(@distance, with_it) and wrap.is_kept(@promise, @grid, with_it))
   claim if succeeds {
     result == (old self).size() and @patterns() == with_it and @pattern(result) == pattern
   } else {
@@ -155,12 +193,18 @@ pub fn Dictionary.add(edit self, pattern: u64) -> Size fails UnfitPattern {
 }
 
 fn Dictionary.flaw(self, pattern: u64) -> Flaw? {
-  claim (result is none) == @grid.fits(@distance, @lookup.patterns, pattern)
+  claim (result is none)
+    == (@grid.fits(@distance, @lookup.patterns, pattern)
+      and wrap.allows(@promise, @grid, @lookup.patterns, pattern))
   claim if result is some(flaw) { @has_flaw(pattern, flaw) }
 
   if not @grid.holds(pattern) { return :outside_grid }
   if not design.is_lopsided(@grid, @distance, pattern) { return :too_symmetric }
-  :too_close((try @lookup.find_clash(pattern)) / form_count)
+  if @lookup.find_clash(pattern) is some(at) { return :too_close(at / form_count) }
+
+  promise = try @promise
+  if not promise.suits_own_forms(@grid, pattern) { return :too_symmetric_under_wrap }
+  :too_close_under_wrap(try promise.find_clash(@grid, @lookup.patterns, pattern))
 }
 
 // Designs new markers until there are at least `size`. If it fails, it keeps those that it found.
@@ -172,7 +216,7 @@ pub fn Dictionary.grow_to(edit self, size: Size, seed: u64 = 0, effort: Size = 2
   claim if succeeds { @size() == max(size, (old self).size()) } else { @size() < size }
   claim if fails no_room { no_room.size == @size() }
 
-  var search = design.Search.new(@grid, @distance)
+  var search = design.Search.new(@grid, @distance, @promise)
   while @size() < size {
     var rng = random.stream(seed, @size())
     pattern = search.find_pattern(@lookup, edit rng, effort) else fail NoRoom { size: @size() }
@@ -275,17 +319,31 @@ pub spec fn Dictionary.is_within_limit(self, id: Int, nth: Int, sample: Sample) 
 }
 
 pub spec fn Dictionary.has_flaw(self, pattern: u64, flaw: Flaw) -> Bool {
-  UnfitPattern { pattern, flaw }.is_justified(@grid, @distance, @lookup.patterns)
+  UnfitPattern { pattern, flaw }.is_justified(@grid, @distance, @promise, @lookup.patterns)
 }
 
 // Whether the pattern really has the flaw, beside these markers.
-pub spec fn UnfitPattern.is_justified(self, grid: Grid, distance: Int, markers: [u64]) -> Bool {
+pub spec fn UnfitPattern.is_justified(
+  self,
+  grid: Grid,
+  distance: Int,
+  promise: WrapPromise?,
+  markers: [u64],
+) -> Bool {
   match @flaw {
     :outside_grid => not grid.holds(@pattern)
     :too_symmetric => grid.holds(@pattern) and not grid.is_lopsided(distance, @pattern)
     :too_close(id) => id < markers.size and any at in id * form_count..(id + 1) * form_count {
       difference(grid.form_at(markers, at), @pattern) < distance
     }
+    :too_symmetric_under_wrap => grid.fits(distance, markers, @pattern)
+      and promise is some(made)
+      and not made.is_lopsided(grid, @pattern)
+    :too_close_under_wrap(id) => grid.fits(distance, markers, @pattern)
+      and promise is some(made)
+      and made.is_lopsided(grid, @pattern)
+      and id < markers.size
+      and not made.separates(grid, markers[id], @pattern)
   }
 }
 

@@ -73,3 +73,76 @@ pub fn distance_outside(grid: Grid, patterns: [u64], zone: u64) -> BitCount? {
 
   least
 }
+
+// Says that any two forms differ in at least `distance` squares outside `zone`. That's the squares
+// that wrap covers, as the camera sees them.
+pub data Promise { zone: u64, distance: Int where 1 <= it <= 64 }
+
+// Whether a pattern's own forms keep the promise among themselves.
+pub fn Promise.suits_own_forms(self, grid: Grid, pattern: u64) -> Bool {
+  forms = grid.forms(pattern)
+  for nth, form in forms {
+    if least_difference(forms[..nth], form, @zone) < @distance { return false }
+  }
+
+  true
+}
+
+// Returns the id of a marker that a new pattern would break the promise with.
+pub fn Promise.find_clash(self, grid: Grid, patterns: [u64], pattern: u64) -> Size? {
+  for form in grid.forms(pattern) {
+    found = try nearest(grid, patterns, form, @zone)
+    if found.wrong < @distance { return found.at / form_count }
+  }
+
+  none
+}
+
+// The claims are written in these terms.
+
+// Whether the form at a position differs from every other in at least `count` visible squares.
+pub spec fn is_clear_by(grid: Grid, patterns: [u64], at: Int, hidden: u64, count: Int) -> Bool {
+  every other in 0..patterns.size * form_count {
+    other == at
+      or difference_outside(hidden, grid.form_at(patterns, other), grid.form_at(patterns, at))
+        >= count
+  }
+}
+
+// Whether any two forms differ in at least `distance` squares outside the zone.
+pub spec fn are_apart_outside(grid: Grid, patterns: [u64], zone: u64, distance: Int) -> Bool {
+  every at in 0..patterns.size * form_count { is_clear_by(grid, patterns, at, zone, distance) }
+}
+
+// Whether the patterns keep the promise, if there is one.
+pub spec fn is_kept(promise: Promise?, grid: Grid, patterns: [u64]) -> Bool {
+  opaque
+
+  made = promise else return true
+  are_apart_outside(grid, patterns, made.zone, made.distance)
+}
+
+// Whether a pattern's forms are far enough from one another.
+pub spec fn Promise.is_lopsided(self, grid: Grid, pattern: u64) -> Bool {
+  every j in 0..form_count {
+    every i in 0..j {
+      difference_outside(@zone, grid.form(pattern, i), grid.form(pattern, j)) >= @distance
+    }
+  }
+}
+
+// Whether each form of one pattern is far enough from each of another's.
+pub spec fn Promise.separates(self, grid: Grid, a: u64, b: u64) -> Bool {
+  every j in 0..form_count {
+    every i in 0..form_count {
+      difference_outside(@zone, grid.form(a, i), grid.form(b, j)) >= @distance
+    }
+  }
+}
+
+// What the code tests of a new pattern.
+pub spec fn allows(promise: Promise?, grid: Grid, patterns: [u64], pattern: u64) -> Bool {
+  made = promise else return true
+  made.is_lopsided(grid, pattern)
+    and every other in patterns { made.separates(grid, other, pattern) }
+}

@@ -1,5 +1,7 @@
 import random
-import ./markers { Dictionary, Match, Refusal, Rotation, Sample, Side, ZoneOutsideGrid }
+import ./markers {
+  Dictionary, Match, Refusal, Rotation, Sample, Side, UnfitPattern, ZoneOutsideGrid,
+}
 import ./model
 import ./plain { random_bits }
 
@@ -126,4 +128,90 @@ test "the wrapped distance is the plain one" (side: Side, seed: u64) {
   zone = random_zone(edit rng, dictionary.grid)
   expect dictionary.wrapped_distance(zone)
     == model.wrapped_distance(side, dictionary.patterns(), zone)
+}
+
+test "a promise refuses the patterns that would break it, after the other flaws" {
+  promise = Promise { zone: bottom, distance: 2 }
+  var dictionary = Dictionary.of_wrapped(4, 6, printed, promise)
+  expect dictionary.add(0x057c) fails UnfitPattern { flaw: :too_close_under_wrap(1), .. }
+  expect dictionary.add(0x03fc) fails UnfitPattern { flaw: :too_symmetric_under_wrap, .. }
+  expect dictionary.add(0x51f2) fails UnfitPattern { flaw: :too_close(1), .. }
+  expect dictionary.add(0) fails UnfitPattern { flaw: :too_symmetric, .. }
+  expect dictionary.add(0x10000) fails UnfitPattern { flaw: :outside_grid, .. }
+  expect dictionary.add(0x02b1) == 2
+  expect dictionary.promise == promise and Dictionary.of(4, 6, printed).promise is none
+}
+
+test "rebuilding names the first pattern that breaks the promise" {
+  expect Dictionary.of_wrapped(4, 6, printed, Promise {
+    zone: bottom,
+    distance: 3,
+  }) fails UnfitPattern { pattern: 0xf508, flaw: :too_symmetric_under_wrap }
+
+  expect Dictionary.of_wrapped(4, 6, printed + [0x057c, 0], Promise {
+    zone: bottom,
+    distance: 2,
+  }) fails UnfitPattern { pattern: 0x057c, flaw: :too_close_under_wrap(1) }
+}
+
+test "a flaw under wrap is named in the message" {
+  expect "{UnfitPattern { pattern: 0x57c, flaw: :too_close_under_wrap(1) }}"
+    == "pattern 0x57c is too like marker 1 under wrap"
+  expect "{UnfitPattern { pattern: 0x3fc, flaw: :too_symmetric_under_wrap }}"
+    == "pattern 0x3fc is too like its own forms under wrap"
+}
+
+test "a zone beyond the grid can't be promised" {
+  promise = Promise { zone: 0x10000, distance: 1 }
+  expect Dictionary.new_wrapped(4, 6, promise) fails ZoneOutsideGrid { zone: 0x10000 }
+  expect Dictionary.of_wrapped(4, 6, [0], promise) fails ZoneOutsideGrid { zone: 0x10000 }
+}
+
+fn plainly_keeps(side: Side, patterns: [u64], promise: Promise) -> Bool {
+  distance = model.wrapped_distance(side, patterns, promise.zone) else return true
+  distance >= promise.distance
+}
+
+// Its distance is about as far as a few random patterns can keep.
+fn random_promise(edit rng: random.Rng, grid: Grid) -> Promise {
+  zone = random_zone(edit rng, grid)
+  Promise { zone, distance: max(1, (grid.area() - zone.count_ones()) / 3 - rng.below(3)) }
+}
+
+test "a pattern is added exactly when the promise is kept too" (side: Side, seed: u64) {
+  var rng = random.new(seed), kept = List<u64>()
+  distance = rng.between(1, side * side / 3)
+  promise = random_promise(edit rng, Grid { side })
+  var dictionary = Dictionary.new_wrapped(side, distance, promise)
+  for _ in 0..4 {
+    pattern = rng.next() & dictionary.grid.all_squares()
+    is_apart = model.are_apart(side, distance, kept + [pattern])
+    id = dictionary.add(pattern) catch unfit {
+      expect match unfit.flaw {
+        :outside_grid => false
+        :too_symmetric | :too_close(_) => not is_apart
+        :too_symmetric_under_wrap => is_apart and not plainly_keeps(side, [pattern], promise)
+        :too_close_under_wrap(other) => is_apart
+          and plainly_keeps(side, [pattern], promise)
+          and not plainly_keeps(side, [kept[other], pattern], promise)
+      }
+
+      continue
+    }
+
+    expect id == kept.size and is_apart
+    kept.push(pattern)
+  }
+
+  expect dictionary.patterns() == kept and plainly_keeps(side, kept, promise)
+}
+
+test "growing keeps the promise, whether or not it finds room" (side: Side, seed: u64) {
+  var rng = random.new(seed)
+  distance = rng.between(1, side * side / 2)
+  promise = random_promise(edit rng, Grid { side })
+  var dictionary = Dictionary.new_wrapped(side, distance, promise)
+  dictionary.grow_to(4, seed, effort: 20) catch no_room { expect no_room.size == dictionary.size() }
+  expect model.are_apart(side, distance, dictionary.patterns())
+  expect plainly_keeps(side, dictionary.patterns(), promise) and dictionary.promise == promise
 }
