@@ -111,6 +111,40 @@ pub simd fn Crowd.measure(edit self, pattern: u64) -> Crowding {
   Crowding { is_clear: least >= @distance, after_flip }
 }
 
+// The same measure, by just the `visible` squares.
+pub type WrappedCrowd { pub readonly visible: u64, crowd: Crowd }
+
+pub fn WrappedCrowd.new(area: Size, distance: Int, zone: u64) -> WrappedCrowd {
+  WrappedCrowd { visible: ~zone, crowd: Crowd.new(area, distance) }
+}
+
+pub fn WrappedCrowd.distance(self) -> Int { @crowd.distance }
+
+pub fn WrappedCrowd.push(edit self, form: u64) { @crowd.push(form & @visible) }
+
+pub simd fn WrappedCrowd.add_crowding(edit self, edit total: Crowding, pattern: u64) {
+  simd512.enable()
+  seen = pattern & @visible
+  crowding = @crowd.measure(seen)
+
+  // That leaves out the penalty with every form one further away. Flipping a hidden square moves
+  // none of them, so it costs this much more.
+  var standstill: u32 = 0
+  for form in @crowd.near {
+    apart = (form ^ seen).count_ones()
+    standstill += u32(penalty(@distance(), apart) - penalty(@distance(), apart + 1))
+  }
+
+  if not crowding.is_clear { total.is_clear = false }
+  for k in 0..64 {
+    total.after_flip[k] += if (@visible >> k) & 1 == 1 {
+      crowding.after_flip[k]
+    } else {
+      standstill
+    }
+  }
+}
+
 // Flips two squares of the anchor. A form gets further if it agreed in both, and nearer if it
 // differed in both.
 inline fn Crowd.move_toward(edit self, pattern: u64) {

@@ -6,7 +6,7 @@
 import masks
 import random
 import cpu/simd512
-import ./crowd { Crowd, Crowding, penalty }
+import ./crowd { Crowd, Crowding, WrappedCrowd, penalty }
 import ./grid { Grid, difference, form_count }
 import ./lookup { Lookup }
 import ./wrap { Promise }
@@ -20,7 +20,13 @@ pub fn is_lopsided(grid: Grid, distance: Int, pattern: u64) -> Bool {
 
 // What the search for one marker leaves ready for the next. It's filled in when it's first needed,
 // so a dictionary with plenty of room never pays for it.
-pub type Search { grid: Grid, distance: Int, pub readonly promise: Promise?, crowd: Crowd? = none }
+pub type Search {
+  grid: Grid,
+  distance: Int,
+  pub readonly promise: Promise?,
+  crowd: Crowd? = none,
+  wrapped: List<WrappedCrowd> = [],
+}
 
 pub fn Search.new(grid: Grid, distance: Int, promise: Promise?) -> Search {
   Search { grid, distance, promise }
@@ -52,9 +58,9 @@ pub fn Search.find_pattern(
   // distance by just one. Keeping to one parity fits up to three quarters more markers.
   [even, odd] = taken.parity_counts
   found = @find_with(if odd > even { :odd } else { :even }, taken, edit rng, max_steps)
-  if found is not none or even == 0 or odd == 0 { return found }
+  if found is not none or (@promise is none and (even == 0 or odd == 0)) { return found }
 
-  // Markers of the rarer parity can leave gaps that only their own kind fits.
+  // Markers of the rarer parity can leave gaps that only their own kind fits, and so can wrap.
   @find_with(:either, taken, edit rng, max_steps)
 }
 
@@ -76,15 +82,16 @@ fn Search.find_with(
     if fits(taken, @promise, pattern) { return pattern }
   }
 
-  // The walk knows nothing of wrap.
-  if @promise is not none { return none }
-
+  if @crowd is none and @promise is some(promise) { @wrapped = wrapped_crowds(@grid, promise) }
   var crowd = @crowd.take() else Crowd.new(@grid.area(), @distance)
   for pattern in taken.patterns[crowd.forms.size / form_count..] {
-    for form in @grid.forms(pattern) { crowd.push(form) }
+    for form in @grid.forms(pattern) {
+      crowd.push(form)
+      for edit wrapped in @wrapped { wrapped.push(form) }
+    }
   }
 
-  found = walk(@grid, @distance, parity, edit crowd, edit rng, max_steps)
+  found = walk(@grid, @distance, parity, edit crowd, edit @wrapped, edit rng, max_steps)
   @crowd = crowd
 
   // Nothing is proved about the walk or its counters, so what it finds is checked.
@@ -93,6 +100,13 @@ fn Search.find_with(
   }
 
   found
+}
+
+// Turning a pattern under the zone is like turning the zone back over the pattern. So the walk only
+// measures the pattern as it's printed, but under each form of the zone.
+fn wrapped_crowds(grid: Grid, promise: Promise) -> List<WrappedCrowd> {
+  Set.of(grid.forms(promise.zone))
+    .map(zone => WrappedCrowd.new(grid.area(), promise.distance, zone))
 }
 
 fn fits(taken: Lookup, promise: Promise?, pattern: u64) -> Bool {
@@ -117,6 +131,7 @@ simd fn walk(
   distance: Int,
   parity: Parity,
   edit crowd: Crowd,
+  edit wrapped: [WrappedCrowd],
   edit rng: random.Rng,
   max_steps: Size,
 ) -> u64? {
@@ -126,6 +141,9 @@ simd fn walk(
     for nth, form in grid.forms(u64(1) << square) { square_forms[nth][square] = form }
   }
 
+  var ever_visible: u64 = 0
+  for view in wrapped { ever_visible |= view.visible }
+
   var forms = grid.forms(rng.next() & grid.all_squares()), frozen_until = [0; 64]
   for step in 0..max_steps {
     pattern = forms[0]
@@ -134,9 +152,23 @@ simd fn walk(
       add_own_form(edit crowding, distance, pattern ^ forms[nth], square_forms[nth])
     }
 
+    keeps_distance = crowding.is_clear
+    for edit view in wrapped {
+      view.add_crowding(edit crowding, pattern)
+      for nth in 1..form_count {
+        differing = pattern ^ forms[nth]
+        add_own_form(edit crowding, view.distance(), differing, square_forms[nth], view.visible)
+      }
+    }
+
     if crowding.is_clear and parity.allows(pattern) { return pattern }
 
-    free = masks.bitmask_x64(square => frozen_until[square] <= step) & grid.all_squares()
+    var free = masks.bitmask_x64(square => frozen_until[square] <= step) & grid.all_squares()
+
+    // A square that's under wrap at every turn can't help with the promise. But it costs nothing to
+    // flip, so the walk would go round such squares for good.
+    if keeps_distance and free & ever_visible != 0 { free &= ever_visible }
+
     best = best_square(crowding.after_flip, free, edit rng)
     for nth in 0..form_count { forms[nth] ^= square_forms[nth][best] }
     frozen_until[best] = step + rng.between(2, 7)
@@ -161,14 +193,20 @@ inline fn best_square(after_flip: [u32; 64], free: u64, edit rng: random.Rng) ->
 
 // Adds the penalty for one of the pattern's own forms, which differs from it in these squares.
 // Flipping a square of the pattern flips `moved[square]` in the form.
-inline fn add_own_form(edit crowding: Crowding, distance: Int, differing: u64, moved: [u64; 64]) {
-  apart = differing.count_ones()
+inline fn add_own_form(
+  edit crowding: Crowding,
+  distance: Int,
+  differing: u64,
+  moved: [u64; 64],
+  visible: u64 = u64.max_value(),
+) {
+  apart = (differing & visible).count_ones()
   if apart >= distance + 2 { return }
 
   if apart < distance { crowding.is_clear = false }
   for k in 0..64 {
     crowding.after_flip[k] += u32(
-      penalty(distance, (differing ^ (u64(1) << k) ^ moved[k]).count_ones())
+      penalty(distance, ((differing ^ (u64(1) << k) ^ moved[k]) & visible).count_ones())
     )
   }
 }

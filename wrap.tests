@@ -1,6 +1,6 @@
 import random
 import ./markers {
-  Dictionary, Match, Refusal, Rotation, Sample, Side, UnfitPattern, ZoneOutsideGrid,
+  Dictionary, Match, NoRoom, Refusal, Rotation, Sample, Side, UnfitPattern, ZoneOutsideGrid,
 }
 import ./model
 import ./plain { random_bits }
@@ -214,4 +214,59 @@ test "growing keeps the promise, whether or not it finds room" (side: Side, seed
   dictionary.grow_to(4, seed, effort: 20) catch no_room { expect no_room.size == dictionary.size() }
   expect model.are_apart(side, distance, dictionary.patterns())
   expect plainly_keeps(side, dictionary.patterns(), promise) and dictionary.promise == promise
+}
+
+// The bottom two rows of a 6 by 6 grid.
+const two_rows = Promise { zone: 0xf_ff00_0000, distance: 5 }
+
+test "80 markers that are grown under a promise are read with any two squares wrong" {
+  var dictionary = Dictionary.new_wrapped(6, 12, two_rows), rng = random.new(1)
+  dictionary.grow_to(80)
+  patterns = dictionary.patterns()
+  expect patterns.size == 80
+  expect Dictionary.of_wrapped(6, 12, patterns, two_rows).patterns() == patterns
+
+  // test/wrapped.stet tries every pair of squares.
+  for id, pattern in patterns {
+    for rotation in Rotation.all {
+      dark = dictionary.grid.turn(pattern, rotation) ^ random_bits(edit rng, 0xff_ffff, 2)
+      found = dictionary.read_wrapped(Sample { dark, hidden: two_rows.zone }, 0)
+      expect (found.id, found.rotation, found.wrong) == (id, rotation, 2)
+    }
+  }
+}
+
+test "a seed repeats its markers under a promise, even if they're saved and grown later" {
+  var at_once = Dictionary.new_wrapped(6, 12, two_rows)
+  at_once.grow_to(60, seed: 7)
+  var later = Dictionary.of_wrapped(6, 12, at_once.patterns()[..each(0, 45)], two_rows)
+  later.grow_to(60, seed: 7)
+  expect later.patterns() == at_once.patterns()
+}
+
+test "a promise that no pattern can keep gives no markers" {
+  promise = each(Promise { zone: 0xffff, distance: 1 }, Promise { zone: 0, distance: 64 })
+  var dictionary = Dictionary.new_wrapped(4, 2, promise)
+  expect dictionary.grow_to(1, effort: 100) fails NoRoom { size: 0 }
+}
+
+test "growing under a promise leaves no room on a 3 by 3 grid, of either parity" (seed: u64) {
+  var rng = random.new(seed)
+  promise = Promise {
+    zone: random_bits(edit rng, 0x1ff, rng.below(5)),
+    distance: rng.between(1, 2),
+  }
+
+  var dictionary = Dictionary.new_wrapped(3, rng.between(1, 2), promise)
+  expect dictionary.grow_to(100, seed, effort: 1000) fails NoRoom { .. }
+  for pattern in 0..=dictionary.grid.all_squares() {
+    expect dictionary.add(pattern) fails UnfitPattern { .. }
+  }
+}
+
+// A walk that kept flipping the border's squares would reach about 50.
+test "the search fills a dictionary whose zone hides some squares at every turn" {
+  var dictionary =
+    Dictionary.new_wrapped(8, 12, Promise { zone: 0xff81_8181_8181_81ff, distance: 12 })
+  expect dictionary.grow_to(80) succeeds
 }
