@@ -28,8 +28,11 @@ pub simd fn nearest(grid: Grid, patterns: [u64], dark: u64, hidden: u64) -> Foun
 }
 
 inline fn least_difference(words: [u64], dark: u64, hidden: u64) -> BitCount {
-  var least: BitCount = 64
-  for word in words { least = min(least, difference_outside(hidden, word, dark)) }
+  var least: u32 = 64  // AVX2 has no minimum of 64-bit lanes.
+  for word in words {
+    least = min(least, u32(difference_outside(hidden, word, dark)))
+  }
+
   least
 }
 
