@@ -6,8 +6,9 @@ pub module
 import random
 import cpu/simd512
 import ./design
-import ./grid as geometry { difference, form_count }
+import ./grid as geometry { difference, difference_outside, form_count }
 import ./lookup { Lookup }
+import ./proofs/bits
 import ./query { Query }
 import ./wrap
 
@@ -281,11 +282,65 @@ pub simd fn Dictionary.identify(self, sample: Sample) -> Match fails Refusal {
 // fits if twice its wrong squares is less than that. There can't be two that fit. A larger
 // `least_margin` refuses more worn markers, and misreads fewer.
 pub fn Dictionary.read_wrapped(self, sample: Sample, least_margin: Size) -> Match fails Refusal {
+  claim never panics
+  claim terminates
+  claim if succeeds {
+    result.id < @size()
+      and result.wrong == sample.wrong_squares(@form(result.id, Int(result.rotation)))
+      and result.margin >= least_margin
+  }
+
+  // The margin is exact.
+  claim if succeeds {
+    @fits(result.id * form_count + Int(result.rotation), sample, result.margin)
+      and not @fits(result.id * form_count + Int(result.rotation), sample, result.margin + 1)
+  }
+
+  // Each refusal is given just when it should be, since no two forms fit one sample.
+  spec count = @size() * form_count
+  claim (fails :outside_grid) == not @grid.holds(sample.dark | sample.hidden)
+  claim if fails :mirrored {
+    any at in 0..count { at % form_count >= 4 and @fits(at, sample, 0) }
+  }
+
+  claim if fails :too_weak {
+    any at in 0..count {
+      at % form_count < 4 and @fits(at, sample, 0) and not @fits(at, sample, least_margin)
+    }
+  }
+
+  spec none_fits = every at in 0..count { not @fits(at, sample, 0) }
+  claim if fails :too_hidden { none_fits and @is_ambiguous(sample) }
+  claim if fails :unknown { none_fits and not @is_ambiguous(sample) }
+
   if not @grid.holds(sample.dark | sample.hidden) { fail :outside_grid }
 
   // A form that fits is nearer than any other, so only the nearest has to be tried.
   found = wrap.nearest(@grid, @lookup.patterns, sample.dark, sample.hidden) else fail :unknown
   clearance = wrap.clearance(@grid, @lookup.patterns, found.at, sample.hidden)
+  prove every at in 0..count { at == found.at or not @fits(at, sample, 0) } by {
+    bits.sample_joins_visible_squares(
+      @lookup.form(found.at),
+      @lookup.form(at),
+      sample.dark,
+      sample.hidden,
+    )
+  }
+
+  prove every at in 0..count {
+    if found.wrong == 0 {
+      sample.wrong_squares(@lookup.form(at))
+        == difference_outside(sample.hidden, @lookup.form(at), @lookup.form(found.at))
+    }
+  } by {
+    bits.sample_joins_visible_squares(
+      @lookup.form(at),
+      @lookup.form(found.at),
+      sample.dark,
+      sample.hidden,
+    )
+  }
+
   if clearance == 0 and found.wrong == 0 { fail :too_hidden }
 
   margin = clearance - 1 - 2 * found.wrong
@@ -300,6 +355,13 @@ pub fn Dictionary.read_wrapped(self, sample: Sample, least_margin: Size) -> Matc
 // markers. The zone is as the camera sees it, so it doesn't turn with a marker. This compares every
 // pair of markers.
 pub fn Dictionary.wrapped_distance(self, zone: u64) -> Size? fails ZoneOutsideGrid {
+  claim never panics
+  claim fails == not @grid.holds(zone)
+  claim if succeeds { (result is none) == (@size() == 0) }
+  claim if succeeds and result is some(distance) {
+    @is_apart_outside(zone, distance) and not @is_apart_outside(zone, distance + 1)
+  }
+
   if not @grid.holds(zone) { fail ZoneOutsideGrid { zone } }
   wrap.distance_outside(@grid, @lookup.patterns, zone)
 }
@@ -316,6 +378,24 @@ pub spec fn Sample.wrong_squares(self, form: u64) -> Int {
 // The spec's limit: twice the wrong squares plus the hidden ones is less than the distance.
 pub spec fn Dictionary.is_within_limit(self, id: Int, nth: Int, sample: Sample) -> Bool {
   2 * sample.wrong_squares(@form(id, nth)) + sample.hidden.count_ones() < @distance
+}
+
+// Whether a form fits a wrapped reading with at least this margin. Its position `at` is its
+// marker's id times form_count, plus its place in Grid.forms.
+pub spec fn Dictionary.fits(self, at: Int, sample: Sample, margin: Int) -> Bool {
+  wrong = sample.wrong_squares(@lookup.form(at))
+  wrap.is_clear_by(@grid, @lookup.patterns, at, sample.hidden, margin + 1 + 2 * wrong)
+}
+
+// Whether two forms agree with every visible square.
+pub spec fn Dictionary.is_ambiguous(self, sample: Sample) -> Bool {
+  any i in 0..@size() * form_count {
+    any j in 0..@size() * form_count {
+      i != j
+        and sample.wrong_squares(@lookup.form(i)) == 0
+        and sample.wrong_squares(@lookup.form(j)) == 0
+    }
+  }
 }
 
 pub spec fn Dictionary.has_flaw(self, pattern: u64, flaw: Flaw) -> Bool {
@@ -354,4 +434,9 @@ pub spec fn Dictionary.is_apart(self) -> Bool {
       i == j or difference(@lookup.form(i), @lookup.form(j)) >= @distance
     }
   }
+}
+
+// Whether any two forms differ in at least this many squares outside the zone.
+pub spec fn Dictionary.is_apart_outside(self, zone: u64, distance: Int) -> Bool {
+  wrap.are_apart_outside(@grid, @lookup.patterns, zone, distance)
 }

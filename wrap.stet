@@ -4,20 +4,54 @@
 // here looks at every pattern. Positions are the lookup's: an id times form_count, plus a place in
 // Grid.forms.
 
+part proofs/wrap
+
 import cpu/simd512
-import ./grid { Grid, difference_outside, form_count, undoing }
+import ./grid as geometry { Grid, difference_outside, form_count, undoing }
 import ./query { BitCount, Found, Query }
 
 // Returns a form that has the fewest wrong squares, unless there are no patterns.
 pub simd fn nearest(grid: Grid, patterns: [u64], dark: u64, hidden: u64) -> Found? {
   require grid.holds(dark), grid.holds(hidden)
+  proved require every pattern in patterns { grid.holds(pattern) }
+  claim (result is none) == patterns.is_empty()
+  claim if result is some(found) {
+    found.at < patterns.size * form_count
+      and found.wrong == difference_outside(hidden, grid.form_at(patterns, found.at), dark)
+  }
+
+  claim if result is some(found) {
+    every at in 0..patterns.size * form_count {
+      found.wrong <= difference_outside(hidden, grid.form_at(patterns, at), dark)
+    }
+  }
 
   simd512.enable()
 
   // The sample is turned back to meet the patterns, so their own forms are never needed.
   (darks, hiddens) = (grid.forms(dark), grid.forms(hidden))
+  prove every pattern in patterns {
+    every nth in 0..form_count {
+      difference_outside(hidden, grid.form(pattern, nth), dark)
+        == difference_outside(hiddens[undoing(nth)], pattern, darks[undoing(nth)])
+    }
+  } by {
+    geometry.turning_the_sample_back(grid, pattern, nth, dark, hidden)
+  }
+
   var best = 0, least: BitCount = 64
   for nth in 0..form_count {
+    invariant 0 <= best < form_count
+    invariant every pattern in patterns {
+      every done in 0..nth {
+        least <= difference_outside(hidden, grid.form(pattern, done), dark)
+      }
+    }
+
+    invariant least == 64 or any pattern in patterns {
+      least == difference_outside(hidden, grid.form(pattern, best), dark)
+    }
+
     wrong = least_difference(patterns, darks[undoing(nth)], hiddens[undoing(nth)])
     if wrong < least { (best, least) = (nth, wrong) }
   }
@@ -28,6 +62,9 @@ pub simd fn nearest(grid: Grid, patterns: [u64], dark: u64, hidden: u64) -> Foun
 }
 
 inline fn least_difference(words: [u64], dark: u64, hidden: u64) -> BitCount {
+  claim every word in words { result <= difference_outside(hidden, word, dark) }
+  claim result == 64 or any word in words { result == difference_outside(hidden, word, dark) }
+
   var least: u32 = 64  // AVX2 has no minimum of 64-bit lanes.
   for word in words {
     least = min(least, u32(difference_outside(hidden, word, dark)))
@@ -39,37 +76,82 @@ inline fn least_difference(words: [u64], dark: u64, hidden: u64) -> BitCount {
 // Returns the fewest visible squares in which the form at a position differs from any other.
 pub fn clearance(grid: Grid, patterns: [u64], at: Size, hidden: u64) -> BitCount {
   require at < patterns.size * form_count, grid.holds(hidden)
+  proved require every pattern in patterns { grid.holds(pattern) }
+  claim is_clear_by(grid, patterns, at, hidden, result)
+  claim not is_clear_by(grid, patterns, at, hidden, result + 1)
 
   (id, nth) = (at / form_count, at % form_count)
   forms = grid.forms(patterns[id])
+  prove every other in 0..form_count {
+    forms[other] == grid.form_at(patterns, id * form_count + other)
+  }
+
   var least: BitCount = 64
   for other, form in forms {
+    invariant not is_clear_by(grid, patterns, at, hidden, least + 1)
+    invariant every own in id * form_count..id * form_count + other {
+      own == at or least <= difference_outside(hidden, grid.form_at(patterns, own), forms[nth])
+    }
+
     if other != nth {
       least = min(least, difference_outside(hidden, form, forms[nth]))
     }
   }
 
-  if nearest(grid, patterns[..id], forms[nth], hidden) is some(earlier) {
-    least = min(least, earlier.wrong)
+  earlier = least_among(grid, patterns, 0, id, forms[nth], hidden)
+  later = least_among(grid, patterns, id + 1, patterns.size, forms[nth], hidden)
+  min(least, min(earlier, later))
+}
+
+// Looks at the forms of just the markers in start..end.
+fn least_among(
+  grid: Grid,
+  patterns: [u64],
+  start: Size,
+  end: Size,
+  dark: u64,
+  hidden: u64,
+) -> BitCount {
+  require start <= end <= patterns.size, grid.holds(dark), grid.holds(hidden)
+  proved require every pattern in patterns { grid.holds(pattern) }
+  claim every at in start * form_count..end * form_count {
+    result <= difference_outside(hidden, grid.form_at(patterns, at), dark)
   }
 
-  if nearest(grid, patterns[id + 1..], forms[nth], hidden) is some(later) {
-    least = min(least, later.wrong)
+  claim result == 64 or any at in start * form_count..end * form_count {
+    result == difference_outside(hidden, grid.form_at(patterns, at), dark)
   }
 
-  least
+  proof forms_of_a_slice(grid, patterns, start, end)
+  nearest(grid, patterns[start..end], dark, hidden)?.wrong else 64
 }
 
 // Returns the fewest squares outside a zone in which two forms differ, unless there are no
 // patterns.
 pub fn distance_outside(grid: Grid, patterns: [u64], zone: u64) -> BitCount? {
   require grid.holds(zone)
+  proved require every pattern in patterns { grid.holds(pattern) }
+  claim (result is none) == patterns.is_empty()
+  claim if result is some(distance) {
+    are_apart_outside(grid, patterns, zone, distance)
+      and not are_apart_outside(grid, patterns, zone, distance + 1)
+  }
 
   if patterns.is_empty() { return none }
 
   // The zone doesn't turn with a marker, so each of its forms has to be measured.
   var least: BitCount = 64
   for at in 0..patterns.size * form_count {
+    invariant at == 0 or not are_apart_outside(grid, patterns, zone, least + 1)
+    invariant at > 0 or least == 64
+    invariant every i in 0..at {
+      every j in 0..at {
+        i == j
+          or least <= difference_outside(zone, grid.form_at(patterns, j), grid.form_at(patterns, i))
+      }
+    }
+
+    proof forms_of_a_slice(grid, patterns, 0, at / form_count + 1)
     least = min(least, clearance(grid, patterns[..at / form_count + 1], at, zone))
     if least == 0 { break }
   }

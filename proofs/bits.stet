@@ -77,3 +77,12 @@ pub proof fn rotated_parts(entry: u64, word: u64, sample: u64, visible: u64, spi
     kept,
   )
 }
+
+// Two forms only differ in a visible square if one of them is wrong there.
+pub proof fn sample_joins_visible_squares(a: u64, b: u64, dark: u64, hidden: u64) {
+  spec apart = ((a ^ b) & ~hidden).count_ones()
+  spec a_wrong = ((a ^ dark) & ~hidden).count_ones()
+  spec b_wrong = ((b ^ dark) & ~hidden).count_ones()
+  claim apart <= a_wrong + b_wrong
+  claim if b_wrong == 0 { apart == a_wrong }
+}

@@ -159,3 +159,44 @@ pub proof fn forms_keep_differences(grid: Grid, a: u64, b: u64, nth: Int) {
     moves_keep_counts(grid, grid.form(a, from) ^ grid.form(b, from))
   }
 }
+
+proof fn moves_keep_hidden_squares(grid: Grid, a: u64, b: u64, hidden: u64) {
+  claim grid.turned((a ^ b) & ~hidden) == (grid.turned(a) ^ grid.turned(b)) & ~grid.turned(hidden)
+  claim grid.mirrored((a ^ b) & ~hidden)
+    == (grid.mirrored(a) ^ grid.mirrored(b)) & ~grid.mirrored(hidden)
+  claim if grid.holds(a) and grid.holds(b) { grid.holds((a ^ b) & ~hidden) }
+}
+
+proof fn forms_keep_visible_differences(grid: Grid, a: u64, b: u64, hidden: u64, nth: Int) {
+  require grid.holds(a), grid.holds(b), grid.holds(hidden), 0 <= nth < form_count
+  claim difference_outside(grid.form(hidden, nth), grid.form(a, nth), grid.form(b, nth))
+    == difference_outside(hidden, a, b)
+  decreases nth
+
+  forms_fit(grid, a)
+  forms_fit(grid, b)
+  forms_fit(grid, hidden)
+  forms_by_moves(grid, a)
+  forms_by_moves(grid, b)
+  forms_by_moves(grid, hidden)
+  if nth > 0 {
+    from = if nth == 4 { 0 } else { nth - 1 }
+    (first, second, covered) = (grid.form(a, from), grid.form(b, from), grid.form(hidden, from))
+    forms_keep_visible_differences(grid, a, b, hidden, from)
+    moves_keep_hidden_squares(grid, first, second, covered)
+    moves_keep_counts(grid, (first ^ second) & ~covered)
+  }
+}
+
+// Comparing a sample with a form is like undoing that move on the sample, wrap and all.
+pub proof fn turning_the_sample_back(grid: Grid, pattern: u64, nth: Int, dark: u64, hidden: u64) {
+  require grid.holds(pattern), grid.holds(dark), grid.holds(hidden), 0 <= nth < form_count
+  claim difference_outside(hidden, grid.form(pattern, nth), dark)
+    == difference_outside(grid.forms(hidden)[undoing(nth)], pattern, grid.forms(dark)[undoing(nth)])
+
+  prove combined(nth, undoing(nth)) == 0
+
+  forms_fit(grid, pattern)
+  form_of_form(grid, pattern, nth, undoing(nth))
+  forms_keep_visible_differences(grid, grid.form(pattern, nth), dark, hidden, undoing(nth))
+}
