@@ -51,6 +51,7 @@ pub fn Search.find_pattern(
   max_steps: Size,
 ) -> u64? {
   claim if result is some(pattern) { taken.grid.fits(taken.distance, taken.patterns, pattern) }
+  claim if result is some(pattern) { wrap.allows(@promise, taken.grid, taken.patterns, pattern) }
 
   if @distance % 2 == 1 { return @find_with(:either, taken, edit rng, max_steps) }
 
@@ -74,6 +75,7 @@ fn Search.find_with(
   max_steps: Size,
 ) -> u64? {
   claim if result is some(pattern) { taken.grid.fits(taken.distance, taken.patterns, pattern) }
+  claim if result is some(pattern) { wrap.allows(@promise, taken.grid, taken.patterns, pattern) }
 
   // A step of the walk counts for every form, so a larger dictionary is worth more draws first.
   for _ in 0..16 + taken.patterns.size / 64 {

@@ -3,6 +3,8 @@
 
 pub module
 
+part proofs/markers
+
 import random
 import cpu/simd512
 import ./design
@@ -30,6 +32,8 @@ pub type Dictionary {
 }
   claim @lookup.grid == @grid and @lookup.distance == @distance
   claim @is_apart()
+  claim if @promise is some(promise) { @grid.holds(promise.zone) }
+  claim wrap.is_kept(@promise, @grid, @lookup.patterns)
   // What's already printed keeps working, whichever method is called.
   claim every pub method {
     @grid == old @grid
@@ -142,6 +146,14 @@ pub fn Dictionary.of(side: Side, distance: Distance, patterns: [u64]) -> Diction
 // Like `new`, but the dictionary keeps a wrap promise too, for good.
 pub fn Dictionary.new_wrapped(side: Side, distance: Distance, promise: WrapPromise) -> Dictionary
     fails ZoneOutsideGrid {
+  claim fails == not Grid { side }.holds(promise.zone)
+  claim if succeeds {
+    result.grid.side == side
+      and result.distance == distance
+      and result.promise == promise
+      and result.size() == 0
+  }
+
   grid = Grid { side }
   if not grid.holds(promise.zone) { fail ZoneOutsideGrid { zone: promise.zone } }
   Dictionary { grid, distance, promise, lookup: Lookup.new(grid, distance) }
@@ -154,8 +166,38 @@ pub fn Dictionary.of_wrapped(
   patterns: [u64],
   promise: WrapPromise,
 ) -> Dictionary fails ZoneOutsideGrid | UnfitPattern {
+  spec grid = Grid { side }
+  claim (fails ZoneOutsideGrid) == not grid.holds(promise.zone)
+  claim succeeds
+    == (grid.holds(promise.zone)
+      and grid.are_apart(distance, patterns)
+      and wrap.is_kept(promise, grid, patterns))
+  claim if succeeds {
+    result.grid == grid
+      and result.distance == distance
+      and result.promise == promise
+      and result.patterns() == patterns
+  }
+
+  // A failure names the first pattern that's unfit.
+  claim if fails UnfitPattern(unfit) {
+    any id in 0..patterns.size {
+      unfit.pattern == patterns[id]
+        and grid.are_apart(distance, patterns[..id])
+        and wrap.is_kept(promise, grid, patterns[..id])
+        and unfit.is_justified(grid, distance, promise, patterns[..id])
+    }
+  }
+
   var dictionary = Dictionary.new_wrapped(side, distance, promise)
-  for pattern in patterns { _ = dictionary.add(pattern) }
+  for id, pattern in patterns {
+    invariant dictionary.patterns() == patterns[..id]
+
+    proof geometry.first_patterns_are_apart(grid, distance, patterns, id + 1)
+    proof wrap.first_patterns_keep_it(promise, grid, patterns, id + 1)
+    _ = dictionary.add(pattern)
+  }
+
   dictionary
 }
 
@@ -188,6 +230,7 @@ pub fn Dictionary.add(edit self, pattern: u64) -> Size fails UnfitPattern {
   claim if fails unfit { unfit.pattern == pattern and @has_flaw(pattern, unfit.flaw) }
 
   proof geometry.one_more_pattern(@grid, @distance, @lookup.patterns, pattern)
+  proof wrap.one_more_pattern(@promise, @grid, @lookup.patterns, pattern)
   if @flaw(pattern) is some(flaw) { fail UnfitPattern { pattern, flaw } }
   @lookup.push(pattern)
   @size() - 1
@@ -222,6 +265,7 @@ pub fn Dictionary.grow_to(edit self, size: Size, seed: u64 = 0, effort: Size = 2
     var rng = random.stream(seed, @size())
     pattern = search.find_pattern(@lookup, edit rng, effort) else fail NoRoom { size: @size() }
 
+    proof wrap.one_more_pattern(@promise, @grid, @lookup.patterns, pattern)
     @lookup.push(pattern)
   }
 }

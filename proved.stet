@@ -2,6 +2,7 @@
 
 import ./grid { difference, form_count }
 import ./markers { Dictionary, Refusal, Rotation, Sample }
+import ./proofs/bits
 
 // The forms that the claims speak of are those that Grid.forms gives for a marker's pattern.
 pub proof fn forms_are_the_patterns(dictionary: Dictionary, id: Size, nth: Int) {
@@ -99,4 +100,95 @@ pub fn saved_markers_keep_their_ids(dictionary: Dictionary) -> Bool {
   saved = dictionary.patterns()
   rebuilt = Dictionary.of(dictionary.grid.side, dictionary.distance, saved) catch _ { return false }
   rebuilt.patterns() == saved
+}
+
+// The same goes for one with a wrap promise, which it still has afterward.
+pub fn saved_promise_is_kept(dictionary: Dictionary) -> Bool {
+  claim result
+
+  promise = dictionary.promise else return true
+  saved = dictionary.patterns()
+  rebuilt = Dictionary.of_wrapped(
+    dictionary.grid.side, dictionary.distance, saved, promise,
+  ) catch _ {
+    return false
+  }
+
+  rebuilt.patterns() == saved and rebuilt.promise == promise
+}
+
+pub proof fn no_wrapped_sample_fits_two_forms(dictionary: Dictionary, sample: Sample, at: Int) {
+  require 0 <= at < dictionary.size() * form_count
+
+  // No other form fits if this one does, or if this one agrees with every visible square.
+  spec form = dictionary.form(at / form_count, at % form_count)
+
+  require dictionary.fits(at, sample, 0) or sample.wrong_squares(form) == 0
+
+  claim every other in 0..dictionary.size() * form_count {
+    other == at or not dictionary.fits(other, sample, 0)
+  } by {
+    spec rival = dictionary.form(other / form_count, other % form_count)
+    bits.sample_joins_visible_squares(form, rival, sample.dark, sample.hidden)
+    bits.sample_joins_visible_squares(rival, form, sample.dark, sample.hidden)
+  }
+}
+
+// Every dictionary keeps its promise, so this holds however one has been extended.
+pub fn promised_marker_is_read(
+  dictionary: Dictionary,
+  id: Size,
+  rotation: Rotation,
+  sample: Sample,
+) -> Bool {
+  spec form = dictionary.form(id, rotation.degrees / 90)
+  proved require id < dictionary.size() and dictionary.grid.holds(sample.dark | sample.hidden)
+  proved require dictionary.promise is some(promise)
+    and 2 * sample.wrong_squares(form) + (sample.hidden & ~promise.zone).count_ones()
+      < promise.distance
+  claim result
+
+  spec at = id * form_count + Int(rotation)
+  proof if dictionary.promise is some(made) {
+    markers.distant_form_fits(dictionary, sample, at, made.zone, made.distance, 0)
+  }
+
+  proof no_wrapped_sample_fits_two_forms(dictionary, sample, at)
+  found = dictionary.read_wrapped(sample, least_margin: 0) catch _ { return false }
+  found.id == id and found.rotation == rotation
+}
+
+// However much is hidden, a clean form is either refused or read as itself. So a clean reflection,
+// whose `nth` is 4 or more, is always refused.
+pub fn clean_form_is_never_misread(
+  dictionary: Dictionary,
+  id: Size,
+  nth: Int,
+  sample: Sample,
+  least_margin: Size,
+) -> Bool {
+  proved require id < dictionary.size() and 0 <= nth < form_count
+  proved require sample.wrong_squares(dictionary.form(id, nth)) == 0
+  claim result
+
+  proof no_wrapped_sample_fits_two_forms(dictionary, sample, id * form_count + nth)
+  found = dictionary.read_wrapped(sample, least_margin) catch _ { return true }
+  nth < 4 and found.id == id and found.rotation.degrees == 90 * nth
+}
+
+pub fn identified_sample_is_read(dictionary: Dictionary, sample: Sample) -> Bool {
+  claim result
+
+  known = dictionary.identify(sample) catch _ { return true }
+  spec at = known.id * form_count + Int(known.rotation)
+  prove dictionary.is_apart_outside(0, dictionary.distance)
+  proof markers.distant_form_fits(dictionary, sample, at, 0, dictionary.distance, 0)
+  proof no_wrapped_sample_fits_two_forms(dictionary, sample, at)
+  found = dictionary.read_wrapped(sample, least_margin: 0) catch _ { return false }
+  proof if found.margin < known.margin {
+    markers.distant_form_fits(dictionary, sample, at, 0, dictionary.distance, found.margin + 1)
+  }
+
+  (found.id, found.rotation, found.wrong) == (known.id, known.rotation, known.wrong)
+    and found.margin >= known.margin
 }

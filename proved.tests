@@ -1,5 +1,6 @@
 import random
-import ./plain { borderline_query }
+import ./markers { WrapPromise }
+import ./plain { borderline_query, random_bits }
 
 test "the laws hold of a dictionary that was grown" (seed: u64, rotation: Rotation) {
   var rng = random.new(seed), dictionary = Dictionary.new(6, 9)
@@ -12,9 +13,35 @@ test "the laws hold of a dictionary that was grown" (seed: u64, rotation: Rotati
   worn = Sample { dark: forms[Int(rotation)] ^ flips, hidden }
   expect marker_is_identified(dictionary, id, rotation, worn)
   expect marker_is_never_mistaken(dictionary, id, rotation, worn)
+  expect identified_sample_is_read(dictionary, worn)
   expect saved_markers_keep_their_ids(dictionary)
   expect reflection_is_refused(dictionary, id, rotation, Sample {
     dark: forms[4 + Int(rotation)] ^ flips,
     hidden,
   })
+}
+
+test "the laws hold of a dictionary that was grown under a promise" (
+  seed: u64,
+  rotation: Rotation,
+) {
+  var rng = random.new(seed)
+  all: u64 = 0xf_ffff_ffff
+  zone = random_bits(edit rng, all, 12)
+  var dictionary = Dictionary.new_wrapped(6, 9, WrapPromise { zone, distance: 5 })
+  dictionary.grow_to(rng.between(1, 20), seed)
+  expect saved_promise_is_kept(dictionary)
+
+  id = rng.below(dictionary.size())
+  forms = dictionary.grid.forms(dictionary.patterns()[id])
+  wrong = rng.below(3)
+  hidden = random_bits(edit rng, zone, rng.between(9, 12))
+    | random_bits(edit rng, all & ~zone, 4 - 2 * wrong)
+  dark = forms[Int(rotation)] ^ random_bits(edit rng, all & ~hidden, wrong)
+  expect promised_marker_is_read(dictionary, id, rotation, Sample { dark, hidden })
+
+  for nth, form in forms {
+    clean = Sample { dark: form, hidden: random_bits(edit rng, all, rng.between(0, 36)) }
+    expect clean_form_is_never_misread(dictionary, id, nth, clean, 0)
+  }
 }

@@ -165,8 +165,16 @@ pub data Promise { zone: u64, distance: Int where 1 <= it <= 64 }
 
 // Whether a pattern's own forms keep the promise among themselves.
 pub fn Promise.suits_own_forms(self, grid: Grid, pattern: u64) -> Bool {
+  require grid.holds(pattern)
+  claim result == @is_lopsided(grid, pattern)
+
   forms = grid.forms(pattern)
+  prove every nth in 0..form_count { forms[nth] == grid.form(pattern, nth) }
   for nth, form in forms {
+    invariant every j in 0..nth {
+      every i in 0..j { difference_outside(@zone, forms[i], forms[j]) >= @distance }
+    }
+
     if least_difference(forms[..nth], form, @zone) < @distance { return false }
   }
 
@@ -175,7 +183,30 @@ pub fn Promise.suits_own_forms(self, grid: Grid, pattern: u64) -> Bool {
 
 // Returns the id of a marker that a new pattern would break the promise with.
 pub fn Promise.find_clash(self, grid: Grid, patterns: [u64], pattern: u64) -> Size? {
-  for form in grid.forms(pattern) {
+  require grid.holds(pattern), grid.holds(@zone)
+  proved require every other in patterns { grid.holds(other) }
+  claim if result is none {
+    every other in patterns { @separates(grid, other, pattern) }
+  }
+
+  claim if result is some(id) {
+    id < patterns.size and not @separates(grid, patterns[id], pattern)
+  }
+
+  prove every id, other in patterns {
+    every nth in 0..form_count {
+      grid.form(other, nth) == grid.form_at(patterns, id * form_count + nth)
+    }
+  }
+
+  for nth, form in grid.forms(pattern) {
+    invariant every j in 0..nth {
+      every at in 0..patterns.size * form_count {
+        difference_outside(@zone, grid.form_at(patterns, at), grid.form(pattern, j)) >= @distance
+      }
+    }
+
+    prove form == grid.form(pattern, nth)
     found = try nearest(grid, patterns, form, @zone)
     if found.wrong < @distance { return found.at / form_count }
   }
@@ -225,7 +256,7 @@ pub spec fn Promise.separates(self, grid: Grid, a: u64, b: u64) -> Bool {
   }
 }
 
-// What the code tests of a new pattern.
+// What the code tests of a new pattern. `one_more_pattern` shows that it's just what's needed.
 pub spec fn allows(promise: Promise?, grid: Grid, patterns: [u64], pattern: u64) -> Bool {
   made = promise else return true
   made.is_lopsided(grid, pattern)
