@@ -8,7 +8,7 @@ part proofs/markers
 import random
 import cpu/simd512
 import ./design
-import ./grid as geometry { difference, difference_outside, form_count }
+import ./grid as geometry { difference, form_count }
 import ./lookup { Lookup }
 import ./proofs/bits
 import ./query { Query }
@@ -366,20 +366,6 @@ pub fn Dictionary.read_wrapped(self, sample: Sample, least_margin: Size) -> Matc
     bits.sample_joins_visible_squares(
       @lookup.form(found.at),
       @lookup.form(at),
-      sample.dark,
-      sample.hidden,
-    )
-  }
-
-  prove every at in 0..count {
-    if found.wrong == 0 {
-      sample.wrong_squares(@lookup.form(at))
-        == difference_outside(sample.hidden, @lookup.form(at), @lookup.form(found.at))
-    }
-  } by {
-    bits.sample_joins_visible_squares(
-      @lookup.form(at),
-      @lookup.form(found.at),
       sample.dark,
       sample.hidden,
     )

@@ -2,7 +2,6 @@
 
 import ./grid { difference, form_count }
 import ./markers { Dictionary, Refusal, Rotation, Sample }
-import ./proofs/bits
 
 // The forms that the claims speak of are those that Grid.forms gives for a marker's pattern.
 pub proof fn forms_are_the_patterns(dictionary: Dictionary, id: Size, nth: Int) {
@@ -127,10 +126,6 @@ pub proof fn no_wrapped_sample_fits_two_forms(dictionary: Dictionary, sample: Sa
 
   claim every other in 0..dictionary.size() * form_count {
     other == at or not dictionary.fits(other, sample, 0)
-  } by {
-    spec rival = dictionary.form(other / form_count, other % form_count)
-    bits.sample_joins_visible_squares(form, rival, sample.dark, sample.hidden)
-    bits.sample_joins_visible_squares(rival, form, sample.dark, sample.hidden)
   }
 }
 
@@ -181,7 +176,6 @@ pub fn identified_sample_is_read(dictionary: Dictionary, sample: Sample) -> Bool
 
   known = dictionary.identify(sample) catch _ { return true }
   spec at = known.id * form_count + Int(known.rotation)
-  prove dictionary.is_apart_outside(0, dictionary.distance)
   proof markers.distant_form_fits(dictionary, sample, at, 0, dictionary.distance, 0)
   proof no_wrapped_sample_fits_two_forms(dictionary, sample, at)
   found = dictionary.read_wrapped(sample, least_margin: 0) catch _ { return false }

@@ -41,7 +41,6 @@ pub simd fn nearest(grid: Grid, patterns: [u64], dark: u64, hidden: u64) -> Foun
 
   var best = 0, least: BitCount = 64
   for nth in 0..form_count {
-    invariant 0 <= best < form_count
     invariant every pattern in patterns {
       every done in 0..nth {
         least <= difference_outside(hidden, grid.form(pattern, done), dark)
@@ -142,8 +141,6 @@ pub fn distance_outside(grid: Grid, patterns: [u64], zone: u64) -> BitCount? {
   // The zone doesn't turn with a marker, so each of its forms has to be measured.
   var least: BitCount = 64
   for at in 0..patterns.size * form_count {
-    invariant at == 0 or not are_apart_outside(grid, patterns, zone, least + 1)
-    invariant at > 0 or least == 64
     invariant every i in 0..at {
       every j in 0..at {
         i == j
@@ -171,10 +168,6 @@ pub fn Promise.suits_own_forms(self, grid: Grid, pattern: u64) -> Bool {
   forms = grid.forms(pattern)
   prove every nth in 0..form_count { forms[nth] == grid.form(pattern, nth) }
   for nth, form in forms {
-    invariant every j in 0..nth {
-      every i in 0..j { difference_outside(@zone, forms[i], forms[j]) >= @distance }
-    }
-
     if least_difference(forms[..nth], form, @zone) < @distance { return false }
   }
 

@@ -175,7 +175,6 @@ proof fn forms_keep_visible_differences(grid: Grid, a: u64, b: u64, hidden: u64,
 
   forms_fit(grid, a)
   forms_fit(grid, b)
-  forms_fit(grid, hidden)
   forms_by_moves(grid, a)
   forms_by_moves(grid, b)
   forms_by_moves(grid, hidden)

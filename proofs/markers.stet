@@ -17,7 +17,6 @@ internal proof fn distant_form_fits(
 
   claim dictionary.fits(at, sample, margin)
 
-  prove wrong == sample.wrong_squares(dictionary.lookup.form(at))
   patterns = dictionary.lookup.patterns
   wrap.hiding_lowers_clearance(dictionary.grid, patterns, at, sample.hidden, zone, distance)
 }

@@ -44,11 +44,9 @@ pub proof fn one_more_pattern(promise: Promise?, grid: Grid, patterns: [u64], pa
       }
     } by {
       prove grid.form_at(all, id * form_count + i) == grid.form(all[id], i)
-      prove grid.form_at(all, size + j) == grid.form(pattern, j)
       prove is_clear_by(grid, all, size + j, made.zone, made.distance)
     }
 
-    prove all[patterns.size] == pattern
     prove every id, other in patterns { all[id] == other }
   }
 }
@@ -79,18 +77,9 @@ proof fn pair_is_apart(
 pub proof fn first_patterns_keep_it(promise: Promise?, grid: Grid, patterns: [u64], count: Int) {
   require 0 <= count <= patterns.size
   claim if is_kept(promise, grid, patterns) { is_kept(promise, grid, patterns[..count]) }
-
-  prove every at in 0..count * form_count {
-    grid.form_at(patterns[..count], at) == grid.form_at(patterns, at)
-  }
 }
 
 // Each hidden square outside the zone takes at most one from the difference between two forms.
-proof fn hiding_costs_a_square_each(a: u64, b: u64, hidden: u64, zone: u64) {
-  claim difference_outside(zone, a, b)
-    <= difference_outside(hidden, a, b) + (hidden & ~zone).count_ones()
-}
-
 pub proof fn hiding_lowers_clearance(
   grid: Grid,
   patterns: [u64],
@@ -101,13 +90,4 @@ pub proof fn hiding_lowers_clearance(
 ) {
   require is_clear_by(grid, patterns, at, zone, distance)
   claim is_clear_by(grid, patterns, at, hidden, distance - (hidden & ~zone).count_ones())
-
-  form = grid.form_at(patterns, at)
-  prove every other in 0..patterns.size * form_count {
-    other == at
-      or difference_outside(hidden, grid.form_at(patterns, other), form)
-        >= distance - (hidden & ~zone).count_ones()
-  } by {
-    hiding_costs_a_square_each(grid.form_at(patterns, other), form, hidden, zone)
-  }
 }
