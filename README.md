@@ -43,6 +43,10 @@ from the top left, is bit `r * side + c`.
 | `size()`, `pattern(id)`, `patterns()` | Read the markers. Ids count from 0. |
 | `Dictionary.of(side, distance, patterns)` | Rebuilds a dictionary that you saved, and checks it. |
 | `identify(Sample { dark, hidden })` | Returns the `id`, the clockwise `rotation`, the number of `wrong` squares and the `margin`. Or it fails with a `Refusal`: `:unknown`, `:mirrored`, `:too_hidden` or `:outside_grid`. |
+| `read_wrapped(sample, least_margin)` | Like `identify`, for a sample with any number of squares hidden. It can also be refused as `:too_weak`. See [Heavy wrap](#heavy-wrap). |
+| `wrapped_distance(zone)` | Returns the fewest squares outside the zone in which any two forms differ, which may be 0, or none if there are no markers. It fails with `ZoneOutsideGrid` if the zone has a square beyond the grid. |
+| `Dictionary.new_wrapped(side, distance, promise)`, `Dictionary.of_wrapped(side, distance, patterns, promise)` | Like `new` and `of`, with a `WrapPromise { zone, distance }` that's kept too. They can also fail with `ZoneOutsideGrid`. |
+| `dictionary.promise` | The wrap promise, or none. It never changes. |
 | `dictionary.grid` | Has `square`, `squares_where`, `turn`, `mirror`, `forms` and `draw`. They panic on a square beyond the grid, so test a camera's bits with `holds` before you draw them. |
 
 **A marker is identified whenever `2 * wrong + hidden < distance`.** The margin is how many more
@@ -52,8 +56,91 @@ even with nothing hidden: random ones match about once in 400 tries in the examp
 10 with 100 markers of 4 by 4 at distance 4. Such a match tends to have little margin, so look again
 if that's low and a mistake is costly.
 
-**Once you've printed markers, save the side, the distance and `patterns()`.** A seed repeats its
-markers, but a later version of the search may choose others.
+**Once you've printed markers, save the side, the distance, any promise and `patterns()`.** A seed
+repeats its markers, but a later version of the search may choose others.
+
+## Heavy wrap
+
+`identify` refuses any sample that hides as many squares as the distance. `read_wrapped` goes by what
+the visible squares can really settle. A form's *clearance* is the fewest of them in which it differs
+from any other form, counting mirror images and its own marker's. It *fits* if
+`2 * wrong < clearance`, and its margin is `clearance - 1 - 2 * wrong`. At most one form fits, and the
+first of these that applies is the answer:
+
+| If | The answer is |
+|-|-|
+| A bit is beyond the grid | `:outside_grid` |
+| A mirror image fits | `:mirrored` |
+| A real form fits, with less than `least_margin` | `:too_weak` |
+| A real form fits | Its `id`, `rotation`, `wrong` and `margin` |
+| Two or more forms agree with every visible square | `:too_hidden` |
+| Otherwise | `:unknown` |
+
+**Without a promise, new markers can lower a clearance,** so a pallet that's read today may be refused
+once the dictionary has grown. A wrap promise sets a floor. It has a *zone*, which is the squares that
+wrap covers as the camera sees them, and a distance that any two forms keep outside that zone. `add`
+refuses a pattern that would break it, as `:too_symmetric_under_wrap` or `:too_close_under_wrap(id)`,
+and `grow_to` only designs markers that keep it. **At a least margin of 0, a marker is then read
+whenever twice its wrong squares, plus its hidden ones outside the zone, is less than the promise's
+distance.** Any clearance beyond that can still be lost to new markers.
+
+```stet
+import plant/markers { Dictionary, Distance, Sample, WrapPromise }
+
+fn main() {
+  // These stand for the markers that the plant has printed.
+  var printed = Dictionary.new(side: 6, distance: 12)
+  printed.grow_to(100)
+
+  // Measure what they can bear with the bottom two rows under wrap. Here it's 3.
+  grid = printed.grid
+  zone = grid.squares_where((row, _) => row >= 4)
+  measured = printed.wrapped_distance(zone) else panic("there are markers")
+  distance = Distance.of(measured) else {
+    Console.print("two forms look the same under this wrap, so nothing can be promised")
+    return
+  }
+
+  // Rebuild with that promise, and design more markers.
+  var dictionary = Dictionary.of_wrapped(6, 12, printed.patterns(), WrapPromise { zone, distance })
+  dictionary.grow_to(150)
+
+  // The camera sees pallet 42 turned and wrapped, with one square wrong.
+  dark = grid.turn(dictionary.patterns()[42], :clockwise) ^ grid.square(3, 3)
+  found = dictionary.read_wrapped(Sample { dark, hidden: zone }, least_margin: 0) catch refusal {
+    Console.print("look again: {refusal}")
+    return
+  }
+
+  // Prints "pallet 42 at 90 degrees, margin 2".
+  Console.print("pallet {found.id} at {found.rotation.degrees} degrees, margin {found.margin}")
+}
+```
+
+The figures below are from bench/wrapped.stet. This is how many markers the default search finds
+under a promise, starting from none. Its luck varies, so a light promise can beat none by a few.
+
+| Grid | Distance | Zone | No promise | Promised distance: markers |
+|-|-:|-|-:|-|
+| 6 by 6 | 12 | Bottom two rows | 191 | 3: 194, 4: 191, 5: 180, 6: 123, 7: 46 |
+| 6 by 6 | 12 | Bottom three rows | 191 | 2: 190, 3: 170, 4: 96, 5: 31 |
+| 7 by 7 | 16 | Bottom two rows | 827 | 7: 835, 9: 507, 11: 89 |
+| 8 by 8 | 22 | Bottom two rows | 1,101 | 11: 1,111, 13: 1,000, 15: 331 |
+
+A badly worn marker can be misread, as another marker or rotation, and random squares can pass for a
+marker. A larger least margin makes both rarer, but refuses more good samples. These are of a million
+tries each, with 100 markers of 6 by 6 at distance 12 and the bottom two rows hidden. Each cell has
+the figures for least margins of 0, 1 and 2.
+
+| Wrong visible squares | No promise: % read rightly | Misreads in a million | Promise of 5: % read rightly | Misreads in a million |
+|-|-|-|-|-|
+| 0 | 100 / 100 / 100 | 0 / 0 / 0 | 100 / 100 / 100 | 0 / 0 / 0 |
+| 1 | 100 / 98 / 80 | 0 / 0 / 0 | 100 / 100 / 100 | 0 / 0 / 0 |
+| 2 | 80 / 23 / 0 | 106 / 0 / 0 | 100 / 30 / 0 | 0 / 0 / 0 |
+| 3 | 0 / 0 / 0 | 2,348 / 230 / 8 | 0 / 0 / 0 | 2,456 / 0 / 0 |
+| 4 | 0 / 0 / 0 | 3,362 / 1,279 / 213 | 0 / 0 / 0 | 3,827 / 1,380 / 239 |
+| 6 | 0 / 0 / 0 | 5,190 / 1,879 / 438 | 0 / 0 / 0 | 6,294 / 2,256 / 501 |
+| Random squares | | 5,805 / 2,109 / 482 | | 7,174 / 2,533 / 593 |
 
 ## Choosing a size
 
@@ -100,6 +187,17 @@ bench/plant.stet times a plant's whole load, which takes about 2.2 s and 11 MB. 
 four dictionaries of 150 to 50,000 markers, and identifies ten million mixed samples in each, at 0.02
 to 0.06 µs a sample.
 
+The tables can't serve heavy wrap, so `read_wrapped` looks at every marker. `wrapped_distance`
+compares every pair, and so do rebuilding and growing under a promise. Their time goes with the
+square of the number of markers, and is about 45 s for 100,000. These are from bench/wrapped.stet.
+Without AVX-512, a reading among 5,000 markers takes about 65 µs.
+
+| Grid | Distance | Markers | `read_wrapped` | `wrapped_distance` or `of_wrapped` |
+|-|-:|-:|-:|-:|
+| 6 by 6 | 12 | 100 | 2 µs | 0.4 ms |
+| 8 by 8 | 17 | 5,000 | 12 µs | 0.13 s |
+| 8 by 8 | 14 | 50,000 | 115 µs | 11 s |
+
 ## What's proved, and what's tested
 
 Proved, for every dictionary and whichever tables it uses:
@@ -110,35 +208,49 @@ Proved, for every dictionary and whichever tables it uses:
   its turn.
 - **A reflection is never accepted,** whether it's clean with any number of squares hidden, or worn
   within the limit.
-- **Each refusal is given just when it should be:** `:outside_grid` for a bit beyond the grid, or
+- **`identify` gives each refusal just when it should:** `:outside_grid` for a bit beyond the grid, or
   else `:too_hidden` if `distance` or more squares are hidden, or else `:mirrored` if a mirror image
-  is within the limit, and `:unknown` if no form is.
-- `identify` never panics, and always ends.
-- **A dictionary keeps its distance,** between any two forms of its markers. For `grow_to`, that
-  rests on the check below.
-- `add` accepts a pattern just if it's on the grid and the distance would still be kept. It then gets
-  the next id. Otherwise nothing changes, and the flaw that's named is one that the pattern has.
-- `Dictionary.of` accepts a list on the same terms, and gives each pattern its position as its id. So
-  it never refuses what `patterns()` returned, given the same side and distance. A failure names the
-  first unfit pattern, and a flaw that it has.
-- Extending a dictionary never changes a marker's pattern or id, the grid, or the `distance`. If
-  `grow_to` succeeds, the dictionary has the size that was asked for, unless it was already larger.
+  is within the limit, and `:unknown` if no form is. It never gives `:too_weak`.
+- **A wrapped reading gives the answer in the table above,** and its `wrong` and `margin` are exact.
+  However much is hidden, it never accepts a clean reflection, or gives a clean marker another id or
+  rotation.
+- **A marker within a wrap promise is read** at a least margin of 0, with its own id and rotation, if
+  the sample has no bit set beyond the grid.
+- Whatever `identify` accepts, `read_wrapped` accepts at a least margin of 0, with the same id,
+  rotation and `wrong`, and no less margin.
+- `wrapped_distance` is exact, is none just for an empty dictionary, and never panics. It,
+  `new_wrapped` and `of_wrapped` refuse a zone just if it has a square beyond the grid.
+- `identify` and `read_wrapped` never panic, and always end.
+- **A dictionary keeps its distance and any wrap promise,** between any two forms of its markers. For
+  `grow_to`, that rests on the check below.
+- `add` accepts a pattern just if it's on the grid, and the distance and any promise would still be
+  kept. It then gets the next id. Otherwise nothing changes, and the flaw that's named is one that the
+  pattern has. A flaw under wrap is only named if it has no other kind, and then its own forms come
+  before another marker's.
+- `Dictionary.of` and `of_wrapped` accept a list on the same terms, and give each pattern its position
+  as its id. So they never refuse what `patterns()` returned, given the same side, distance and
+  promise. A failure names the first unfit pattern, and a flaw that it has.
+- Extending a dictionary never changes a marker's pattern or id, the grid, the `distance` or the
+  `promise`. If `grow_to` succeeds, the dictionary has the size that was asked for, unless it was
+  already larger.
 - `grid.forms`, `grid.turn` and `grid.mirror` give a pattern's true rotations and mirror images,
   square by square. Those are the forms that all of the above is about.
 
 Checked on every call: `grow_to` tests each pattern that its search proposes, with the proved
-lookup, before it keeps it. Nothing is proved about the walk that finds gaps in a crowded
-dictionary, so a bug there could cause a panic or a `NoRoom`, but not a bad marker.
+tests of the distance and the promise, before it keeps it. Nothing is proved about the walk that finds
+gaps in a crowded dictionary, so a bug there could cause a panic or a `NoRoom`, but not a bad marker.
 
-Where the proofs stop: those of `add`, `Dictionary.of` and `grow_to` are about calls that return or
-fail. That they don't panic while they build larger tables is only tested.
+Where the proofs stop: those of `add`, `Dictionary.of`, `of_wrapped` and `grow_to` are about calls
+that return or fail. That they don't panic while they build larger tables is only tested.
 
 Only tested:
 - That a seed repeats its markers, and that `grow_to` fills some dictionaries of the two smallest
-  grids, starting from markers of your own. In general it can miss the last few gaps.
+  grids, starting from markers of your own, and some of 3 by 3 under a promise. In general it can
+  miss the last few gaps.
 - `grid.square`, `grid.squares_where`, `grid.draw` and the wording of failures.
 
-Speed and memory are only measured, by the programs in bench/.
+Speed, memory, the counts of markers and the rates of misreads are only measured, by the programs in
+bench/.
 
 The claims are in markers.stet and proved.stet, and the lemmas in proofs/. The tests also compare the
 package with a plain model that goes square by square, the tables with a look at every form, and the
@@ -146,3 +258,4 @@ search for new markers with a plain version of it. test/large.stet checks every 
 a damaged sample of every form, in dictionaries of up to 20,000. It also fills the two smallest
 grids. test/outgrowing.stet checks samples on both sides of the change from folded tables to split
 ones, at 106,496 markers, and slow/outgrown.stet compares every pair in a dictionary that's past it.
+test/wrapped.stet measures, promises, grows and reads dictionaries of up to 8,000.

@@ -24,6 +24,7 @@ pub type Distance = Int where 1 <= it <= 64
 
 // A list of markers. Any two of them differ in at least `distance` squares, however each is turned
 // or mirrored, and so do any two forms of one marker. A marker's id is its position in the list.
+// With a wrap promise, they also differ in at least its distance outside its zone.
 pub type Dictionary {
   pub readonly grid: Grid,
   pub readonly distance: Distance,
