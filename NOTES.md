@@ -1,13 +1,21 @@
 # Notes
 
 ## Open questions
-None.
+- **What should a sample that fits in both prints get?** The distance doesn't keep markers apart from
+  negatives, and the ticket on negatives has dictionaries stay as they are. So one sample can be within
+  the limit of a labeled pallet and of an etched one, or of a reflection in the other print, even with
+  no wear. Any answer could then give a pallet another's id or rotation, or accept a reflection,
+  against rules 1, 2 and 5. `identify_either_print` refuses it as `:ambiguous`, even if one side is
+  nearer, or is only a worn reflection. The price is that it never reads some markers, which README.md
+  counts. To end that, dictionaries would need a new promise that keeps negatives apart too.
 
 ## Rules that must always hold
 1. A pallet gets its own identity and rotation whenever twice its wrong squares plus its hidden
-   squares is less than the dictionary's distance.
+   squares is less than the dictionary's distance. If its print isn't known, and a form in the other
+   print is within that limit too, it's refused as ambiguous. It never gets another id, rotation or print.
 2. A clean reflection is never accepted as a real marker, and a clean marker never gets another id
-   or rotation, however much is hidden. That goes for identifying and for a wrapped reading.
+   or rotation, however much is hidden. That goes for identifying and for a wrapped reading, and for
+   negatives too when identifying in either print.
 3. Markers that are already printed keep working: extending a dictionary never changes a pattern,
    its number, the promised distance or the wrap promise.
 4. Any two markers differ in at least the promised number of squares, however each is turned or
@@ -35,3 +43,5 @@ None.
 - A wrap promise that no pattern could keep can still be made. Adding then refuses every pattern,
   and growing finds no room.
 - A wrapped reading goes by the sample's own hidden squares. It never hides the promised zone itself.
+- A sample that's within the limit of a mirror image in each print is refused as mirrored, and not as
+  ambiguous.
