@@ -90,13 +90,20 @@ pub data Sample { dark: u64, hidden: u64 = 0 }
 // be hidden with the marker still identified, and each further wrong square uses up two of those.
 pub data Match { id: Size, rotation: Rotation, wrong: Size, margin: Size }
 
-// Why a sample wasn't identified. Only `read_wrapped` gives `too_weak`.
+// A match in either print. A negative is a marker with dark and light swapped, and its wrong
+// squares are counted against that. `margin` is what's left of the limit, though further damage can
+// make a sample ambiguous before that's used up.
+pub data PrintMatch { id: Size, rotation: Rotation, wrong: Size, margin: Size, is_negative: Bool }
+
+// Why a sample wasn't identified. Only `read_wrapped` gives `too_weak`, and only
+// `identify_either_print` gives `ambiguous`.
 pub table Refusal | message: Str {
   outside_grid    | "the sample has a square outside the grid"
   too_hidden      | "too many squares are hidden to tell markers apart"
   mirrored        | "the sample is a marker's mirror image"
   unknown         | "no marker is close enough to the sample"
   too_weak        | "a marker fits the sample, but with too little margin"
+  ambiguous       | "the sample fits both as a negative and as an ordinary print"
 }
 
 Refusal is Shown {
@@ -288,6 +295,7 @@ pub simd fn Dictionary.identify(self, sample: Sample) -> Match fails Refusal {
   // Each refusal is given just when it should be. No sample is within the limit of two forms.
   spec is_inside = @grid.holds(sample.dark | sample.hidden)
   claim never (fails :too_weak)
+  claim never (fails :ambiguous)
   claim (fails :outside_grid) == not is_inside
   claim (fails :too_hidden) == (is_inside and sample.hidden.count_ones() >= @distance)
   claim if fails :mirrored {
@@ -303,13 +311,7 @@ pub simd fn Dictionary.identify(self, sample: Sample) -> Match fails Refusal {
   }
 
   simd512.enable()
-
-  // A stray bit suggests another size or layout of grid, whose squares would all be misread.
-  if not @grid.holds(sample.dark | sample.hidden) { fail :outside_grid }
-
-  allowance = @distance - 1 - sample.hidden.count_ones()
-  if allowance < 0 { fail :too_hidden }
-
+  allowance = @allowance(sample)
   query = Query { bits: sample.dark, visible: ~sample.hidden, max_wrong: allowance / 2 }
   found = @lookup.find(query) else fail :unknown
   rotation = Rotation.all.get(found.at % form_count) else fail :mirrored
@@ -319,6 +321,41 @@ pub simd fn Dictionary.identify(self, sample: Sample) -> Match fails Refusal {
     wrong: found.wrong,
     margin: allowance - 2 * found.wrong,
   }
+}
+
+// Like `identify`, for a marker that may be a negative, with dark and light swapped.
+//
+// The distance doesn't keep markers apart from negatives, so a sample can be within the limit of a
+// form in each print. It could really be of either, so it's refused, whichever is nearer.
+pub simd fn Dictionary.identify_either_print(self, sample: Sample) -> PrintMatch fails Refusal {
+  simd512.enable()
+  allowance = @allowance(sample)
+  query = Query { bits: sample.dark, visible: ~sample.hidden, max_wrong: allowance / 2 }
+  ordinary = @lookup.find(query)
+  negative = @lookup.find(Query { ..query, bits: sample.dark ^ @grid.all_squares() })
+  if ordinary is some(one) and negative is some(other) {
+    if one.at % form_count < 4 or other.at % form_count < 4 { fail :ambiguous }
+  }
+
+  found = ordinary else negative else fail :unknown
+  rotation = Rotation.all.get(found.at % form_count) else fail :mirrored
+  PrintMatch {
+    id: found.at / form_count,
+    rotation,
+    wrong: found.wrong,
+    margin: allowance - 2 * found.wrong,
+    is_negative: ordinary is none,
+  }
+}
+
+// Returns what a sample's hidden squares leave of the limit. Each wrong square uses up two.
+inline fn Dictionary.allowance(self, sample: Sample) -> Size fails Refusal {
+  // A stray bit suggests another size or layout of grid, whose squares would all be misread.
+  if not @grid.holds(sample.dark | sample.hidden) { fail :outside_grid }
+
+  allowance = @distance - 1 - sample.hidden.count_ones()
+  if allowance < 0 { fail :too_hidden }
+  allowance
 }
 
 // Reads a sample that may hide too much for `identify`, by looking at every marker.
@@ -343,6 +380,7 @@ pub fn Dictionary.read_wrapped(self, sample: Sample, least_margin: Size) -> Matc
 
   // Each refusal is given just when it should be, since no two forms fit one sample.
   spec count = @size() * form_count
+  claim never (fails :ambiguous)
   claim (fails :outside_grid) == not @grid.holds(sample.dark | sample.hidden)
   claim if fails :mirrored {
     any at in 0..count { at % form_count >= 4 and @fits(at, sample, 0) }

@@ -281,3 +281,134 @@ test "growing leaves no room on a 3 by 3 grid, whatever was added first" (seed: 
     expect dictionary.add(pattern) fails UnfitPattern { .. }
   }
 }
+
+// A 5 by 5 dictionary with distance 8.
+const etched: List<u64> = [0x197239c, 0x161823f]
+
+test "a marker has the same id and rotation in either print" {
+  dictionary = Dictionary.of(5, 8, etched)
+  labeled = PrintMatch { id: 1, rotation: :clockwise, wrong: 0, margin: 7, is_negative: false }
+  expect dictionary.identify_either_print(Sample { dark: 0x198467a }) == labeled
+  expect dictionary.identify_either_print(Sample { dark: 0x067b985 })
+    == PrintMatch { ..labeled, is_negative: true }
+  expect dictionary.identify(Sample { dark: 0x067b985 }) fails :unknown
+}
+
+test "a worn negative is identified up to the limit" {
+  dictionary = Dictionary.of(5, 8, etched)
+  expect dictionary.identify_either_print(Sample { dark: 0x18c762b })
+    == PrintMatch { id: 0, rotation: :upside_down, wrong: 3, margin: 1, is_negative: true }
+  expect dictionary.identify_either_print(Sample { dark: 0x18c7623 }) fails :unknown
+}
+
+test "a negative's hidden squares stay hidden, whatever the sample says of them" {
+  dictionary = Dictionary.of(5, 8, etched)
+  covered = Sample { dark: each(0x007b984, 0x1f7b984), hidden: 0x1f00000 }
+  expect dictionary.identify_either_print(covered)
+    == PrintMatch { id: 1, rotation: :clockwise, wrong: 1, margin: 0, is_negative: true }
+  expect dictionary.identify_either_print(Sample { dark: 0x0fbd000, hidden: 0x7f })
+    == PrintMatch { id: 0, rotation: :counterclockwise, wrong: 0, margin: 0, is_negative: true }
+  expect dictionary.identify_either_print(Sample {
+    dark: 0x0fbd000,
+    hidden: 0xff,
+  }) fails :too_hidden
+}
+
+test "a refusal in either print says why" {
+  dictionary = Dictionary.of(5, 8, etched)
+  stray = Sample { dark: 0x267b985, hidden: each(0, 0xff) }
+  expect dictionary.identify_either_print(stray) fails :outside_grid
+  expect dictionary.identify_either_print(Sample { dark: 0, hidden: 1 << 25 }) fails :outside_grid
+  expect dictionary.identify_either_print(Sample { dark: each(0, 0x1ffffff) }) fails :unknown
+  expect Dictionary.new(5, 8).identify_either_print(Sample { dark: 0x067b985 }) fails :unknown
+
+  reflection = dictionary.grid.mirror(each(0x198467a, 0x067b985))
+  expect dictionary.identify_either_print(Sample { dark: reflection }) fails :mirrored
+  expect "{Refusal.ambiguous}" == "the sample fits both as a negative and as an ordinary print"
+}
+
+test "a marker isn't told from another's negative or its reflection, even if it's nearer" {
+  // Marker 1 is up to three squares from the negative of one of marker 0's forms.
+  nth = each(0..8)
+  form = model.forms(5, etched[0])[nth]
+  rival = model.negative(5, model.forms(5, etched[0] ^ each(0, 0x1000, 0xb))[nth])
+  dictionary = Dictionary.of(5, 8, [etched[0], rival])
+  for dark in [form, rival, model.negative(5, form), model.negative(5, rival)] {
+    expect dictionary.identify_either_print(Sample { dark }) fails :ambiguous
+  }
+}
+
+test "a marker that's its own negative when it's upside down has no sure rotation" {
+  pattern: u64 = 0b0000_0001_0111_1111
+  expect model.forms(4, pattern)[2] == model.negative(4, pattern)
+  dictionary = Dictionary.of(4, 4, [pattern])
+  expect dictionary.identify_either_print(Sample { dark: pattern }) fails :ambiguous
+}
+
+test "a sample that's a reflection in both prints is refused as mirrored" {
+  dictionary = Dictionary.of(5, 8, [etched[0], model.negative(5, etched[0])])
+  reflection = Sample { dark: dictionary.grid.mirror(etched[0]) }
+  expect dictionary.identify_either_print(reflection) fails :mirrored
+}
+
+// One of a marker's forms, in one print.
+data Look { id: Size, nth: Size, is_negative: Bool, dark: u64 }
+
+fn all_looks(dictionary: Dictionary) -> List<Look> {
+  side = dictionary.grid.side
+  var looks = List<Look>()
+  for id, pattern in dictionary.patterns() {
+    for nth, form in model.forms(side, pattern) {
+      looks.push(Look { id, nth, is_negative: false, dark: form })
+      looks.push(Look { id, nth, is_negative: true, dark: model.negative(side, form) })
+    }
+  }
+
+  looks
+}
+
+// Tries every form of every marker, in both prints.
+fn expect_plain_print(dictionary: Dictionary, looks: [Look], sample: Sample) {
+  hidden = model.wrong_squares(sample.hidden, 0)
+  near = looks.filter(look => {
+    2 * model.wrong_squares(look.dark, sample.dark, sample.hidden) + hidden < dictionary.distance
+  })
+
+  if hidden >= dictionary.distance {
+    expect dictionary.identify_either_print(sample) fails :too_hidden
+  } else if near.is_empty() {
+    expect dictionary.identify_either_print(sample) fails :unknown
+  } else if near.all(look => look.nth >= 4) {
+    expect dictionary.identify_either_print(sample) fails :mirrored
+  } else if near is [Look { id, nth, is_negative, dark }] {
+    wrong = model.wrong_squares(dark, sample.dark, sample.hidden)
+    margin = dictionary.distance - 1 - 2 * wrong - hidden
+    expect dictionary.identify_either_print(sample)
+      == PrintMatch { id, rotation: Rotation.all[nth], wrong, margin, is_negative }
+  } else {
+    expect dictionary.identify_either_print(sample) fails :ambiguous
+  }
+}
+
+test "damage to either print gets the plain answer" (side: Side, seed: u64) {
+  var rng = random.new(seed)
+  dictionary = random_dictionary(edit rng, side)
+  looks = all_looks(dictionary)
+  for _ in 0..4 {
+    hidden = rng.between(0, dictionary.distance)
+    wrong = rng.between(0, (dictionary.distance + 1 - hidden) / 2)
+    seen = rng.choice(looks)?.dark else 0
+    expect_plain_print(dictionary, looks, damaged(edit rng, dictionary.grid, seen, wrong, hidden))
+  }
+}
+
+test "every sample of a 3 by 3 grid gets the plain answer in either print" {
+  // The second is the negative of the first.
+  dictionary = Dictionary.of(3, 2, [flag, 0b111_111_100, 0b000_101_011])
+  looks = all_looks(dictionary)
+  for dark in 0..512 {
+    for hidden in [0, 1, 2, 16, 3] {
+      expect_plain_print(dictionary, looks, Sample { dark: u64(dark), hidden: u64(hidden) })
+    }
+  }
+}

@@ -34,6 +34,11 @@ pub fn turned(rows: Picture, quarter_turns: Int) -> Picture {
 
 pub fn mirrored(rows: Picture) -> Picture { rows.map(row => row.reversed()) }
 
+// Swaps dark and light in every square.
+pub fn negative(side: Int, pattern: u64) -> u64 {
+  bits(picture(side, pattern).map(row => row.map(is_dark => not is_dark)))
+}
+
 // The four rotations, and then those of the mirror image.
 pub fn forms(side: Int, pattern: u64) -> List<u64> {
   rows = picture(side, pattern)
