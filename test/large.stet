@@ -37,7 +37,7 @@ fn check_samples(dictionary: Dictionary, forms: [u64]) {
 }
 
 // The position of the first form that's at most `most` squares from a sample, without the tables.
-simd fn first_within(forms: [u64], sample: Sample, most: Int) -> Size? {
+pub simd fn first_within(forms: [u64], sample: Sample, most: Int) -> Size? {
   for at, form in forms {
     if ((form ^ sample.dark) & ~sample.hidden).count_ones() <= most { return at }
   }

@@ -1,0 +1,71 @@
+// Checks identifying in either print against a look at every form, with each kind of table.
+
+import markers { Dictionary, Distance, PrintMatch, Refusal, Rotation, Sample, Side }
+import random
+import ./large { first_within }
+
+type Answer = found(PrintMatch) | refused(Refusal)
+
+fn answer(dictionary: Dictionary, sample: Sample) -> Answer {
+  found = dictionary.identify_either_print(sample) catch refusal { return :refused(refusal) }
+  :found(found)
+}
+
+// `prints` has every ordinary form, and then every negative one.
+fn plain_answer(prints: [List<u64>], distance: Distance, sample: Sample) -> Answer {
+  allowance = distance - 1 - sample.hidden.count_ones()
+  var answers = List<Answer>()
+  for print, forms in prints {
+    at = first_within(forms, sample, allowance / 2) else continue
+    wrong = ((forms[at] ^ sample.dark) & ~sample.hidden).count_ones()
+    margin = allowance - 2 * wrong
+    answers.push_unique(
+      if Rotation.all.get(at % 8) is some(rotation) {
+        :found(PrintMatch { id: at / 8, rotation, wrong, margin, is_negative: print == 1 })
+      } else {
+        :refused(:mirrored)
+      }
+    )
+  }
+
+  if answers.size > 1 { return :refused(:ambiguous) }
+  answers.first() else :refused(:unknown)
+}
+
+// Shows forms with as many wrong squares as their hidden ones leave room for, or one more.
+fn check(side: Side, distance: Distance, size: Size) {
+  var dictionary = Dictionary.new(side, distance), rng = random.new(1)
+  grid = dictionary.grid
+
+  // Some markers are the negatives of others, or a large grid would have no ambiguous samples.
+  dictionary.grow_to(size / 10)
+  for pattern in dictionary.patterns() {
+    _ = dictionary.add(grid.all_squares() - pattern) catch _ { continue }
+  }
+
+  dictionary.grow_to(size)
+  forms = dictionary.patterns().flat_map(pattern => copy grid.forms(pattern)[..])
+  prints = [forms, forms.map(form => grid.all_squares() - form)]
+  squares = List.filled_by(grid.area(), bit => u64(1) << bit)
+  var refusals = Set<Refusal>()
+  for _ in 0..2000 {
+    count = rng.below(distance)
+    chosen = rng.sample(squares, count + (distance - 1 - count) / 2 + rng.below(2))
+    hidden = chosen[..count].sum()
+    seen = prints[rng.below(2)][rng.below(forms.size)]
+    sample = Sample { dark: seen ^ chosen[count..].sum() ^ (rng.next() & hidden), hidden }
+    expected = plain_answer(prints, distance, sample)
+    if answer(dictionary, sample) != expected { panic("{sample} should be {expected}") }
+    if expected is :refused(refusal) { refusals.add(refusal) }
+  }
+
+  if refusals.size < 3 { panic("the samples were only refused as {refusals.keys()}") }
+}
+
+fn main() {
+  check(side: 4, distance: 2, size: 1_000)
+  check(side: 5, distance: 8, size: 40)
+  check(side: 6, distance: 11, size: 200)
+  check(side: 7, distance: 12, size: 3_000)
+  check(side: 8, distance: 15, size: 10_000)
+}
