@@ -37,7 +37,7 @@ fn random_sample(edit rng: random.Rng, dictionary: Dictionary) -> Sample {
   Sample { dark: (seen ^ flips) & ~hidden, hidden }
 }
 
-fn different_samples(dictionary: Dictionary) -> List<Sample> {
+pub fn different_samples(dictionary: Dictionary) -> List<Sample> {
   var rng = random.new(1), samples = Set<Sample>()
   while samples.size < sample_count { samples.add(random_sample(edit rng, dictionary)) }
   samples.keys()
