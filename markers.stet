@@ -11,7 +11,7 @@ import ./design
 import ./grid as geometry { difference, form_count }
 import ./lookup { Lookup }
 import ./proofs/bits
-import ./query { Query }
+import ./query { Found, Query }
 import ./wrap
 
 pub type Side = geometry.Side
@@ -328,11 +328,38 @@ pub simd fn Dictionary.identify(self, sample: Sample) -> Match fails Refusal {
 // The distance doesn't keep markers apart from negatives, so a sample can be within the limit of a
 // form in each print. It could really be of either, so it's refused, whichever is nearer.
 pub simd fn Dictionary.identify_either_print(self, sample: Sample) -> PrintMatch fails Refusal {
+  claim never panics
+  claim terminates
+  claim if succeeds {
+    2 * result.wrong + sample.hidden.count_ones() + result.margin == @distance - 1
+  }
+
+  claim if succeeds {
+    result.id < @size()
+      and result.wrong
+        == sample.wrong_squares(@printed_form(result.id, Int(result.rotation), result.is_negative))
+  }
+
+  // Each refusal is given just when it should be.
+  spec is_inside = @grid.holds(sample.dark | sample.hidden)
+  spec as_ordinary = @has_form_near(sample, false, form_count)
+  spec as_negative = @has_form_near(sample, true, form_count)
+  spec is_real = @has_form_near(sample, false, 4) or @has_form_near(sample, true, 4)
+  claim never (fails :too_weak)
+  claim (fails :outside_grid) == not is_inside
+  claim (fails :too_hidden) == (is_inside and sample.hidden.count_ones() >= @distance)
+  claim (fails :ambiguous) == (is_inside and as_ordinary and as_negative and is_real)
+  claim (fails :mirrored) == (is_inside and (as_ordinary or as_negative) and not is_real)
+  claim if fails :unknown { not as_ordinary and not as_negative }
+
   simd512.enable()
   allowance = @allowance(sample)
   query = Query { bits: sample.dark, visible: ~sample.hidden, max_wrong: allowance / 2 }
+  swapped = Query { ..query, bits: sample.dark ^ @grid.all_squares() }
   ordinary = @lookup.find(query)
-  negative = @lookup.find(Query { ..query, bits: sample.dark ^ @grid.all_squares() })
+  negative = @lookup.find(swapped)
+  proof search_settles_a_print(self, sample, false, query, ordinary)
+  proof search_settles_a_print(self, sample, true, swapped, negative)
   if ordinary is some(one) and negative is some(other) {
     if one.at % form_count < 4 or other.at % form_count < 4 { fail :ambiguous }
   }
@@ -447,6 +474,24 @@ pub spec fn Sample.wrong_squares(self, form: u64) -> Int {
 // The spec's limit: twice the wrong squares plus the hidden ones is less than the distance.
 pub spec fn Dictionary.is_within_limit(self, id: Int, nth: Int, sample: Sample) -> Bool {
   2 * sample.wrong_squares(@form(id, nth)) + sample.hidden.count_ones() < @distance
+}
+
+// A marker's nth form in one print. A negative is dark in just the squares where the form is light.
+pub spec fn Dictionary.printed_form(self, id: Int, nth: Int, is_negative: Bool) -> u64 {
+  if is_negative { @form(id, nth) ^ @grid.all_squares() } else { @form(id, nth) }
+}
+
+// Like `is_within_limit`, for a form in one print.
+pub spec fn Dictionary.is_near(self, id: Int, nth: Int, is_negative: Bool, sample: Sample) -> Bool {
+  wrong = sample.wrong_squares(@printed_form(id, nth, is_negative))
+  2 * wrong + sample.hidden.count_ones() < @distance
+}
+
+// Whether that holds for one of the first `count` forms of any marker. The first 4 are real.
+pub spec fn Dictionary.has_form_near(self, sample: Sample, is_negative: Bool, count: Int) -> Bool {
+  any at in 0..@size() * form_count {
+    at % form_count < count and @is_near(at / form_count, at % form_count, is_negative, sample)
+  }
 }
 
 // Whether a form fits a wrapped reading with at least this margin. Its position `at` is its

@@ -186,3 +186,59 @@ pub fn identified_sample_is_read(dictionary: Dictionary, sample: Sample) -> Bool
   (found.id, found.rotation, found.wrong) == (known.id, known.rotation, known.wrong)
     and found.margin >= known.margin
 }
+
+// A form in either print is refused or identified as itself, whether it's clean with any number of
+// squares hidden, or worn within the limit. So a reflection, whose `nth` is 4 or more, is refused.
+pub fn neither_print_is_mistaken(
+  dictionary: Dictionary,
+  id: Size,
+  nth: Int,
+  is_negative: Bool,
+  sample: Sample,
+) -> Bool {
+  proved require id < dictionary.size() and 0 <= nth < form_count
+  proved require sample.wrong_squares(dictionary.printed_form(id, nth, is_negative)) == 0
+    or dictionary.is_near(id, nth, is_negative, sample)
+  claim result
+
+  found = dictionary.identify_either_print(sample) catch _ { return true }
+  proof one_form_is_near_in_a_print(dictionary, sample, id, nth, is_negative)
+  nth < 4 and (found.id, found.rotation.degrees, found.is_negative) == (id, 90 * nth, is_negative)
+}
+
+// A marker within the limit is only refused if a form in the other print is within it too.
+pub fn only_a_rival_stops_a_marker(
+  dictionary: Dictionary,
+  id: Size,
+  rotation: Rotation,
+  is_negative: Bool,
+  sample: Sample,
+) -> Refusal? {
+  proved require id < dictionary.size() and dictionary.grid.holds(sample.dark | sample.hidden)
+  proved require dictionary.is_near(id, rotation.degrees / 90, is_negative, sample)
+  spec has_rival = dictionary.has_form_near(sample, not is_negative, form_count)
+  claim if has_rival { result == Refusal.ambiguous } else { result is none }
+
+  proof one_form_is_near_in_a_print(dictionary, sample, id, Int(rotation), is_negative)
+  _ = dictionary.identify_either_print(sample) catch refusal { return refusal }
+  none
+}
+
+proof fn one_form_is_near_in_a_print(
+  dictionary: Dictionary,
+  sample: Sample,
+  id: Size,
+  nth: Int,
+  is_negative: Bool,
+) {
+  require id < dictionary.size(), 0 <= nth < form_count
+  require dictionary.is_near(id, nth, is_negative, sample)
+  claim dictionary.has_form_near(sample, is_negative, nth + 1)
+  claim every at in 0..dictionary.size() * form_count {
+    at == id * form_count + nth
+      or not dictionary.is_near(at / form_count, at % form_count, is_negative, sample)
+  }
+
+  swapped = Sample { ..sample, dark: sample.dark ^ dictionary.grid.all_squares() }
+  no_sample_fits_two_forms(dictionary, if is_negative { swapped } else { sample }, id, nth)
+}

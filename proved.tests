@@ -45,3 +45,30 @@ test "the laws hold of a dictionary that was grown under a promise" (
     expect clean_form_is_never_misread(dictionary, id, nth, clean, 0)
   }
 }
+
+// This grid is crowded enough for some samples to fit in both prints.
+test "the laws hold in either print" (seed: u64, rotation: Rotation, is_negative: Bool) {
+  var rng = random.new(seed), dictionary = Dictionary.new(4, 4)
+  dictionary.grow_to(rng.between(1, 40), seed)
+  id = rng.below(dictionary.size())
+  all = dictionary.grid.all_squares()
+  forms = dictionary.grid.forms(dictionary.patterns()[id] ^ if is_negative { all } else { 0 })
+  damage = borderline_query(edit rng, 0, 16, 4, [all])
+  flips = if damage.accepts(0) { damage.bits } else { 0 }
+  samples = forms.map(form => Sample { dark: form ^ flips, hidden: ~damage.visible })
+  for nth, sample in samples {
+    expect neither_print_is_mistaken(dictionary, id, nth, is_negative, sample)
+  }
+
+  worn = samples[Int(rotation)]
+  other_print = Sample { ..worn, dark: worn.dark ^ if is_negative { 0 } else { all } }
+  has_rival = {
+    _ = dictionary.identify(other_print)
+    true
+  } catch e {
+    e == Refusal.mirrored
+  }
+
+  expect only_a_rival_stops_a_marker(dictionary, id, rotation, is_negative, worn)
+    == if has_rival { Refusal.ambiguous } else { none }
+}

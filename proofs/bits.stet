@@ -86,3 +86,7 @@ pub proof fn sample_joins_visible_squares(a: u64, b: u64, dark: u64, hidden: u64
   claim apart <= a_wrong + b_wrong
   claim if b_wrong == 0 { apart == a_wrong }
 }
+
+pub proof fn either_side_can_be_swapped(form: u64, dark: u64, squares: u64) {
+  claim (form ^ squares) ^ dark == form ^ (dark ^ squares)
+}

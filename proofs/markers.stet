@@ -1,4 +1,5 @@
-// Why a distance outside a zone is enough for a wrapped reading.
+// Why a distance outside a zone is enough for a wrapped reading, and why one search is enough for
+// each print.
 
 part of markers
 
@@ -19,4 +20,54 @@ internal proof fn distant_form_fits(
 
   patterns = dictionary.lookup.patterns
   wrap.hiding_lowers_clearance(dictionary.grid, patterns, at, sample.hidden, zone, distance)
+}
+
+// Swapping dark and light in the sample is as good as swapping them in every form.
+proof fn search_settles_a_print(
+  dictionary: Dictionary,
+  sample: Sample,
+  is_negative: Bool,
+  query: Query,
+  outcome: Found?,
+) {
+  spec lookup = dictionary.lookup
+  spec allowance = dictionary.distance - 1 - sample.hidden.count_ones()
+
+  require allowance >= 0, query.max_wrong == allowance / 2, query.visible == ~sample.hidden
+  require query.bits
+    == if is_negative { sample.dark ^ dictionary.grid.all_squares() } else { sample.dark }
+  require if outcome is some(found) {
+    found.at < lookup.size() and query.is_answer(lookup.form(found.at), found)
+  } else {
+    every at in 0..lookup.size() { not query.accepts(lookup.form(at)) }
+  }
+
+  claim dictionary.has_form_near(sample, is_negative, form_count) == (outcome is not none)
+  claim dictionary.has_form_near(sample, is_negative, 4)
+    == (outcome is some(found) and found.at % form_count < 4)
+  claim if outcome is some(found) {
+    form = dictionary.printed_form(found.at / form_count, found.at % form_count, is_negative)
+    found.wrong == sample.wrong_squares(form)
+  }
+
+  prove every at in 0..lookup.size() {
+    form = dictionary.printed_form(at / form_count, at % form_count, is_negative)
+    query.wrong_bits(lookup.form(at)) == sample.wrong_squares(form)
+  } by {
+    bits.either_side_can_be_swapped(lookup.form(at), sample.dark, dictionary.grid.all_squares())
+  }
+
+  if outcome is some(found) {
+    prove dictionary.is_near(found.at / form_count, found.at % form_count, is_negative, sample)
+    prove every at in 0..lookup.size() { at == found.at or not query.accepts(lookup.form(at)) } by {
+      (form, other) = (lookup.form(found.at), lookup.form(at))
+      prove at == found.at or difference(form, other) >= dictionary.distance
+      query_accepts_just_one(query, dictionary.distance, form, other)
+    }
+  }
+}
+
+proof fn query_accepts_just_one(query: Query, distance: Int, a: u64, b: u64) {
+  require query.is_within(distance)
+  claim if query.accepts(a) and query.accepts(b) { difference(a, b) < distance }
 }
