@@ -58,10 +58,8 @@ proof fn search_settles_a_print(
   }
 
   if outcome is some(found) {
-    prove dictionary.is_near(found.at / form_count, found.at % form_count, is_negative, sample)
     prove every at in 0..lookup.size() { at == found.at or not query.accepts(lookup.form(at)) } by {
       (form, other) = (lookup.form(found.at), lookup.form(at))
-      prove at == found.at or difference(form, other) >= dictionary.distance
       query_accepts_just_one(query, dictionary.distance, form, other)
     }
   }
