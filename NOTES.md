@@ -7,7 +7,8 @@
   no wear. Any answer could then give a pallet another's id or rotation, or accept a reflection,
   against rules 1, 2 and 5. `identify_either_print` refuses it as `:ambiguous`, even if one side is
   nearer, or is only a worn reflection. The price is that it never reads some markers, which README.md
-  counts. To end that, dictionaries would need a new promise that keeps negatives apart too.
+  counts, and extending a dictionary can add a printed one to those. To end that, dictionaries would
+  need a new promise that keeps negatives apart too.
 
 ## Rules that must always hold
 1. A pallet gets its own identity and rotation whenever twice its wrong squares plus its hidden

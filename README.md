@@ -43,6 +43,7 @@ from the top left, is bit `r * side + c`.
 | `size()`, `pattern(id)`, `patterns()` | Read the markers. Ids count from 0. |
 | `Dictionary.of(side, distance, patterns)` | Rebuilds a dictionary that you saved, and checks it. |
 | `identify(Sample { dark, hidden })` | Returns the `id`, the clockwise `rotation`, the number of `wrong` squares and the `margin`. Or it fails with a `Refusal`: `:unknown`, `:mirrored`, `:too_hidden` or `:outside_grid`. |
+| `identify_either_print(sample)` | Like `identify`, for a marker that may be printed light on dark. It also returns `is_negative`, and can also be refused as `:ambiguous`. See [Negatives](#negatives). |
 | `read_wrapped(sample, least_margin)` | Like `identify`, for a sample with any number of squares hidden. It can also be refused as `:too_weak`. See [Heavy wrap](#heavy-wrap). |
 | `wrapped_distance(zone)` | Returns the fewest squares outside the zone in which any two forms differ, which may be 0, or none if there are no markers. It fails with `ZoneOutsideGrid` if the zone has a square beyond the grid. |
 | `Dictionary.new_wrapped(side, distance, promise)`, `Dictionary.of_wrapped(side, distance, patterns, promise)` | Like `new` and `of`, with a `WrapPromise { zone, distance }` that's kept too. They can also fail with `ZoneOutsideGrid`. |
@@ -58,6 +59,59 @@ if that's low and a mistake is costly.
 
 **Once you've printed markers, save the side, the distance, any promise and `patterns()`.** A seed
 repeats its markers, but a later version of the search may choose others.
+
+## Negatives
+
+A *negative* is a marker with dark and light swapped in every square, as when it's etched on black
+plastic. It has the id and rotation of the marker that it's made from. Use `identify_either_print`
+wherever one may turn up, since `identify` and `read_wrapped` can take it for another marker.
+
+```stet
+import plant/markers { Dictionary, Sample }
+
+fn main() {
+  dictionary = Dictionary.of(side: 5, distance: 8, patterns: [0x197239c, 0x161823f])
+
+  // The camera sees pallet 1 turned, and etched light on dark.
+  found = dictionary.identify_either_print(Sample { dark: 0x067b985 }) catch refusal {
+    Console.print("look again: {refusal}")
+    return
+  }
+
+  // Prints "etched pallet 1 at 90 degrees".
+  kind = if found.is_negative { "etched" } else { "labeled" }
+  Console.print("{kind} pallet {found.id} at {found.rotation.degrees} degrees")
+}
+```
+
+The limit is that of `identify`, and the first of these that applies is the answer:
+
+| If | The answer is |
+|-|-|
+| A bit is beyond the grid | `:outside_grid` |
+| `distance` or more squares are hidden | `:too_hidden` |
+| No form is within the limit, in either print | `:unknown` |
+| Only mirror images are | `:mirrored` |
+| A form in each print is, even if one is a mirror image | `:ambiguous` |
+| Otherwise | The one form's `id`, `rotation`, `wrong`, `margin` and `is_negative` |
+
+**The distance doesn't keep markers apart from negatives, so this call never reads some markers.** A
+sample that fits in both prints could really be of either, and is refused even if one is nearer.
+Before you put a marker on a line with both prints, try its pattern as a sample, and leave it unused
+if that's `:ambiguous`. Try those in use again after you extend the dictionary, since a new marker can
+make an old one ambiguous. The margin is still what's left of the limit: damage within it never gets a
+wrong answer, but may get `:ambiguous`. Random squares match up to twice as often as with `identify`.
+
+These counts are from bench/negatives.stet, for grown markers and bench/plant.stet's mix of samples.
+
+| Grid | Distance | Markers | Markers that are ambiguous when clean | Ambiguous samples in 100,000 |
+|-|-:|-:|-:|-:|
+| 4 by 4 | 4 | 100 | 3 | 18,813 |
+| 5 by 5 | 8 | 50 | 2 | 1,616 |
+| 6 by 6 | 12 | 100 | 0 | 336 |
+| 6 by 6 | 10 | 1,500 | 44 | 769 |
+| 8 by 8 | 20 | 6,000 | 0 | 3 |
+| 8 by 8 | 14 | 50,000 | 0 | 0 |
 
 ## Heavy wrap
 
@@ -187,6 +241,10 @@ bench/plant.stet times a plant's whole load, which takes about 2.2 s and 11 MB. 
 four dictionaries of 150 to 50,000 markers, and identifies ten million mixed samples in each, at 0.02
 to 0.06 µs a sample.
 
+`identify_either_print` takes as long as calling `identify` once for each print, which is 0.1 to 0.7 µs
+on that mix, for up to a million markers. One of its two searches usually finds no marker, which is the
+slowest kind, so that's two to four times as long as identifying a label.
+
 The tables can't serve heavy wrap, so `read_wrapped` looks at every marker. `wrapped_distance`
 compares every pair, and so do rebuilding and growing under a promise. Their time goes with the
 square of the number of markers, and is about 45 s for 100,000. These are from bench/wrapped.stet.
@@ -201,8 +259,8 @@ Without AVX-512, a reading among 5,000 markers takes about 65 µs.
 ## What's proved, and what's tested
 
 Proved, for every dictionary and whichever tables it uses:
-- **A sample within the limit is identified,** with the right id and rotation, if it has no bit set
-  beyond the grid. No sample is within the limit of two forms.
+- **A sample within the limit is identified** by `identify`, with the right id and rotation, if it has
+  no bit set beyond the grid. No sample is within the limit of two forms.
 - **An answer is exact.** Its `id` is a marker's, `wrong` is the true count for that marker and
   rotation, and `margin` is what's left of the limit. A rotation's name and `degrees` are those of
   its turn.
@@ -210,17 +268,22 @@ Proved, for every dictionary and whichever tables it uses:
   within the limit.
 - **`identify` gives each refusal just when it should:** `:outside_grid` for a bit beyond the grid, or
   else `:too_hidden` if `distance` or more squares are hidden, or else `:mirrored` if a mirror image
-  is within the limit, and `:unknown` if no form is. It never gives `:too_weak`.
-- **A wrapped reading gives the answer in the table above,** and its `wrong` and `margin` are exact.
-  However much is hidden, it never accepts a clean reflection, or gives a clean marker another id or
-  rotation.
+  is within the limit, and `:unknown` if no form is. It never gives `:too_weak` or `:ambiguous`.
+- **`identify_either_print` gives the answer in the table under Negatives.** Its `wrong` is the true
+  count for the marker, rotation and print that it names, and `margin` is what's left of the limit.
+- **It never mistakes a marker in either print** for another id, rotation or print, and never accepts
+  a reflection in either print, whether that's clean with any number of squares hidden, or worn within
+  the limit.
+- **A wrapped reading gives the answer in the table under Heavy wrap,** and its `wrong` and `margin`
+  are exact. However much is hidden, it never accepts a clean reflection, or gives a clean marker
+  another id or rotation.
 - **A marker within a wrap promise is read** at a least margin of 0, with its own id and rotation, if
   the sample has no bit set beyond the grid.
 - Whatever `identify` accepts, `read_wrapped` accepts at a least margin of 0, with the same id,
   rotation and `wrong`, and no less margin.
 - `wrapped_distance` is exact, is none just for an empty dictionary, and never panics. It,
   `new_wrapped` and `of_wrapped` refuse a zone just if it has a square beyond the grid.
-- `identify` and `read_wrapped` never panic, and always end.
+- `identify`, `identify_either_print` and `read_wrapped` never panic, and always end.
 - **A dictionary keeps its distance and any wrap promise,** between any two forms of its markers. For
   `grow_to`, that rests on the check below.
 - `add` accepts a pattern just if it's on the grid, and the distance and any promise would still be
@@ -259,3 +322,4 @@ a damaged sample of every form, in dictionaries of up to 20,000. It also fills t
 grids. test/outgrowing.stet checks samples on both sides of the change from folded tables to split
 ones, at 106,496 markers, and slow/outgrown.stet compares every pair in a dictionary that's past it.
 test/wrapped.stet measures, promises, grows and reads dictionaries of up to 8,000.
+test/negatives.stet compares answers in either print with a look at every form, for up to 10,000.
