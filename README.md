@@ -258,12 +258,20 @@ Without AVX-512, a reading among 5,000 markers takes about 65 µs.
 
 ## What's proved, and what's tested
 
+A marker's *forms* are its four rotations and their mirror images. A sample is *within the limit* of a
+form if `2 * wrong + hidden < distance`, and *clean* if none of its visible squares is wrong.
+
+**Only the two rules on `identify_either_print` cover negatives.** The other calls can take a clean
+negative, or its reflection, for a real marker. Neither the distance nor a promise keeps markers apart
+from negatives. So `identify_either_print` may refuse even a clean marker as `:ambiguous`, including
+one that it read before the dictionary was extended.
+
 Proved, for every dictionary and whichever tables it uses:
 - **A sample within the limit is identified** by `identify`, with the right id and rotation, if it has
   no bit set beyond the grid. No sample is within the limit of two forms.
-- **An answer is exact.** Its `id` is a marker's, `wrong` is the true count for that marker and
-  rotation, and `margin` is what's left of the limit. A rotation's name and `degrees` are those of
-  its turn.
+- **`identify` counts exactly.** `wrong` is the true count for the marker and rotation that it names,
+  and `margin` is what's left of the limit. A rotation's name and `degrees` are those of its turn.
+  For a pallet that's damaged past the limit, the marker or rotation may be the wrong one.
 - **A reflection is never accepted,** whether it's clean with any number of squares hidden, or worn
   within the limit.
 - **`identify` gives each refusal just when it should:** `:outside_grid` for a bit beyond the grid, or
@@ -271,9 +279,8 @@ Proved, for every dictionary and whichever tables it uses:
   is within the limit, and `:unknown` if no form is. It never gives `:too_weak` or `:ambiguous`.
 - **`identify_either_print` gives the answer in the table under Negatives.** Its `wrong` is the true
   count for the marker, rotation and print that it names, and `margin` is what's left of the limit.
-- **It never mistakes a marker in either print** for another id, rotation or print, and never accepts
-  a reflection in either print, whether that's clean with any number of squares hidden, or worn within
-  the limit.
+- **`identify_either_print` never mistakes a sample that's clean or within the limit,** in either
+  print. A marker never gets another id, rotation or print, and a reflection is never accepted.
 - **A wrapped reading gives the answer in the table under Heavy wrap,** and its `wrong` and `margin`
   are exact. However much is hidden, it never accepts a clean reflection, or gives a clean marker
   another id or rotation.
@@ -281,15 +288,15 @@ Proved, for every dictionary and whichever tables it uses:
   the sample has no bit set beyond the grid.
 - Whatever `identify` accepts, `read_wrapped` accepts at a least margin of 0, with the same id,
   rotation and `wrong`, and no less margin.
-- `wrapped_distance` is exact, is none just for an empty dictionary, and never panics. It,
-  `new_wrapped` and `of_wrapped` refuse a zone just if it has a square beyond the grid.
+- `wrapped_distance` is exact, is none just for an empty dictionary, and never panics.
+- A call that takes a zone fails with `ZoneOutsideGrid` just if the zone has a square beyond the grid.
 - `identify`, `identify_either_print` and `read_wrapped` never panic, and always end.
 - **A dictionary keeps its distance and any wrap promise,** between any two forms of its markers. For
   `grow_to`, that rests on the check below.
 - `add` accepts a pattern just if it's on the grid, and the distance and any promise would still be
   kept. It then gets the next id. Otherwise nothing changes, and the flaw that's named is one that the
-  pattern has. A flaw under wrap is only named if it has no other kind, and then its own forms come
-  before another marker's.
+  pattern has. If it has several, `:too_symmetric_under_wrap` and then `:too_close_under_wrap` come
+  last.
 - `Dictionary.of` and `of_wrapped` accept a list on the same terms, and give each pattern its position
   as its id. So they never refuse what `patterns()` returned, given the same side, distance and
   promise. A failure names the first unfit pattern, and a flaw that it has.
@@ -303,13 +310,12 @@ Checked on every call: `grow_to` tests each pattern that its search proposes, wi
 tests of the distance and the promise, before it keeps it. Nothing is proved about the walk that finds
 gaps in a crowded dictionary, so a bug there could cause a panic or a `NoRoom`, but not a bad marker.
 
-Where the proofs stop: those of `add`, `Dictionary.of`, `of_wrapped` and `grow_to` are about calls
-that return or fail. That they don't panic while they build larger tables is only tested.
-
 Only tested:
-- That a seed repeats its markers, and that `grow_to` fills some dictionaries of the two smallest
-  grids, starting from markers of your own, and some of 3 by 3 under a promise. In general it can
-  miss the last few gaps.
+- That `add`, `Dictionary.of`, `of_wrapped` and `grow_to` don't panic. Their proofs are about calls
+  that return or fail.
+- That a seed repeats its markers.
+- That `grow_to` finds the room that there is. It fills the small dictionaries in the tests, but in
+  general it can miss the last few gaps.
 - `grid.square`, `grid.squares_where`, `grid.draw` and the wording of failures.
 
 Speed, memory, the counts of markers and the rates of misreads are only measured, by the programs in
