@@ -1,14 +1,7 @@
 # Notes
 
 ## Open questions
-- **What should a sample that fits in both prints get?** The distance doesn't keep markers apart from
-  negatives, and the ticket on negatives has dictionaries stay as they are. So one sample can be within
-  the limit of a labeled pallet and of an etched one, or of a reflection in the other print, even with
-  no wear. Any answer could then give a pallet another's id or rotation, or accept a reflection,
-  against rules 1, 2 and 5. `identify_either_print` refuses it as `:ambiguous`, even if one side is
-  nearer, or is only a worn reflection. The price is that it never reads some markers, which README.md
-  counts, and extending a dictionary can add a printed one to those. To end that, dictionaries would
-  need a new promise that keeps negatives apart too.
+None.
 
 ## Rules that must always hold
 1. A pallet gets its own identity and rotation whenever twice its wrong squares plus its hidden
@@ -28,17 +21,20 @@
    and rotation whenever twice its wrong squares, plus its hidden ones outside the zone, is less.
 7. Whatever identifying accepts, a wrapped reading at a least margin of 0 accepts too, with the same
    id, rotation and wrong squares, and no less margin.
+8. Extending a dictionary for both prints never stops a clean, uncovered marker from being read in
+   either print, and each new marker is read in both.
 
 ## Other rules
 - A sample with a bit set beyond the grid is refused, in its dark squares or in its hidden ones.
 - At an even distance, a grown marker has an odd number of dark squares if most markers so far do,
-  and otherwise an even number. If none is found, and there are markers of both kinds or there's a
-  wrap promise, a second search, with the same effort, takes either kind. Added markers can always
-  be of either kind.
+  and otherwise an even number. If none is found, and there are markers of both kinds, there's a
+  wrap promise or both prints are in use, a second search, with the same effort, takes either kind.
+  Added markers can always be of either kind.
 - `grow_to` does nothing if the dictionary is already that large.
 - `identify` refuses a sample with at least as many hidden squares as the distance as too hidden,
   even if it's of a reflection. A stray bit beyond the grid is reported first.
-- When an added pattern is too close to several markers, the failure names any one of them.
+- When an added pattern is too close to several markers, or to several markers' negatives, the
+  failure names any one of them.
 - A zone with a square beyond the grid fails even if the dictionary is empty, and is reported before
   any unfit pattern.
 - A wrap promise that no pattern could keep can still be made. Adding then refuses every pattern,
