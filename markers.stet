@@ -10,6 +10,7 @@ import cpu/simd512
 import ./design
 import ./grid as geometry { difference, form_count }
 import ./lookup { Lookup }
+import ./negatives
 import ./proofs/bits
 import ./query { Found, Query }
 import ./wrap
@@ -44,13 +45,16 @@ pub type Dictionary {
   }
 
 // Why a pattern can't be a marker. One that's too close has the id of a marker that it's too much
-// like. The last two would break the wrap promise, and are only given if no earlier one applies.
+// like. Two would break the wrap promise, and the last two only count if both prints are in use.
+// Those four are only given if no earlier one applies.
 pub type Flaw =
   | outside_grid
   | too_symmetric
   | too_close(Size)
   | too_symmetric_under_wrap
   | too_close_under_wrap(Size)
+  | too_like_own_negative
+  | too_like_negative(Size)
 
 pub data UnfitPattern { pattern: u64, flaw: Flaw }
 
@@ -63,6 +67,8 @@ UnfitPattern is Shown {
       :too_close(id) => "{name} is too much like marker {id}"
       :too_symmetric_under_wrap => "{name} is too like its own forms under wrap"
       :too_close_under_wrap(id) => "{name} is too like marker {id} under wrap"
+      :too_like_own_negative => "{name} is too like its own negative"
+      :too_like_negative(id) => "{name} is too like marker {id}'s negative"
     }
   }
 }
@@ -136,7 +142,7 @@ pub fn Dictionary.of(side: Side, distance: Distance, patterns: [u64]) -> Diction
     any id in 0..patterns.size {
       unfit.pattern == patterns[id]
         and grid.are_apart(distance, patterns[..id])
-        and unfit.is_justified(grid, distance, none, patterns[..id])
+        and unfit.is_justified(grid, distance, none, false, patterns[..id])
     }
   }
 
@@ -193,7 +199,7 @@ pub fn Dictionary.of_wrapped(
       unfit.pattern == patterns[id]
         and grid.are_apart(distance, patterns[..id])
         and wrap.is_kept(promise, grid, patterns[..id])
-        and unfit.is_justified(grid, distance, promise, patterns[..id])
+        and unfit.is_justified(grid, distance, promise, false, patterns[..id])
     }
   }
 
@@ -226,37 +232,54 @@ pub fn Dictionary.patterns(self) -> List<u64> {
 }
 
 // Adds a pattern of your own, and returns its id. If it's unfit, nothing changes.
-pub fn Dictionary.add(edit self, pattern: u64) -> Size fails UnfitPattern {
+//
+// With `both_prints`, it's also unfit if its negative is less than half the distance from one of
+// its own forms or a marker's. A plant that uses both prints has to say so every time.
+pub fn Dictionary.add(edit self, pattern: u64, both_prints: Bool = false) -> Size
+    fails UnfitPattern {
   spec with_it = (old self).patterns() + [pattern]
-  claim succeeds == (@grid.are_apart(@distance, with_it) and wrap.is_kept(@promise, @grid, with_it))
+  claim succeeds
+    == (@grid.are_apart(@distance, with_it)
+      and wrap.is_kept(@promise, @grid, with_it)
+      and (not both_prints or negatives.allows(@grid, @distance, (old self).patterns(), pattern)))
   claim if succeeds {
     result == (old self).size() and @patterns() == with_it and @pattern(result) == pattern
   } else {
     identical(self, old self)
   }
 
-  claim if fails unfit { unfit.pattern == pattern and @has_flaw(pattern, unfit.flaw) }
+  claim if fails unfit {
+    unfit.pattern == pattern and @has_flaw(pattern, both_prints, unfit.flaw)
+  }
 
   proof geometry.one_more_pattern(@grid, @distance, @lookup.patterns, pattern)
   proof wrap.one_more_pattern(@promise, @grid, @lookup.patterns, pattern)
-  if @flaw(pattern) is some(flaw) { fail UnfitPattern { pattern, flaw } }
+  if @flaw(pattern, both_prints) is some(flaw) { fail UnfitPattern { pattern, flaw } }
   @lookup.push(pattern)
   @size() - 1
 }
 
-fn Dictionary.flaw(self, pattern: u64) -> Flaw? {
+fn Dictionary.flaw(self, pattern: u64, both_prints: Bool) -> Flaw? {
   claim (result is none)
     == (@grid.fits(@distance, @lookup.patterns, pattern)
-      and wrap.allows(@promise, @grid, @lookup.patterns, pattern))
-  claim if result is some(flaw) { @has_flaw(pattern, flaw) }
+      and wrap.allows(@promise, @grid, @lookup.patterns, pattern)
+      and (not both_prints or negatives.allows(@grid, @distance, @lookup.patterns, pattern)))
+  claim if result is some(flaw) { @has_flaw(pattern, both_prints, flaw) }
 
   if not @grid.holds(pattern) { return :outside_grid }
   if not design.is_lopsided(@grid, @distance, pattern) { return :too_symmetric }
   if @lookup.find_clash(pattern) is some(at) { return :too_close(at / form_count) }
 
-  promise = try @promise
-  if not promise.suits_own_forms(@grid, pattern) { return :too_symmetric_under_wrap }
-  :too_close_under_wrap(try promise.find_clash(@grid, @lookup.patterns, pattern))
+  if @promise is some(promise) {
+    if not promise.suits_own_forms(@grid, pattern) { return :too_symmetric_under_wrap }
+    if promise.find_clash(@grid, @lookup.patterns, pattern) is some(id) {
+      return :too_close_under_wrap(id)
+    }
+  }
+
+  if not both_prints { return none }
+  if not negatives.suits_own_forms(@grid, @distance, pattern) { return :too_like_own_negative }
+  :too_like_negative(try negatives.find_clash(@lookup, pattern))
 }
 
 // Designs new markers until there are at least `size`. If it fails, it keeps those that it found.
@@ -512,8 +535,9 @@ pub spec fn Dictionary.is_ambiguous(self, sample: Sample) -> Bool {
   }
 }
 
-pub spec fn Dictionary.has_flaw(self, pattern: u64, flaw: Flaw) -> Bool {
-  UnfitPattern { pattern, flaw }.is_justified(@grid, @distance, @promise, @lookup.patterns)
+pub spec fn Dictionary.has_flaw(self, pattern: u64, both_prints: Bool, flaw: Flaw) -> Bool {
+  unfit = UnfitPattern { pattern, flaw }
+  unfit.is_justified(@grid, @distance, @promise, both_prints, @lookup.patterns)
 }
 
 // Whether the pattern really has the flaw, beside these markers.
@@ -522,8 +546,12 @@ pub spec fn UnfitPattern.is_justified(
   grid: Grid,
   distance: Int,
   promise: WrapPromise?,
+  both_prints: Bool,
   markers: [u64],
 ) -> Bool {
+  negatives_decide = both_prints
+    and grid.fits(distance, markers, @pattern)
+    and wrap.allows(promise, grid, markers, @pattern)
   match @flaw {
     :outside_grid => not grid.holds(@pattern)
     :too_symmetric => grid.holds(@pattern) and not grid.is_lopsided(distance, @pattern)
@@ -538,6 +566,12 @@ pub spec fn UnfitPattern.is_justified(
       and made.is_lopsided(grid, @pattern)
       and id < markers.size
       and not made.separates(grid, markers[id], @pattern)
+    :too_like_own_negative =>
+      negatives_decide and not negatives.separates(grid, distance, @pattern, @pattern)
+    :too_like_negative(id) => negatives_decide
+      and negatives.separates(grid, distance, @pattern, @pattern)
+      and id < markers.size
+      and not negatives.separates(grid, distance, markers[id], @pattern)
   }
 }
 

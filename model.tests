@@ -77,3 +77,9 @@ pub fn wrapped_distance(side: Int, patterns: [u64], zone: u64) -> Int? {
   all = patterns.flat_map(pattern => forms(side, pattern))
   List.filled_by(all.size, at => clearance(all, at, zone)).min()
 }
+
+// Whether one pattern's negative differs from a form of another in less than half the distance.
+pub fn is_like_negative(side: Int, distance: Int, pattern: u64, other: u64) -> Bool {
+  swapped = negative(side, pattern)
+  forms(side, other).any(form => 2 * wrong_squares(swapped, form) < distance)
+}

@@ -188,7 +188,7 @@ test "a pattern is added exactly when the promise is kept too" (side: Side, seed
     is_apart = model.are_apart(side, distance, kept + [pattern])
     id = dictionary.add(pattern) catch unfit {
       expect match unfit.flaw {
-        :outside_grid => false
+        :outside_grid | :too_like_own_negative | :too_like_negative(_) => false
         :too_symmetric | :too_close(_) => not is_apart
         :too_symmetric_under_wrap => is_apart and not plainly_keeps(side, [pattern], promise)
         :too_close_under_wrap(other) => is_apart

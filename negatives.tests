@@ -1,0 +1,92 @@
+import random
+import ./markers { Dictionary, Flaw, PrintMatch, Sample, Side, UnfitPattern, WrapPromise }
+import ./model
+import ./plain { random_bits }
+
+// A 5 by 5 dictionary with distance 8.
+const printed: List<u64> = [0x197239c, 0x161823f]
+
+// Marker 1 at 90 degrees, with no wear.
+const pallet = Sample { dark: 0x198467a }
+
+test "adding for both prints refuses a pattern that's too like a negative, and changes nothing" {
+  var dictionary = Dictionary.of(5, 8, printed)
+  (pattern, flaw) = each<(u64, Flaw)>(
+    (0x067b985, :too_like_negative(1)),
+    (0x1689ce3, :too_like_negative(0)),
+    (0x0f4f181, :too_like_own_negative),
+    (0x161823f, :too_close(1)),
+  )
+
+  expect dictionary.add(pattern, both_prints: true) fails UnfitPattern { pattern, flaw }
+  expect dictionary.patterns() == printed
+  expect dictionary.identify_either_print(pallet)
+    == PrintMatch { id: 1, rotation: :clockwise, wrong: 0, margin: 7, is_negative: false }
+}
+
+test "ordinary adding and rebuilding take no notice of negatives" {
+  var dictionary = Dictionary.of(5, 8, printed)
+  expect dictionary.add(0x067b985) == 2
+  expect Dictionary.of(5, 8, dictionary.patterns()).patterns() == printed + [0x067b985]
+}
+
+test "a negative that's just half the distance from a form is far enough" {
+  var dictionary = Dictionary.of(5, 8, printed)
+  expect dictionary.add(0x0319646, both_prints: true) == 2
+}
+
+test "a flaw about negatives is named in the message" {
+  expect "{UnfitPattern { pattern: 0xf4f181, flaw: :too_like_own_negative }}"
+    == "pattern 0xf4f181 is too like its own negative"
+  expect "{UnfitPattern { pattern: 0x67b985, flaw: :too_like_negative(1) }}"
+    == "pattern 0x67b985 is too like marker 1's negative"
+}
+
+// Half of them have a wrap promise.
+fn empty_dictionary(edit rng: random.Rng, side: Side) -> Dictionary {
+  grid = Grid { side }
+  distance = rng.between(1, grid.area() / 3)
+  if rng.chance(0.5) { return Dictionary.new(side, distance) }
+
+  zone = random_bits(edit rng, grid.all_squares(), rng.below(grid.area() / 2))
+  Dictionary.new_wrapped(side, distance, WrapPromise { zone, distance: rng.between(1, distance) })
+}
+
+// Is usually about half the distance from the negative of a marker's form.
+fn risky_pattern(edit rng: random.Rng, dictionary: Dictionary) -> u64 {
+  (side, all) = (dictionary.grid.side, dictionary.grid.all_squares())
+  marker = dictionary.pattern(rng.below(dictionary.size() + 1)) else return rng.next() & all
+  flips = random_bits(edit rng, all, dictionary.distance / 2 + rng.below(2))
+  model.negative(side, model.forms(side, marker)[rng.below(8)]) ^ flips
+}
+
+fn flaw_of(take dictionary: Dictionary, pattern: u64, both_prints: Bool) -> Flaw? {
+  _ = dictionary.add(pattern, both_prints) catch unfit { return unfit.flaw }
+  none
+}
+
+test "both prints add just their two flaws, after all the others" (side: Side, seed: u64) {
+  var rng = random.new(seed), dictionary = empty_dictionary(edit rng, side)
+  distance = dictionary.distance
+  for _ in 0..12 {
+    pattern = risky_pattern(edit rng, dictionary)
+    kept = dictionary.patterns()
+    flaw = flaw_of(dictionary, pattern, both_prints: true)
+    if flaw_of(dictionary, pattern, both_prints: false) is some(earlier) {
+      expect flaw == earlier
+      continue
+    }
+
+    if model.is_like_negative(side, distance, pattern, pattern) {
+      expect flaw == Flaw.too_like_own_negative
+    } else if kept.any(other => model.is_like_negative(side, distance, pattern, other)) {
+      expect flaw is some(:too_like_negative(id))
+        and model.is_like_negative(side, distance, pattern, kept[id])
+    } else {
+      expect flaw is none
+    }
+
+    // It's added either way, so that some markers are already ambiguous.
+    _ = dictionary.add(pattern)
+  }
+}
