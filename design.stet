@@ -9,6 +9,7 @@ import cpu/simd512
 import ./crowd { Crowd, Crowding, WrappedCrowd, penalty }
 import ./grid { Grid, difference, form_count }
 import ./lookup { Lookup }
+import ./negatives
 import ./wrap { Promise }
 
 // Whether each of a pattern's other forms is at least `distance` from it.
@@ -47,22 +48,30 @@ fn Parity.allows(self, pattern: u64) -> Bool {
 pub fn Search.find_pattern(
   edit self,
   taken: Lookup,
+  both_prints: Bool,
   edit rng: random.Rng,
   max_steps: Size,
 ) -> u64? {
   claim if result is some(pattern) { taken.grid.fits(taken.distance, taken.patterns, pattern) }
   claim if result is some(pattern) { wrap.allows(@promise, taken.grid, taken.patterns, pattern) }
+  claim if both_prints and result is some(pattern) {
+    negatives.allows(taken.grid, taken.distance, taken.patterns, pattern)
+  }
 
-  if @distance % 2 == 1 { return @find_with(:either, taken, edit rng, max_steps) }
+  if @distance % 2 == 1 {
+    return @find_with(:either, taken, both_prints, edit rng, max_steps)
+  }
 
   // Patterns of one parity always differ by an even number, so two of them never miss an even
   // distance by just one. Keeping to one parity fits up to three quarters more markers.
   [even, odd] = taken.parity_counts
-  found = @find_with(if odd > even { :odd } else { :even }, taken, edit rng, max_steps)
-  if found is not none or (@promise is none and (even == 0 or odd == 0)) { return found }
+  found = @find_with(if odd > even { :odd } else { :even }, taken, both_prints, edit rng, max_steps)
+  if found is not none { return found }
 
-  // Markers of the rarer parity can leave gaps that only their own kind fits, and so can wrap.
-  @find_with(:either, taken, edit rng, max_steps)
+  // Markers of the rarer parity can leave gaps that only their own kind fits, and so can wrap and
+  // negatives.
+  if (even == 0 or odd == 0) and @promise is none and not both_prints { return none }
+  @find_with(:either, taken, both_prints, edit rng, max_steps)
 }
 
 // A random pattern is the cheapest to try while there's plenty of room. When few of those fit, a
@@ -71,17 +80,21 @@ fn Search.find_with(
   edit self,
   parity: Parity,
   taken: Lookup,
+  both_prints: Bool,
   edit rng: random.Rng,
   max_steps: Size,
 ) -> u64? {
   claim if result is some(pattern) { taken.grid.fits(taken.distance, taken.patterns, pattern) }
   claim if result is some(pattern) { wrap.allows(@promise, taken.grid, taken.patterns, pattern) }
+  claim if both_prints and result is some(pattern) {
+    negatives.allows(taken.grid, taken.distance, taken.patterns, pattern)
+  }
 
   // A step of the walk counts for every form, so a larger dictionary is worth more draws first.
   for _ in 0..16 + taken.patterns.size / 64 {
     var pattern = rng.next() & @grid.all_squares()
     if not parity.allows(pattern) { pattern ^= 1 }
-    if fits(taken, @promise, pattern) { return pattern }
+    if fits(taken, @promise, both_prints, pattern) { return pattern }
   }
 
   if @crowd is none and @promise is some(promise) { @wrapped = wrapped_crowds(@grid, promise) }
@@ -93,11 +106,15 @@ fn Search.find_with(
     }
   }
 
-  found = walk(@grid, @distance, parity, edit crowd, edit @wrapped, edit rng, max_steps)
+  // Negatives rule out so few gaps that passing over those finds as many as steering clear of them.
+  found = walk(@grid, @distance, edit crowd, edit @wrapped, edit rng, max_steps, gap => {
+    parity.allows(gap) and (not both_prints or negatives.suits(taken, gap))
+  })
+
   @crowd = crowd
 
   // Nothing is proved about the walk or its counters, so what it finds is checked.
-  if found is some(pattern) and not fits(taken, @promise, pattern) {
+  if found is some(pattern) and not fits(taken, @promise, both_prints, pattern) {
     panic("a walk only stops in a gap")
   }
 
@@ -111,14 +128,17 @@ fn wrapped_crowds(grid: Grid, promise: Promise) -> List<WrappedCrowd> {
     .map(zone => WrappedCrowd.new(grid.area(), promise.distance, zone))
 }
 
-fn fits(taken: Lookup, promise: Promise?, pattern: u64) -> Bool {
+fn fits(taken: Lookup, promise: Promise?, both_prints: Bool, pattern: u64) -> Bool {
   require taken.grid.holds(pattern)
   claim result
     == (taken.grid.fits(taken.distance, taken.patterns, pattern)
-      and wrap.allows(promise, taken.grid, taken.patterns, pattern))
+      and wrap.allows(promise, taken.grid, taken.patterns, pattern)
+      and (not both_prints
+        or negatives.allows(taken.grid, taken.distance, taken.patterns, pattern)))
 
   if taken.find_clash(pattern) is not none { return false }
   if not is_lopsided(taken.grid, taken.distance, pattern) { return false }
+  if both_prints and not negatives.suits(taken, pattern) { return false }
 
   kept = promise else return true
   kept.suits_own_forms(taken.grid, pattern)
@@ -127,15 +147,15 @@ fn fits(taken: Lookup, promise: Promise?, pattern: u64) -> Bool {
 
 // A tabu search: each step flips the square that leaves the least crowding, even if that's more
 // than before. The square is then frozen for a few steps, so that the walk can't fall straight
-// back.
+// back. It stops in the first gap that's wanted.
 simd fn walk(
   grid: Grid,
   distance: Int,
-  parity: Parity,
   edit crowd: Crowd,
   edit wrapped: [WrappedCrowd],
   edit rng: random.Rng,
   max_steps: Size,
+  is_wanted: fn(u64) -> Bool,
 ) -> u64? {
   simd512.enable()
   var square_forms = [[u64(0); 64]; form_count]
@@ -163,7 +183,7 @@ simd fn walk(
       }
     }
 
-    if crowding.is_clear and parity.allows(pattern) { return pattern }
+    if crowding.is_clear and is_wanted(pattern) { return pattern }
 
     var free = masks.bitmask_x64(square => frozen_until[square] <= step) & grid.all_squares()
 

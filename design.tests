@@ -13,9 +13,8 @@ test "a walk alone finds patterns that stay apart" (grid: Grid, parity: Parity, 
   for _ in 0..4 {
     taken = patterns.flat_map(pattern => model.forms(grid.side, pattern))
     var crowd = crowd_of(grid, distance, taken), wrapped = List<WrappedCrowd>()
-    if walk(grid, distance, parity, edit crowd, edit wrapped, edit rng, 20) is some(found) {
-      patterns.push(found)
-    }
+    found = walk(grid, distance, edit crowd, edit wrapped, edit rng, 20, gap => parity.allows(gap))
+    if found is some(pattern) { patterns.push(pattern) }
   }
 
   expect patterns.all(pattern => grid.holds(pattern))
@@ -99,7 +98,7 @@ fn expect_plain_steps(edit rng: random.Rng, grid: Grid, promise: Promise?, parit
 
   var crowd = crowd_of(grid, distance, taken), plain_rng = copy rng
   for _ in 0..2 {
-    expect walk(grid, distance, parity, edit crowd, edit wrapped, edit rng, 8)
+    expect walk(grid, distance, edit crowd, edit wrapped, edit rng, 8, gap => parity.allows(gap))
       == plain_walk(grid, distance, promise, parity, taken, edit plain_rng, 8)
     expect rng.next() == plain_rng.next()
   }

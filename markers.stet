@@ -286,15 +286,23 @@ fn Dictionary.flaw(self, pattern: u64, both_prints: Bool) -> Flaw? {
 //
 // The same seed gives the same markers, whether they're grown at once or a few at a time. `effort`
 // limits the steps of a search, and there are at most two searches for each marker.
-pub fn Dictionary.grow_to(edit self, size: Size, seed: u64 = 0, effort: Size = 20_000)
-    fails NoRoom {
+//
+// With `both_prints`, it only designs markers that `add` would take for both prints.
+pub fn Dictionary.grow_to(
+  edit self,
+  size: Size,
+  seed: u64 = 0,
+  effort: Size = 20_000,
+  both_prints: Bool = false,
+) fails NoRoom {
   claim if succeeds { @size() == max(size, (old self).size()) } else { @size() < size }
   claim if fails no_room { no_room.size == @size() }
 
   var search = design.Search.new(@grid, @distance, @promise)
   while @size() < size {
     var rng = random.stream(seed, @size())
-    pattern = search.find_pattern(@lookup, edit rng, effort) else fail NoRoom { size: @size() }
+    pattern = search.find_pattern(@lookup, both_prints, edit rng, effort)
+      else fail NoRoom { size: @size() }
 
     proof wrap.one_more_pattern(@promise, @grid, @lookup.patterns, pattern)
     @lookup.push(pattern)

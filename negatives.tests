@@ -1,5 +1,7 @@
 import random
-import ./markers { Dictionary, Flaw, PrintMatch, Sample, Side, UnfitPattern, WrapPromise }
+import ./markers {
+  Dictionary, Flaw, NoRoom, PrintMatch, Rotation, Sample, Side, UnfitPattern, WrapPromise,
+}
 import ./model
 import ./plain { random_bits }
 
@@ -88,5 +90,79 @@ test "both prints add just their two flaws, after all the others" (side: Side, s
 
     // It's added either way, so that some markers are already ambiguous.
     _ = dictionary.add(pattern)
+  }
+}
+
+// Whether a clean marker is read as itself at every rotation, in both prints.
+fn is_read(dictionary: Dictionary, id: Size) -> Bool {
+  grid = dictionary.grid
+  pattern = dictionary.pattern(id) else panic("there's no marker {id}")
+  for rotation in Rotation.all {
+    for is_negative in [false, true] {
+      dark = grid.turn(pattern, rotation) ^ if is_negative { grid.all_squares() } else { 0 }
+      found = dictionary.identify_either_print(Sample { dark }) catch _ { return false }
+      if (found.id, found.rotation, found.is_negative) != (id, rotation, is_negative) {
+        return false
+      }
+    }
+  }
+
+  true
+}
+
+fn unread_ids(dictionary: Dictionary) -> List<Int> {
+  List.filled_by(dictionary.size(), id => id).filter(id => not is_read(dictionary, id))
+}
+
+test "growing for both prints keeps every marker readable" {
+  var dictionary = Dictionary.of(5, 8, printed)
+  dictionary.grow_to(50, seed: 5, both_prints: true)
+  expect dictionary.identify_either_print(pallet) is PrintMatch { id: 1, rotation: :clockwise, .. }
+  expect dictionary.size() == 50 and unread_ids(dictionary).is_empty()
+}
+
+test "ordinary growing takes no notice of negatives" {
+  var dictionary = Dictionary.of(5, 8, printed), checksum: u64 = 0
+  dictionary.grow_to(50, seed: 5)
+  for pattern in dictionary.patterns() { checksum = checksum *% 31 +% pattern }
+  expect checksum == 0xa274_0d62_8b36_86c2
+  expect dictionary.identify_either_print(pallet) fails :ambiguous
+}
+
+test "extending for both prints leaves just the same markers unread" (side: Side, seed: u64) {
+  var rng = random.new(seed), dictionary = empty_dictionary(edit rng, side)
+  for _ in 0..rng.below(6) {
+    _ = dictionary.add(risky_pattern(edit rng, dictionary)) catch _ { continue }
+  }
+
+  unread = unread_ids(dictionary)
+  for _ in 0..3 {
+    _ = dictionary.add(risky_pattern(edit rng, dictionary), both_prints: true) catch _ { 0 }
+    size = dictionary.size() + rng.below(4)
+    dictionary.grow_to(size, rng.next(), effort: 20, both_prints: true) catch no_room {
+      expect no_room.size == dictionary.size() < size
+    }
+  }
+
+  expect unread_ids(dictionary) == unread
+}
+
+test "a seed repeats its markers for both prints, even if they're saved and grown later" {
+  var at_once = Dictionary.new(5, 8)
+  at_once.grow_to(60, seed: 7, both_prints: true)
+  var later = Dictionary.of(5, 8, at_once.patterns()[..each(0, 45)])
+  later.grow_to(60, seed: 7, both_prints: true)
+  expect later.patterns() == at_once.patterns()
+}
+
+test "growing for both prints leaves no room on a 3 by 3 grid" (seed: u64) {
+  var rng = random.new(seed), dictionary = empty_dictionary(edit rng, 3)
+  for _ in 0..rng.below(10) {
+    _ = dictionary.add(rng.next() & 0x1ff) catch _ { continue }
+  }
+
+  expect dictionary.grow_to(100, seed, effort: 1000, both_prints: true) fails NoRoom { .. }
+  for pattern in 0..=dictionary.grid.all_squares() {
+    expect dictionary.add(pattern, both_prints: true) fails UnfitPattern { .. }
   }
 }

@@ -1,4 +1,5 @@
-// Checks identifying in either print against a look at every form, with each kind of table.
+// Checks identifying in either print against a look at every form, with each kind of table, and
+// that growing for both prints makes no more markers ambiguous.
 
 import markers { Dictionary, Distance, PrintMatch, Refusal, Rotation, Sample, Side }
 import random
@@ -62,10 +63,29 @@ fn check(side: Side, distance: Distance, size: Size) {
   if refusals.size < 3 { panic("the samples were only refused as {refusals.keys()}") }
 }
 
+fn ambiguous_patterns(dictionary: Dictionary) -> List<u64> {
+  dictionary.patterns().filter(dark => answer(dictionary, Sample { dark }) is :refused(:ambiguous))
+}
+
+// Grows some markers the ordinary way, of which `ambiguous` are never read, and then the rest.
+fn check_growing(side: Side, distance: Distance, printed: Size, ambiguous: Size, size: Size) {
+  var dictionary = Dictionary.new(side, distance)
+  dictionary.grow_to(printed)
+  before = ambiguous_patterns(dictionary)
+  if before.size != ambiguous { panic("{before.size} of the first {printed} are ambiguous") }
+
+  dictionary.grow_to(size, both_prints: true)
+  if ambiguous_patterns(dictionary) != before { panic("growing to {size} made a marker ambiguous") }
+}
+
 fn main() {
   check(side: 4, distance: 2, size: 1_000)
   check(side: 5, distance: 8, size: 40)
   check(side: 6, distance: 11, size: 200)
   check(side: 7, distance: 12, size: 3_000)
   check(side: 8, distance: 15, size: 10_000)
+
+  check_growing(side: 6, distance: 10, printed: 500, ambiguous: 7, size: 1_500)
+  check_growing(side: 4, distance: 2, printed: 0, ambiguous: 0, size: 1_800)
+  check_growing(side: 5, distance: 5, printed: 0, ambiguous: 0, size: 1_700)
 }
