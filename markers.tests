@@ -351,6 +351,33 @@ test "a sample that's a reflection in both prints is refused as mirrored" {
   expect dictionary.identify_either_print(reflection) fails :mirrored
 }
 
+test "a marker that one hidden square makes ambiguous has no margin in either print" {
+  dictionary = Dictionary.of(6, 12, [0x6cb75f2b5, 0xda541af4])
+  clean = Sample { dark: 0x6cb75f2b5 }
+  labeled = PrintMatch { id: 0, rotation: :upright, wrong: 0, margin: 0, is_negative: false }
+  expect dictionary.identify_either_print(clean) == labeled
+  expect dictionary.identify_either_print(Sample { dark: 0x9348a0d4a })
+    == PrintMatch { ..labeled, is_negative: true }
+
+  covered = Sample { ..clean, hidden: 0x1 }
+  expect dictionary.identify_either_print(covered) fails :ambiguous
+  expect dictionary.identify(clean).margin == 11 and dictionary.identify(covered).margin == 10
+}
+
+test "a worn label that passes for an etched pallet has no margin" {
+  dictionary = Dictionary.of(6, 12, [0x563714eaf, 0x1e81f0395])
+  expect dictionary.identify_either_print(Sample { dark: 0x563f07e87 })
+    == PrintMatch { id: 1, rotation: :upside_down, wrong: 0, margin: 0, is_negative: true }
+}
+
+test "grown markers have margins in either print that go by the nearest negative" {
+  var dictionary = Dictionary.new(6, 12)
+  dictionary.grow_to(100)
+  margins =
+    dictionary.patterns().map(dark => dictionary.identify_either_print(Sample { dark }).margin)
+  expect [0, 4, 8].map(margin => margins.count(found => found == margin)) == [8, 64, 28]
+}
+
 // One of a marker's forms, in one print.
 data Look { id: Size, nth: Size, is_negative: Bool, dark: u64 }
 

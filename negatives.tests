@@ -32,9 +32,13 @@ test "ordinary adding and rebuilding take no notice of negatives" {
   expect Dictionary.of(5, 8, dictionary.patterns()).patterns() == printed + [0x067b985]
 }
 
-test "a negative that's just half the distance from a form is far enough" {
+test "a negative that's just half the distance from a form is far enough, but leaves no margin" {
   var dictionary = Dictionary.of(5, 8, printed)
+  clean = Sample { dark: printed[0] }
+  before = PrintMatch { id: 0, rotation: :upright, wrong: 0, margin: 7, is_negative: false }
+  expect dictionary.identify_either_print(clean) == before
   expect dictionary.add(0x0319646, both_prints: true) == 2
+  expect dictionary.identify_either_print(clean) == PrintMatch { ..before, margin: 0 }
 }
 
 test "a flaw about negatives is named in the message" {
