@@ -1,5 +1,6 @@
 import random
 import ./model
+import ./plain { random_bits }
 
 // This is ##.
 //         ...
@@ -438,4 +439,63 @@ test "every sample of a 3 by 3 grid gets the plain answer in either print" {
       expect_plain_print(dictionary, looks, Sample { dark: u64(dark), hidden: u64(hidden) })
     }
   }
+}
+
+type Reader = identify | either_print | wrapped
+
+// Returns which look a sample is taken for, as an id, a rotation and a print, and the margin.
+fn Reader.read(self, dictionary: Dictionary, sample: Sample) -> ((Size, Rotation, Bool), Size)? {
+  {
+    if self is :either_print {
+      found = dictionary.identify_either_print(sample)
+      return ((found.id, found.rotation, found.is_negative), found.margin)
+    }
+
+    plain = if self is :wrapped {
+      dictionary.read_wrapped(sample, 0)
+    } else {
+      dictionary.identify(sample)
+    }
+
+    some(((plain.id, plain.rotation, false), plain.margin))
+  } catch _ {
+    none
+  }
+}
+
+// The worst damage is in the squares that tell a sample from some look, so each look gets a turn.
+test "damage within any call's margin leaves its answer as it was" (side: Side, seed: u64) {
+  var rng = random.new(seed)
+  dictionary = random_dictionary(edit rng, side)
+  looks = all_looks(dictionary)
+  seen = rng.choice(looks.filter(look => look.nth < 4 and not look.is_negative))?.dark else 0
+  worn = dictionary.distance / 4
+  sample = damaged(edit rng, dictionary.grid, seen, rng.between(0, worn), rng.between(0, worn))
+  for reader in Reader.all {
+    (answer, margin) = reader.read(dictionary, sample) else continue
+    for look in looks {
+      telling = (look.dark ^ sample.dark) & ~sample.hidden
+      flips = random_bits(edit rng, telling, rng.between(0, margin / 2))
+      covered = random_bits(edit rng, telling & ~flips, margin - 2 * flips.count_ones())
+      later = Sample { dark: sample.dark ^ flips, hidden: sample.hidden | covered }
+      expect reader.read(dictionary, later)?.0 == answer
+    }
+  }
+}
+
+test "the margin in either print is the most squares that could be hidden" (seed: u64) {
+  var rng = random.new(seed), dictionary = Dictionary.new(4, rng.between(1, 4))
+  grow_briefly(edit dictionary, rng.between(1, 6), seed)
+  seen = rng.choice(all_looks(dictionary).filter(look => look.nth < 4))?.dark else 0
+  sample = damaged(edit rng, dictionary.grid, seen, rng.below(2), rng.below(2))
+  (answer, margin) = Reader.either_print.read(dictionary, sample) else return
+
+  var fewest = 16
+  for covered in u64(1)..=0xffff {
+    if covered.count_ones() >= fewest { continue }
+    later = Sample { ..sample, hidden: sample.hidden | covered }
+    if Reader.either_print.read(dictionary, later)?.0 != answer { fewest = covered.count_ones() }
+  }
+
+  expect margin == fewest - 1
 }

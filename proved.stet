@@ -242,3 +242,18 @@ proof fn one_form_is_near_in_a_print(
   swapped = Sample { ..sample, dark: sample.dark ^ dictionary.grid.all_squares() }
   no_sample_fits_two_forms(dictionary, if is_negative { swapped } else { sample }, id, nth)
 }
+
+// Further damage within the margin, with each changed square counting as two, leaves the id,
+// rotation and print as they were, and doesn't get the pallet refused.
+pub fn margin_is_really_there(dictionary: Dictionary, sample: Sample, later: Sample) -> Bool {
+  proved require dictionary.grid.holds(later.dark | later.hidden)
+  proved require sample.hidden & ~later.hidden == 0
+  claim result
+
+  found = dictionary.identify_either_print(sample) catch _ { return true }
+  changed = ((sample.dark ^ later.dark) & ~later.hidden).count_ones()
+  if 2 * changed + (later.hidden & ~sample.hidden).count_ones() > found.margin { return true }
+
+  again = dictionary.identify_either_print(later) catch _ { return false }
+  (again.id, again.rotation, again.is_negative) == (found.id, found.rotation, found.is_negative)
+}
