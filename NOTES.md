@@ -23,6 +23,8 @@ None.
    id, rotation and wrong squares, and no less margin.
 8. Extending a dictionary for both prints never stops a clean, uncovered marker from being read in
    either print, and each new marker is read in both.
+9. The margin in either print is exact. Further damage within it, with each wrong square counting as
+   two, never changes the id, rotation or print, or gets the pallet refused.
 
 ## Other rules
 - A sample with a bit set beyond the grid is refused, in its dark squares or in its hidden ones.

@@ -97,8 +97,8 @@ pub data Sample { dark: u64, hidden: u64 = 0 }
 pub data Match { id: Size, rotation: Rotation, wrong: Size, margin: Size }
 
 // A match in either print. A negative is a marker with dark and light swapped, and its wrong
-// squares are counted against that. `margin` is what's left of the limit, though further damage can
-// make a sample ambiguous before that's used up.
+// squares are counted against that. `margin` is how many more could be hidden, whichever they are,
+// with the same id, rotation and print still given. Each further wrong square uses up two.
 pub data PrintMatch { id: Size, rotation: Rotation, wrong: Size, margin: Size, is_negative: Bool }
 
 // Why a sample wasn't identified. Only `read_wrapped` gives `too_weak`, and only
@@ -357,12 +357,19 @@ pub simd fn Dictionary.identify(self, sample: Sample) -> Match fails Refusal {
 // Like `identify`, for a marker that may be a negative, with dark and light swapped.
 //
 // The distance doesn't keep markers apart from negatives, so a sample can be within the limit of a
-// form in each print. It could really be of either, so it's refused, whichever is nearer.
+// form in each print. It could really be of either, so it's refused, whichever is nearer. One
+// that's accepted is compared with every marker, for its margin.
 pub simd fn Dictionary.identify_either_print(self, sample: Sample) -> PrintMatch fails Refusal {
   claim never panics
   claim terminates
+
+  // The margin ends where the form would leave the limit, or one in the other print would enter it.
   claim if succeeds {
-    2 * result.wrong + sample.hidden.count_ones() + result.margin == @distance - 1
+    left = @distance - 1 - 2 * result.wrong - sample.hidden.count_ones()
+    result.margin <= left
+      and @is_beyond_limit_by(sample, not result.is_negative, result.margin)
+      and (result.margin == left
+        or not @is_beyond_limit_by(sample, not result.is_negative, result.margin + 1))
   }
 
   claim if succeeds {
@@ -397,11 +404,16 @@ pub simd fn Dictionary.identify_either_print(self, sample: Sample) -> PrintMatch
 
   found = ordinary else negative else fail :unknown
   rotation = Rotation.all.get(found.at % form_count) else fail :mirrored
+
+  // The tables only find what's within the limit, and every form in the other print is beyond it.
+  other_print = if ordinary is none { query } else { swapped }
+  rival = wrap.nearest(@grid, @lookup.patterns, other_print.bits, sample.hidden)
+    else panic("a marker was found")
   PrintMatch {
     id: found.at / form_count,
     rotation,
     wrong: found.wrong,
-    margin: allowance - 2 * found.wrong,
+    margin: min(allowance - 2 * found.wrong, 2 * rival.wrong - allowance - 1),
     is_negative: ordinary is none,
   }
 }
@@ -522,6 +534,19 @@ pub spec fn Dictionary.is_near(self, id: Int, nth: Int, is_negative: Bool, sampl
 pub spec fn Dictionary.has_form_near(self, sample: Sample, is_negative: Bool, count: Int) -> Bool {
   any at in 0..@size() * form_count {
     at % form_count < count and @is_near(at / form_count, at % form_count, is_negative, sample)
+  }
+}
+
+// Whether every form in one print is past the limit, with at least this much to spare.
+pub spec fn Dictionary.is_beyond_limit_by(
+  self,
+  sample: Sample,
+  is_negative: Bool,
+  spare: Int,
+) -> Bool {
+  every at in 0..@size() * form_count {
+    wrong = sample.wrong_squares(@printed_form(at / form_count, at % form_count, is_negative))
+    2 * wrong + sample.hidden.count_ones() - @distance >= spare
   }
 }
 

@@ -410,7 +410,12 @@ fn expect_plain_print(dictionary: Dictionary, looks: [Look], sample: Sample) {
     expect dictionary.identify_either_print(sample) fails :mirrored
   } else if near is [Look { id, nth, is_negative, dark }] {
     wrong = model.wrong_squares(dark, sample.dark, sample.hidden)
-    margin = dictionary.distance - 1 - 2 * wrong - hidden
+    var margin = dictionary.distance - 1 - 2 * wrong - hidden
+    for rival in looks.filter(look => look.is_negative != is_negative) {
+      rival_wrong = model.wrong_squares(rival.dark, sample.dark, sample.hidden)
+      margin = min(margin, 2 * rival_wrong + hidden - dictionary.distance)
+    }
+
     expect dictionary.identify_either_print(sample)
       == PrintMatch { id, rotation: Rotation.all[nth], wrong, margin, is_negative }
   } else {

@@ -4,6 +4,7 @@
 import markers { Dictionary, Distance, PrintMatch, Refusal, Rotation, Sample, Side }
 import random
 import ./large { first_within }
+import ./wrapped { fewest_wrong }
 
 type Answer = found(PrintMatch) | refused(Refusal)
 
@@ -15,22 +16,21 @@ fn answer(dictionary: Dictionary, sample: Sample) -> Answer {
 // `prints` has every ordinary form, and then every negative one.
 fn plain_answer(prints: [List<u64>], distance: Distance, sample: Sample) -> Answer {
   allowance = distance - 1 - sample.hidden.count_ones()
-  var answers = List<Answer>()
+  var refusal = Refusal.unknown
   for print, forms in prints {
     at = first_within(forms, sample, allowance / 2) else continue
+    refusal = :mirrored
+    rotation = Rotation.all.get(at % 8) else continue
+    rival_wrong = fewest_wrong(prints[1 - print], sample.dark, sample.hidden)
+    beyond_limit = 2 * rival_wrong + sample.hidden.count_ones() - distance
+    if beyond_limit < 0 { return :refused(:ambiguous) }
+
     wrong = ((forms[at] ^ sample.dark) & ~sample.hidden).count_ones()
-    margin = allowance - 2 * wrong
-    answers.push_unique(
-      if Rotation.all.get(at % 8) is some(rotation) {
-        :found(PrintMatch { id: at / 8, rotation, wrong, margin, is_negative: print == 1 })
-      } else {
-        :refused(:mirrored)
-      }
-    )
+    margin = min(allowance - 2 * wrong, beyond_limit)
+    return :found(PrintMatch { id: at / 8, rotation, wrong, margin, is_negative: print == 1 })
   }
 
-  if answers.size > 1 { return :refused(:ambiguous) }
-  answers.first() else :refused(:unknown)
+  :refused(refusal)
 }
 
 // Shows forms with as many wrong squares as their hidden ones leave room for, or one more.

@@ -7,7 +7,7 @@ fn all_forms(dictionary: Dictionary) -> List<u64> {
   dictionary.patterns().flat_map(pattern => copy dictionary.grid.forms(pattern)[..])
 }
 
-simd fn fewest_wrong(forms: [u64], dark: u64, hidden: u64) -> Int {
+pub simd fn fewest_wrong(forms: [u64], dark: u64, hidden: u64) -> Int {
   var least = 64
   for form in forms { least = min(least, ((form ^ dark) & ~hidden).count_ones()) }
   least
