@@ -1,0 +1,43 @@
+// Checks how long growing takes, by comparing one way of growing with another on the same machine.
+// test/growing.sh runs it.
+
+import markers { Dictionary, Distance, Side, WrapPromise }
+
+// `promised` is the distance outside the bottom two rows.
+data Job { side: Side = 8, distance: Distance, promised: Distance? = none, size: Size }
+
+fn Job.start(self) -> Dictionary {
+  distance = @promised else return Dictionary.new(@side, @distance)
+  zone = markers.Grid { side: @side }.squares_where((row, _) => row >= @side - 2)
+  Dictionary.new_wrapped(@side, @distance, WrapPromise { zone, distance })
+}
+
+data Grown { patterns: List<u64>, time: Duration }
+
+// Grows `step` markers in each call.
+fn Job.run(self, step: Size) -> Grown {
+  var dictionary = @start()
+  start = Clock.monotonic()
+  while dictionary.size() < @size { dictionary.grow_to(min(@size, dictionary.size() + step)) }
+  Grown { time: Clock.monotonic() - start, patterns: dictionary.patterns() }
+}
+
+// Other programs can hold up either side of a comparison, so it gets this many tries.
+const tries = 5
+
+// Growing in steps has to give the same markers as growing at once, in at most twice the time.
+fn check_steps(job: Job, step: Size) {
+  for _ in 0..tries {
+    (at_once, in_steps) = (job.run(job.size), job.run(step))
+    Console.print("{job}: {at_once.time} at once, {in_steps.time} in steps of {step}")
+    if in_steps.patterns != at_once.patterns { panic("steps gave other markers") }
+    if in_steps.time <= at_once.time * 2 { return }
+  }
+
+  panic("growing in steps took over twice as long")
+}
+
+fn main() {
+  check_steps(Job { distance: 20, size: 6_000 }, step: 1)
+  check_steps(Job { distance: 20, promised: 9, size: 6_000 }, step: 1)
+}

@@ -1,0 +1,6 @@
+#!/bin/sh
+# Scripts in Stet aren't optimized, so the checks on time need a build of their own.
+set -e
+mkdir -p tmp
+stet build bench/growing.stet -o tmp/growing
+tmp/growing
