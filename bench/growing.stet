@@ -2,9 +2,17 @@
 // test/growing.sh runs it.
 
 import markers { Dictionary, Distance, Side, WrapPromise }
+import random
 
 // `promised` is the distance outside the bottom two rows.
-data Job { side: Side = 8, distance: Distance, promised: Distance? = none, size: Size }
+data Job {
+  side: Side = 8,
+  distance: Distance,
+  promised: Distance? = none,
+  both_prints: Bool = false,
+  seed: u64 = 0,
+  size: Size,
+}
 
 fn Job.start(self) -> Dictionary {
   distance = @promised else return Dictionary.new(@side, @distance)
@@ -14,11 +22,15 @@ fn Job.start(self) -> Dictionary {
 
 data Grown { patterns: List<u64>, time: Duration }
 
-// Grows `step` markers in each call.
+// Grows `step` markers in each call, until there are enough or there's no room.
 fn Job.run(self, step: Size) -> Grown {
   var dictionary = @start()
   start = Clock.monotonic()
-  while dictionary.size() < @size { dictionary.grow_to(min(@size, dictionary.size() + step)) }
+  while dictionary.size() < @size {
+    next = min(@size, dictionary.size() + step)
+    dictionary.grow_to(next, @seed, both_prints: @both_prints) catch _ { break }
+  }
+
   Grown { time: Clock.monotonic() - start, patterns: dictionary.patterns() }
 }
 
@@ -37,7 +49,25 @@ fn check_steps(job: Job, step: Size) {
   panic("growing in steps took over twice as long")
 }
 
+// Its dictionary has room for thousands of markers, and the larger sizes use that up.
+fn random_job(edit rng: random.Rng) -> Job {
+  (side, distance) = [(5, 5), (6, 9), (6, 10), (7, 14), (7, 15), (8, 21)][rng.below(6)]
+  Job {
+    side,
+    distance,
+    promised: if rng.chance(0.5) { rng.between(1, distance / 2 + 1) } else { none },
+    both_prints: rng.chance(0.5),
+    seed: rng.next(),
+    size: rng.between(500, 8_000),
+  }
+}
+
 fn main() {
+  var rng = random.new(1)
+  for _ in 0..16 {
+    check_steps(random_job(edit rng), step: [1, 1, 2, 10][rng.below(4)])
+  }
+
   check_steps(Job { distance: 20, size: 6_000 }, step: 1)
   check_steps(Job { distance: 20, promised: 9, size: 6_000 }, step: 1)
 }
