@@ -7,7 +7,7 @@ part proofs/markers
 
 import random
 import cpu/simd512
-import ./design
+import ./design { Search }
 import ./grid as geometry { difference, form_count }
 import ./lookup { Lookup }
 import ./negatives
@@ -31,8 +31,11 @@ pub type Dictionary {
   pub readonly distance: Distance,
   pub readonly promise: WrapPromise? = none,
   lookup: Lookup,
+  // It's kept between calls of `grow_to`, since setting it up takes far longer than one marker
+  // does.
+  search: Search,
 }
-  claim @lookup.grid == @grid and @lookup.distance == @distance
+  claim @lookup.grid == @grid and @lookup.distance == @distance and @search.promise == @promise
   claim @is_apart()
   claim if @promise is some(promise) { @grid.holds(promise.zone) }
   claim wrap.is_kept(@promise, @grid, @lookup.patterns)
@@ -121,7 +124,13 @@ pub fn Dictionary.new(side: Side, distance: Distance) -> Dictionary {
   claim result.grid.side == side and result.distance == distance and result.size() == 0
   claim result.promise is none
 
-  Dictionary { grid: Grid { side }, distance, lookup: Lookup.new(Grid { side }, distance) }
+  grid = Grid { side }
+  Dictionary {
+    grid,
+    distance,
+    lookup: Lookup.new(grid, distance),
+    search: Search.new(grid, distance, none),
+  }
 }
 
 // Rebuilds a dictionary from what `patterns` returned, and checks that they keep the distance.
@@ -170,7 +179,13 @@ pub fn Dictionary.new_wrapped(side: Side, distance: Distance, promise: WrapPromi
 
   grid = Grid { side }
   if not grid.holds(promise.zone) { fail ZoneOutsideGrid { zone: promise.zone } }
-  Dictionary { grid, distance, promise, lookup: Lookup.new(grid, distance) }
+  Dictionary {
+    grid,
+    distance,
+    promise,
+    lookup: Lookup.new(grid, distance),
+    search: Search.new(grid, distance, promise),
+  }
 }
 
 // Like `of`, but it checks a wrap promise too, which the dictionary then keeps.
@@ -298,10 +313,9 @@ pub fn Dictionary.grow_to(
   claim if succeeds { @size() == max(size, (old self).size()) } else { @size() < size }
   claim if fails no_room { no_room.size == @size() }
 
-  var search = design.Search.new(@grid, @distance, @promise)
   while @size() < size {
     var rng = random.stream(seed, @size())
-    pattern = search.find_pattern(@lookup, both_prints, edit rng, effort)
+    pattern = @search.find_pattern(@lookup, both_prints, edit rng, effort)
       else fail NoRoom { size: @size() }
 
     proof wrap.one_more_pattern(@promise, @grid, @lookup.patterns, pattern)

@@ -244,6 +244,22 @@ test "a seed repeats its markers under a promise, even if they're saved and grow
   expect later.patterns() == at_once.patterns()
 }
 
+// A dictionary keeps its search from one call to the next, and a rebuilt one starts afresh.
+test "what's grown next doesn't depend on how the markers so far were made" (seed: u64) {
+  var rng = random.new(seed)
+  (side, distance) = [(4, 4), (5, 8), (6, 13)][rng.below(3)]
+  promise = random_promise(edit rng, Grid { side })
+  var dictionary = Dictionary.new_wrapped(side, distance, promise)
+  for _ in 0..6 {
+    _ = dictionary.add(rng.next() & dictionary.grid.all_squares()) catch _ { 0 }
+    var rebuilt = Dictionary.of_wrapped(side, distance, dictionary.patterns(), promise)
+    (size, next_seed, both_prints) = (dictionary.size() + rng.below(8), rng.next(), rng.chance(0.5))
+    dictionary.grow_to(size, next_seed, effort: 20, both_prints) catch _ {}
+    rebuilt.grow_to(size, next_seed, effort: 20, both_prints) catch _ {}
+    expect dictionary.patterns() == rebuilt.patterns()
+  }
+}
+
 test "a promise that no pattern can keep gives no markers" {
   promise = each(Promise { zone: 0xffff, distance: 1 }, Promise { zone: 0, distance: 64 })
   var dictionary = Dictionary.new_wrapped(4, 2, promise)
