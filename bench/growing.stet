@@ -62,6 +62,21 @@ fn random_job(edit rng: random.Rng) -> Job {
   }
 }
 
+// A tight promise refuses hundreds of patterns for each marker, and still has to take at most eight
+// times as long as a light one. The checksum is of the markers that the first, plain search grew.
+fn check_tight(job: Job, expected: u64) {
+  for _ in 0..tries {
+    (light, tight) = (Job { ..job, promised: 1 }.run(job.size), job.run(job.size))
+    Console.print("{job}: {tight.time}, and {light.time} with a light promise")
+    var checksum: u64 = 0
+    for pattern in tight.patterns { checksum = checksum *% 31 +% pattern }
+    if checksum != expected { panic("the seed grew other markers: {checksum.hex(16)}") }
+    if tight.time <= light.time * 8 { return }
+  }
+
+  panic("a tight promise took over eight times as long")
+}
+
 fn main() {
   var rng = random.new(1)
   for _ in 0..16 {
@@ -70,4 +85,6 @@ fn main() {
 
   check_steps(Job { distance: 20, size: 6_000 }, step: 1)
   check_steps(Job { distance: 20, promised: 9, size: 6_000 }, step: 1)
+
+  check_tight(Job { distance: 14, promised: 10, size: 25_000 }, expected: 0x1c43_c5fd_c910_d483)
 }
