@@ -1,14 +1,15 @@
 // Checks how long growing takes, by comparing one way of growing with another on the same machine.
 // test/growing.sh runs it.
 
-import markers { Dictionary, Distance, Side, WrapPromise }
+import markers { Dictionary, Distance, Grid, Side, WrapPromise }
 import random
 
-// `promised` is the distance outside the bottom two rows.
+// `promised` is the distance outside the zone, which is the bottom two rows unless it's given.
 data Job {
   side: Side = 8,
   distance: Distance,
   promised: Distance? = none,
+  zone: u64? = none,
   both_prints: Bool = false,
   seed: u64 = 0,
   size: Size,
@@ -16,7 +17,7 @@ data Job {
 
 fn Job.start(self) -> Dictionary {
   distance = @promised else return Dictionary.new(@side, @distance)
-  zone = markers.Grid { side: @side }.squares_where((row, _) => row >= @side - 2)
+  zone = @zone else Grid { side: @side }.squares_where((row, _) => row >= @side - 2)
   Dictionary.new_wrapped(@side, @distance, WrapPromise { zone, distance })
 }
 
@@ -63,18 +64,33 @@ fn random_job(edit rng: random.Rng) -> Job {
 }
 
 // A tight promise refuses hundreds of patterns for each marker, and still has to take at most eight
-// times as long as a light one. The checksum is of the markers that the first, plain search grew.
-fn check_tight(job: Job, expected: u64) {
+// times as long as a light one. Returns a checksum of the markers.
+fn check_tight(job: Job) -> u64 {
   for _ in 0..tries {
     (light, tight) = (Job { ..job, promised: 1 }.run(job.size), job.run(job.size))
     Console.print("{job}: {tight.time}, and {light.time} with a light promise")
+    if tight.time > light.time * 8 { continue }
+
     var checksum: u64 = 0
     for pattern in tight.patterns { checksum = checksum *% 31 +% pattern }
-    if checksum != expected { panic("the seed grew other markers: {checksum.hex(16)}") }
-    if tight.time <= light.time * 8 { return }
+    return checksum
   }
 
   panic("a tight promise took over eight times as long")
+}
+
+// Its zone is three rows, three columns or as many squares anywhere.
+fn random_tight_job(edit rng: random.Rng, shape: Int) -> Job {
+  (grid, first) = (Grid { side: 8 }, rng.below(6))
+  zone = match shape {
+    0 => grid.squares_where((row, _) => first <= row < first + 3)
+    1 => grid.squares_where((_, column) => first <= column < first + 3)
+    else => rng.sample(List.filled_by(64, bit => u64(1) << bit), 24).sum()
+  }
+
+  // A zone with no symmetry is just as tight with half as many markers.
+  size = 32_000 / Set.of(grid.forms(zone)).size
+  Job { distance: rng.between(9, 14), promised: 8, zone, seed: rng.next(), size }
 }
 
 fn main() {
@@ -86,5 +102,9 @@ fn main() {
   check_steps(Job { distance: 20, size: 6_000 }, step: 1)
   check_steps(Job { distance: 20, promised: 9, size: 6_000 }, step: 1)
 
-  check_tight(Job { distance: 14, promised: 10, size: 25_000 }, expected: 0x1c43_c5fd_c910_d483)
+  for i in 0..6 { _ = check_tight(random_tight_job(edit rng, shape: i % 3)) }
+
+  // The checksum is of what a search that compares each pattern with every marker grew.
+  checksum = check_tight(Job { distance: 14, promised: 10, size: 25_000 })
+  if checksum != 0x1c43_c5fd_c910_d483 { panic("the seed grew other markers") }
 }
