@@ -10,6 +10,7 @@ import ./crowd { Crowd, Crowding, WrappedCrowd, penalty }
 import ./grid { Grid, difference, form_count }
 import ./lookup { Lookup }
 import ./negatives
+import ./sieve { Sieve }
 import ./wrap { Promise }
 
 // Whether each of a pattern's other forms is at least `distance` from it.
@@ -27,6 +28,7 @@ pub type Search {
   pub readonly promise: Promise?,
   crowd: Crowd? = none,
   wrapped: List<WrappedCrowd> = [],
+  sieve: Sieve? = none,
 }
 
 pub fn Search.new(grid: Grid, distance: Int, promise: Promise?) -> Search {
@@ -91,10 +93,18 @@ fn Search.find_with(
   }
 
   // A step of the walk counts for every form, so a larger dictionary is worth more draws first.
+  var wrap_streak = 0
   for _ in 0..16 + taken.patterns.size / 64 {
     var pattern = rng.next() & @grid.all_squares()
     if not parity.allows(pattern) { pattern ^= 1 }
-    if fits(taken, @promise, both_prints, pattern) { return pattern }
+
+    // The sieve only saves time while it's the promise that turns down one draw after another.
+    if wrap_streak >= 2 and @sifts_out(taken.patterns, pattern) { continue }
+    match judge(taken, @promise, both_prints, pattern) {
+      :fits => return pattern
+      :too_close_under_wrap => wrap_streak += 1
+      :otherwise_unfit => wrap_streak = 0
+    }
   }
 
   if @crowd is none and @promise is some(promise) { @wrapped = wrapped_crowds(@grid, promise) }
@@ -114,11 +124,18 @@ fn Search.find_with(
   @crowd = crowd
 
   // Nothing is proved about the walk or its counters, so what it finds is checked.
-  if found is some(pattern) and not fits(taken, @promise, both_prints, pattern) {
+  if found is some(pattern) and judge(taken, @promise, both_prints, pattern) != :fits {
     panic("a walk only stops in a gap")
   }
 
   found
+}
+
+fn Search.sifts_out(edit self, markers: [u64], pattern: u64) -> Bool {
+  if @sieve is none and @promise is some(promise) { @sieve = Sieve.new(@grid, promise) }
+  edit sieve = @sieve else return false
+  sieve.catch_up(markers)
+  sieve.rules_out(pattern)
 }
 
 // Turning a pattern under the zone is like turning the zone back over the pattern. So the walk only
@@ -128,21 +145,27 @@ fn wrapped_crowds(grid: Grid, promise: Promise) -> List<WrappedCrowd> {
     .map(zone => WrappedCrowd.new(grid.area(), promise.distance, zone))
 }
 
-fn fits(taken: Lookup, promise: Promise?, both_prints: Bool, pattern: u64) -> Bool {
+type Verdict = fits | too_close_under_wrap | otherwise_unfit
+
+fn judge(taken: Lookup, promise: Promise?, both_prints: Bool, pattern: u64) -> Verdict {
   require taken.grid.holds(pattern)
-  claim result
+  claim (result == :fits)
     == (taken.grid.fits(taken.distance, taken.patterns, pattern)
       and wrap.allows(promise, taken.grid, taken.patterns, pattern)
       and (not both_prints
         or negatives.allows(taken.grid, taken.distance, taken.patterns, pattern)))
 
-  if taken.find_clash(pattern) is not none { return false }
-  if not is_lopsided(taken.grid, taken.distance, pattern) { return false }
-  if both_prints and not negatives.suits(taken, pattern) { return false }
+  if taken.find_clash(pattern) is not none { return :otherwise_unfit }
+  if not is_lopsided(taken.grid, taken.distance, pattern) { return :otherwise_unfit }
+  if both_prints and not negatives.suits(taken, pattern) { return :otherwise_unfit }
 
-  kept = promise else return true
-  kept.suits_own_forms(taken.grid, pattern)
-    and kept.find_clash(taken.grid, taken.patterns, pattern) is none
+  kept = promise else return :fits
+  if not kept.suits_own_forms(taken.grid, pattern) { return :otherwise_unfit }
+  if kept.find_clash(taken.grid, taken.patterns, pattern) is none {
+    :fits
+  } else {
+    :too_close_under_wrap
+  }
 }
 
 // A tabu search: each step flips the square that leaves the least crowding, even if that's more
