@@ -423,6 +423,7 @@ pub simd fn Dictionary.identify_either_print(self, sample: Sample) -> PrintMatch
   other_print = if ordinary is none { query } else { swapped }
   rival = wrap.nearest(@grid, @lookup.patterns, other_print.bits, sample.hidden)
     else panic("a marker was found")
+  proof nearest_settles_a_margin(self, sample, ordinary is not none, other_print.bits, rival)
   PrintMatch {
     id: found.at / form_count,
     rotation,

@@ -30,6 +30,13 @@ pub simd fn find_clash(taken: Lookup, pattern: u64) -> Size? {
   simd512.enable()
   negative = pattern ^ taken.grid.all_squares()
   query = Query { bits: negative, visible: u64.max_value(), max_wrong: (taken.distance - 1) / 2 }
+  prove every id, other in taken.patterns {
+    every nth in 0..form_count {
+      query.wrong_bits(taken.form(id * form_count + nth))
+        == difference(taken.grid.form(other, nth), negative)
+    }
+  }
+
   taken.find(query).map(found => found.at / form_count)
 }
 

@@ -2,6 +2,7 @@
 
 import ./grid { difference, form_count }
 import ./markers { Dictionary, Refusal, Rotation, Sample }
+import ./proofs/bits
 
 // The forms that the claims speak of are those that Grid.forms gives for a marker's pattern.
 pub proof fn forms_are_the_patterns(dictionary: Dictionary, id: Size, nth: Int) {
@@ -254,6 +255,36 @@ pub fn margin_is_really_there(dictionary: Dictionary, sample: Sample, later: Sam
   changed = ((sample.dark ^ later.dark) & ~later.hidden).count_ones()
   if 2 * changed + (later.hidden & ~sample.hidden).count_ones() > found.margin { return true }
 
+  spec nth = Int(found.rotation)
+  proof damage_moves_a_form(
+    dictionary.printed_form(found.id, nth, found.is_negative),
+    sample,
+    later,
+  )
+  proof one_form_is_near_in_a_print(dictionary, later, found.id, nth, found.is_negative)
+  prove every at in 0..dictionary.size() * form_count {
+    not dictionary.is_near(at / form_count, at % form_count, not found.is_negative, later)
+  } by {
+    rival = dictionary.printed_form(at / form_count, at % form_count, not found.is_negative)
+    damage_moves_a_form(rival, sample, later)
+  }
+
   again = dictionary.identify_either_print(later) catch _ { return false }
   (again.id, again.rotation, again.is_negative) == (found.id, found.rotation, found.is_negative)
+}
+
+// A changed square adds or takes away one wrong square, and a hidden one can only take one away.
+proof fn damage_moves_a_form(form: u64, sample: Sample, later: Sample) {
+  require sample.hidden & ~later.hidden == 0
+
+  spec changed = ((sample.dark ^ later.dark) & ~later.hidden).count_ones()
+  spec covered = (later.hidden & ~sample.hidden).count_ones()
+  claim later.hidden.count_ones() == sample.hidden.count_ones() + covered
+  claim later.wrong_squares(form) <= sample.wrong_squares(form) + changed
+  claim later.wrong_squares(form) >= sample.wrong_squares(form) - changed - covered
+
+  bits.sample_joins_visible_squares(form, later.dark, sample.dark, later.hidden)
+  bits.sample_joins_visible_squares(form, sample.dark, later.dark, later.hidden)
+  bits.hiding_takes_one_each(form ^ sample.dark, sample.hidden, later.hidden)
+  prove sample.dark ^ later.dark == later.dark ^ sample.dark
 }

@@ -90,3 +90,10 @@ pub proof fn sample_joins_visible_squares(a: u64, b: u64, dark: u64, hidden: u64
 pub proof fn either_side_can_be_swapped(form: u64, dark: u64, squares: u64) {
   claim (form ^ squares) ^ dark == form ^ (dark ^ squares)
 }
+
+pub proof fn hiding_takes_one_each(squares: u64, hidden: u64, more: u64) {
+  require hidden & ~more == 0
+
+  spec lost = (squares & ~hidden).count_ones() - (squares & ~more).count_ones()
+  claim 0 <= lost <= (more & ~hidden).count_ones()
+}

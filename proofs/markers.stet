@@ -65,6 +65,37 @@ proof fn search_settles_a_print(
   }
 }
 
+// A print's forms are all as far past the limit as the nearest is, and no further.
+proof fn nearest_settles_a_margin(
+  dictionary: Dictionary,
+  sample: Sample,
+  is_negative: Bool,
+  dark: u64,
+  nearest: Found,
+) {
+  spec lookup = dictionary.lookup
+
+  require dark
+    == if is_negative { sample.dark ^ dictionary.grid.all_squares() } else { sample.dark }
+  require nearest.at < lookup.size()
+  require nearest.wrong == geometry.difference_outside(sample.hidden, lookup.form(nearest.at), dark)
+  require every at in 0..lookup.size() {
+    nearest.wrong <= geometry.difference_outside(sample.hidden, lookup.form(at), dark)
+  }
+
+  spec most = 2 * nearest.wrong + sample.hidden.count_ones() - dictionary.distance
+  claim every spare: Int {
+    dictionary.is_beyond_limit_by(sample, is_negative, spare) == (spare <= most)
+  }
+
+  prove every at in 0..lookup.size() {
+    form = dictionary.printed_form(at / form_count, at % form_count, is_negative)
+    geometry.difference_outside(sample.hidden, lookup.form(at), dark) == sample.wrong_squares(form)
+  } by {
+    bits.either_side_can_be_swapped(lookup.form(at), sample.dark, dictionary.grid.all_squares())
+  }
+}
+
 proof fn query_accepts_just_one(query: Query, distance: Int, a: u64, b: u64) {
   require query.is_within(distance)
   claim if query.accepts(a) and query.accepts(b) { difference(a, b) < distance }
