@@ -312,8 +312,15 @@ pub fn Dictionary.grow_to(
 ) fails NoRoom {
   claim if succeeds { @size() == max(size, (old self).size()) } else { @size() < size }
   claim if fails no_room { no_room.size == @size() }
+  claim if both_prints {
+    negatives.allows_from((old self).size(), @grid, @distance, @patterns())
+  }
 
   while @size() < size {
+    invariant if both_prints {
+      negatives.allows_from((old self).size(), @grid, @distance, @lookup.patterns)
+    }
+
     var rng = random.stream(seed, @size())
     pattern = @search.find_pattern(@lookup, both_prints, edit rng, effort)
       else fail NoRoom { size: @size() }

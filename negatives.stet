@@ -3,9 +3,12 @@
 // A clean sample is within the limit of whatever is less than half the distance from it. So half
 // the distance is just enough for it never to fit in the other print.
 
+part proofs/negatives
+
 import cpu/simd512
-import ./grid { Grid, difference, form_count }
+import ./grid as geometry { Grid, difference, form_count }
 import ./lookup { Lookup }
+import ./proofs/bits
 import ./query { Query }
 
 // Whether a pattern's negative is far enough from each of its own forms.
@@ -60,4 +63,11 @@ pub spec fn separates(grid: Grid, distance: Int, a: u64, b: u64) -> Bool {
 pub spec fn allows(grid: Grid, distance: Int, patterns: [u64], pattern: u64) -> Bool {
   separates(grid, distance, pattern, pattern)
     and every other in patterns { separates(grid, distance, other, pattern) }
+}
+
+// Whether that held for each pattern from `start` on, when it was added.
+pub spec fn allows_from(start: Size, grid: Grid, distance: Int, patterns: [u64]) -> Bool {
+  every id in start..patterns.size {
+    every other in 0..id + 1 { separates(grid, distance, patterns[other], patterns[id]) }
+  }
 }

@@ -2,6 +2,7 @@
 
 import ./grid { difference, form_count }
 import ./markers { Dictionary, Refusal, Rotation, Sample }
+import ./negatives
 import ./proofs/bits
 
 // The forms that the claims speak of are those that Grid.forms gives for a marker's pattern.
@@ -287,4 +288,121 @@ proof fn damage_moves_a_form(form: u64, sample: Sample, later: Sample) {
   bits.sample_joins_visible_squares(form, sample.dark, later.dark, later.hidden)
   bits.hiding_takes_one_each(form ^ sample.dark, sample.hidden, later.hidden)
   prove sample.dark ^ later.dark == later.dark ^ sample.dark
+}
+
+// Growing for both prints leaves each clean marker just as readable as it was, and each new one is
+// read. That holds even if it runs out of room.
+pub fn growing_keeps_both_prints(
+  before: Dictionary,
+  size: Size,
+  seed: u64,
+  effort: Size,
+  id: Size,
+  rotation: Rotation,
+  is_negative: Bool,
+) -> Bool {
+  claim result
+
+  var after = copy before
+  after.grow_to(size, seed, effort, both_prints: true) catch _ {}
+  is_as_readable(before, after, id, rotation, is_negative)
+}
+
+// The same goes for adding a pattern.
+pub fn adding_keeps_both_prints(
+  before: Dictionary,
+  pattern: u64,
+  id: Size,
+  rotation: Rotation,
+  is_negative: Bool,
+) -> Bool {
+  claim result
+
+  var after = copy before
+  _ = after.add(pattern, both_prints: true) catch _ { 0 }
+  is_as_readable(before, after, id, rotation, is_negative)
+}
+
+fn is_as_readable(
+  before: Dictionary,
+  after: Dictionary,
+  id: Size,
+  rotation: Rotation,
+  is_negative: Bool,
+) -> Bool {
+  proved require after.grid == before.grid and after.distance == before.distance
+  proved require before.size() <= after.size()
+  proved require every kept in 0..before.size() { after.pattern(kept) == before.pattern(kept) }
+  proved require negatives.allows_from(before.size(), after.grid, after.distance, after.patterns())
+  claim result
+
+  if id >= after.size() { return true }
+
+  spec nth = Int(rotation)
+  prove every at in 0..after.size() * form_count {
+    is_like_negative(after, id, nth, at)
+      == (id < before.size()
+        and at < before.size() * form_count
+        and is_like_negative(before, id, nth, at))
+  } by {
+    other = at / form_count
+    (mine, theirs) = (after.patterns()[id], after.patterns()[other])
+    if other >= max(id, before.size()) {
+      negatives.every_form_is_separated(
+        after.grid,
+        after.distance,
+        mine,
+        theirs,
+        nth,
+        at % form_count,
+      )
+    } else if id >= before.size() {
+      negatives.every_form_is_separated(
+        after.grid,
+        after.distance,
+        theirs,
+        mine,
+        at % form_count,
+        nth,
+      )
+    }
+  }
+
+  is_read(after, id, rotation, is_negative)
+    == (id >= before.size() or is_read(before, id, rotation, is_negative))
+}
+
+// Whether a clean, uncovered marker is identified as itself.
+fn is_read(dictionary: Dictionary, id: Size, rotation: Rotation, is_negative: Bool) -> Bool {
+  proved require id < dictionary.size()
+  claim result == every at in 0..dictionary.size() * form_count {
+    not is_like_negative(dictionary, id, Int(rotation), at)
+  }
+
+  grid = dictionary.grid
+  form = grid.turn(dictionary.patterns()[id], rotation)
+  sample = Sample { dark: if is_negative { form ^ grid.all_squares() } else { form } }
+  prove form == dictionary.form(id, Int(rotation))
+  prove grid.holds(form)
+  prove grid.holds(sample.dark | sample.hidden)
+  prove every at in 0..dictionary.size() * form_count {
+    dictionary.is_near(at / form_count, at % form_count, not is_negative, sample)
+      == is_like_negative(dictionary, id, Int(rotation), at)
+  } by {
+    bits.either_side_can_be_swapped(
+      dictionary.form(at / form_count, at % form_count),
+      form,
+      grid.all_squares(),
+    )
+  }
+
+  proof one_form_is_near_in_a_print(dictionary, sample, id, Int(rotation), is_negative)
+  found = dictionary.identify_either_print(sample) catch _ { return false }
+  (found.id, found.rotation, found.is_negative) == (id, rotation, is_negative)
+}
+
+// Whether the negative of a marker's nth form is within the limit of the form at a position.
+spec fn is_like_negative(dictionary: Dictionary, id: Int, nth: Int, at: Int) -> Bool {
+  other = dictionary.form(at / form_count, at % form_count)
+  2 * difference(other, dictionary.printed_form(id, nth, true)) < dictionary.distance
 }

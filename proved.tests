@@ -72,3 +72,25 @@ test "the laws hold in either print" (seed: u64, rotation: Rotation, is_negative
   expect only_a_rival_stops_a_marker(dictionary, id, rotation, is_negative, worn)
     == if has_rival { Refusal.ambiguous } else { none }
 }
+
+test "the laws hold of a margin, and of extending for both prints" (
+  seed: u64,
+  rotation: Rotation,
+  is_negative: Bool,
+) {
+  var rng = random.new(seed), dictionary = Dictionary.new(5, 6)
+  dictionary.grow_to(rng.between(1, 40), seed)
+  (id, all) = (rng.below(dictionary.size()), dictionary.grid.all_squares())
+  expect growing_keeps_both_prints(dictionary, 45, seed, 20, rng.below(45), rotation, is_negative)
+
+  dark = dictionary.patterns()[id] ^ if is_negative { all } else { 0 }
+  pattern = dark ^ random_bits(edit rng, all, rng.below(5))
+  expect adding_keeps_both_prints(dictionary, pattern, id, rotation, is_negative)
+
+  later = Sample {
+    dark: dark ^ random_bits(edit rng, all, rng.below(2)),
+    hidden: random_bits(edit rng, all, rng.below(3)),
+  }
+
+  expect margin_is_really_there(dictionary, Sample { dark }, later)
+}

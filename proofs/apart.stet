@@ -58,7 +58,7 @@ proof fn new_form_is_apart(
   }
 }
 
-proof fn undo_second_form(grid: Grid, a: u64, b: u64, i: Int, j: Int) {
+pub proof fn undo_second_form(grid: Grid, a: u64, b: u64, i: Int, j: Int) {
   require grid.holds(a), grid.holds(b), 0 <= i < form_count, 0 <= j < form_count
 
   spec nth = combined(i, undoing(j))

@@ -97,3 +97,12 @@ pub proof fn hiding_takes_one_each(squares: u64, hidden: u64, more: u64) {
   spec lost = (squares & ~hidden).count_ones() - (squares & ~more).count_ones()
   claim 0 <= lost <= (more & ~hidden).count_ones()
 }
+
+// A negative differs in just the squares where the original agrees.
+pub proof fn swapping_inverts_a_difference(a: u64, b: u64, squares: u64) {
+  require a & ~squares == 0, b & ~squares == 0
+  claim (a ^ (b ^ squares)).count_ones() == squares.count_ones() - (a ^ b).count_ones()
+
+  count_splits(squares, a ^ b)
+  prove squares & (a ^ b) == a ^ b and squares & ~(a ^ b) == a ^ (b ^ squares)
+}

@@ -88,7 +88,7 @@ pub proof fn forms_by_moves(grid: Grid, pattern: u64) {
 }
 
 // Which form of a pattern is form `second` of its form `first`.
-spec fn combined(first: Int, second: Int) -> Int {
+pub spec fn combined(first: Int, second: Int) -> Int {
   if second < 4 {
     first / 4 * 4 + (first + second) % 4
   } else {
