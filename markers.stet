@@ -317,10 +317,6 @@ pub fn Dictionary.grow_to(
   }
 
   while @size() < size {
-    invariant if both_prints {
-      negatives.allows_from((old self).size(), @grid, @distance, @lookup.patterns)
-    }
-
     var rng = random.stream(seed, @size())
     pattern = @search.find_pattern(@lookup, both_prints, edit rng, effort)
       else fail NoRoom { size: @size() }

@@ -287,7 +287,6 @@ proof fn damage_moves_a_form(form: u64, sample: Sample, later: Sample) {
   bits.sample_joins_visible_squares(form, later.dark, sample.dark, later.hidden)
   bits.sample_joins_visible_squares(form, sample.dark, later.dark, later.hidden)
   bits.hiding_takes_one_each(form ^ sample.dark, sample.hidden, later.hidden)
-  prove sample.dark ^ later.dark == later.dark ^ sample.dark
 }
 
 // Growing for both prints leaves each clean marker just as readable as it was, and each new one is

@@ -103,6 +103,5 @@ pub proof fn swapping_inverts_a_difference(a: u64, b: u64, squares: u64) {
   require a & ~squares == 0, b & ~squares == 0
   claim (a ^ (b ^ squares)).count_ones() == squares.count_ones() - (a ^ b).count_ones()
 
-  count_splits(squares, a ^ b)
   prove squares & (a ^ b) == a ^ b and squares & ~(a ^ b) == a ^ (b ^ squares)
 }

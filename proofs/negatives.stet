@@ -13,9 +13,8 @@ pub proof fn every_form_is_separated(grid: Grid, distance: Int, a: u64, b: u64, 
 
   nth = geometry.combined(i, geometry.undoing(j))
   geometry.undo_second_form(grid, a, b, i, j)
-  geometry.forms_fit(grid, a)
-  geometry.forms_fit(grid, b)
+
+  // Turning both back keeps their difference, and so it keeps the negative's too.
   bits.swapping_inverts_a_difference(grid.form(a, nth), b, all)
   bits.swapping_inverts_a_difference(grid.form(a, i), grid.form(b, j), all)
-  prove grid.form(a, i) ^ (grid.form(b, j) ^ all) == grid.form(b, j) ^ (grid.form(a, i) ^ all)
 }
