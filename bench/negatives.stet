@@ -1,25 +1,24 @@
-// Measures what README.md says about negatives: how many markers and samples are ambiguous, and how
-// long identifying in either print takes.
+// Measures what README.md says about negatives: how many markers and samples are ambiguous, how
+// long identifying in either print takes, and how many markers fit for both prints.
 
 import markers { Dictionary, Distance, Refusal, Sample, Side }
 import ./plant
 
-fn is_ambiguous(dictionary: Dictionary, sample: Sample) -> Bool {
-  _ = dictionary.identify_either_print(sample) catch refusal { return refusal == Refusal.ambiguous }
-  false
+fn refusal(dictionary: Dictionary, sample: Sample) -> Refusal? {
+  _ = dictionary.identify_either_print(sample) catch given { return given }
+  none
 }
-
-const passes = 30
 
 // Describes the mean time of a call, and the sum of its answers, which keeps it from being skipped.
 fn timed(samples: [Sample], call: fn(Sample) -> Size) -> Text {
   start = Clock.monotonic()
-  var total = 0
-  for _ in 0..passes {
+  var total = 0, calls = 0
+  while Clock.monotonic() - start < 500ms {
     for sample in samples { total += call(sample) }
+    calls += samples.size
   }
 
-  micros = F64((Clock.monotonic() - start).micros()) / F64(passes * samples.size)
+  micros = F64((Clock.monotonic() - start).micros()) / F64(calls)
   "{micros.to_fixed(3)}us (sum {total})"
 }
 
@@ -27,26 +26,32 @@ fn report(side: Side, distance: Distance, size: Size) {
   var dictionary = Dictionary.new(side, distance)
   dictionary.grow_to(size)
   all = dictionary.grid.all_squares()
-  labeled = plant.different_samples(dictionary)
-  var mixed = copy labeled
+  var mixed = plant.different_samples(dictionary)
   for i in 0..mixed.size by 2 { mixed[i].dark ^= all }
 
-  clean = dictionary.patterns().count(dark => is_ambiguous(dictionary, Sample { dark }))
-  worn = mixed.count(sample => is_ambiguous(dictionary, sample))
+  clean =
+    dictionary.patterns().count(dark => refusal(dictionary, Sample { dark }) == Refusal.ambiguous)
+  worn = mixed.count(sample => refusal(dictionary, sample) == Refusal.ambiguous)
   Console.print("{size} of {side} by {side} at distance {distance}")
   Console.print("  ambiguous: {clean} clean markers, {worn} of {mixed.size} samples")
 
-  once = timed(labeled, sample => dictionary.identify(sample).id catch _ { 0 })
-  twice = timed(mixed, sample => {
-    swapped = Sample { ..sample, dark: sample.dark ^ all }
-    first = dictionary.identify(sample).id catch _ { 0 }
-    first + (dictionary.identify(swapped).id catch _ { 0 })
+  for is_accepted in [true, false] {
+    samples = mixed[..10_000].filter(sample => (refusal(dictionary, sample) is none) == is_accepted)
+    time = timed(samples, sample => dictionary.identify_either_print(sample).margin catch _ { 1 })
+    Console.print("  {if is_accepted { "accepted" } else { "refused" }}: {time}")
+  }
+}
+
+fn count_markers(side: Side, distance: Distance) {
+  counts = [false, true].map(both_prints => {
+    var dictionary = Dictionary.new(side, distance)
+    dictionary.grow_to(1_000_000, both_prints: both_prints) catch _ {}
+    dictionary.size()
   })
 
-  either = timed(mixed, sample => dictionary.identify_either_print(sample).id catch _ { 0 })
-  Console.print("  identify, labels only: {once}")
-  Console.print("  identify, once for each print: {twice}")
-  Console.print("  identify_either_print: {either}")
+  Console.print(
+    "{side} by {side} at distance {distance} fits {counts[0]}, or {counts[1]} for both prints"
+  )
 }
 
 fn main() {
@@ -56,5 +61,9 @@ fn main() {
   report(side: 6, distance: 10, size: 1_500)
   report(side: 8, distance: 20, size: 6_000)
   report(side: 8, distance: 14, size: 50_000)
-  report(side: 8, distance: 9, size: 1_000_000)
+  report(side: 8, distance: 9, size: 200_000)
+
+  for (side, distance) in [(4, 2), (4, 4), (5, 8), (6, 10), (6, 12), (8, 20)] {
+    count_markers(side, distance)
+  }
 }

@@ -93,10 +93,27 @@ fn time_calls(side: Side, distance: Distance, size: Size) {
   )
 }
 
+// Grows 8 by 8 markers under a promise for the bottom two rows, and gives the time up to each size.
+fn time_growing(distance: Distance, promised: Distance, sizes: [Size]) {
+  promise = WrapPromise { zone: bottom_rows(Grid { side: 8 }, 2), distance: promised }
+  var dictionary = Dictionary.new_wrapped(8, distance, promise)
+  Console.print("growing 8 by 8 at distance {distance}, with a promise of {promised}")
+  start = Clock.monotonic()
+  for size in sizes {
+    dictionary.grow_to(size)
+    Console.print("  {size} markers in {Clock.monotonic() - start}")
+  }
+}
+
 fn main() {
   time_calls(side: 6, distance: 12, size: 100)
   time_calls(side: 8, distance: 17, size: 5_000)
   time_calls(side: 8, distance: 14, size: 50_000)
+
+  time_growing(distance: 14, promised: 5, [10_000, 25_000, 50_000, 100_000])
+  time_growing(distance: 14, promised: 9, [10_000, 25_000, 50_000, 100_000])
+  time_growing(distance: 14, promised: 10, [10_000, 25_000, 50_000])
+  time_growing(distance: 14, promised: 11, [10_000])
 
   count_markers(side: 6, distance: 12, rows: 2, [3, 4, 5, 6, 7])
   count_markers(side: 6, distance: 12, rows: 3, [2, 3, 4, 5])
