@@ -41,7 +41,7 @@ from the top left, is bit `r * side + c`.
 | `grow_to(size, seed = 0, effort = 20_000)` | Designs markers until there are `size`. If its search gives up, it fails with `NoRoom`, and keeps those that it found. More effort or another seed may find more. |
 | `add(pattern)` | Adds a pattern of your own and returns its id, or fails with `UnfitPattern`. |
 | `size()`, `pattern(id)`, `patterns()` | Read the markers. Ids count from 0. |
-| `Dictionary.of(side, distance, patterns)` | Rebuilds a dictionary that you saved, and checks it. |
+| `Dictionary.of(side, distance, patterns)` | Rebuilds a dictionary that you saved. It can't tell if a pattern has been lost or moved. See [Saving](#saving). |
 | `identify(Sample { dark, hidden })` | Returns the `id`, the clockwise `rotation`, the number of `wrong` squares and the `margin`. Or it fails with a `Refusal`: `:unknown`, `:mirrored`, `:too_hidden` or `:outside_grid`. |
 | `identify_either_print(sample)` | Like `identify`, for a marker that may be printed light on dark. It also returns `is_negative`, and can also be refused as `:ambiguous`. See [Negatives](#negatives). |
 | `read_wrapped(sample, least_margin)` | Like `identify`, for a sample with any number of squares hidden. It can also be refused as `:too_weak`. See [Heavy wrap](#heavy-wrap). |
@@ -57,8 +57,37 @@ even with nothing hidden: random ones match about once in 400 tries in the examp
 10 with 100 markers of 4 by 4 at distance 4. Such a match tends to have little margin, so look again
 if that's low and a mistake is costly.
 
+## Saving
+
 **Once you've printed markers, save the side, the distance, any promise and `patterns()`.** A seed
 repeats its markers, but a later version of the search may choose others.
+
+Rebuilding checks just that each pattern is on the grid, and that all their forms keep the distance
+and any promise that you pass. It doesn't look at negatives. **A list still loads if a pattern has
+been lost, moved or changed to another that fits.** Each id is a position in the list, so without
+pattern 10, marker 42 reads as 41, with its full margin.
+
+To notice that, save the number of markers, and each pattern with its id, at the time that you print
+them. Compare those with what you've rebuilt, before the robot uses it. Don't work them out again
+from the list that you're checking. A checksum of the list, in order, would do as well.
+
+```stet
+import plant/markers { Dictionary }
+
+fn main() {
+  // These stand for what the plant saved: three markers, of which marker 1 has since been lost.
+  count = 3
+  rows: List<(Int, u64)> = [(0, 0x197239c), (2, 0x0319646)]
+
+  dictionary = Dictionary.of(side: 5, distance: 8, patterns: rows.map(row => row.1))
+  if dictionary.size() != count or rows.any(((id, pattern)) => dictionary.pattern(id) != pattern) {
+    Console.print("the saved list is damaged")  // This is printed.
+    return
+  }
+
+  Console.print("loaded {count} markers")
+}
+```
 
 ## Negatives
 

@@ -133,7 +133,8 @@ pub fn Dictionary.new(side: Side, distance: Distance) -> Dictionary {
   }
 }
 
-// Rebuilds a dictionary from what `patterns` returned, and checks that they keep the distance.
+// Rebuilds a dictionary from what `patterns` returned, and checks that they keep the distance. Each
+// gets its position as its id, so it can't tell if one has been lost or moved.
 pub fn Dictionary.of(side: Side, distance: Distance, patterns: [u64]) -> Dictionary
     fails UnfitPattern {
   spec grid = Grid { side }

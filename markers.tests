@@ -37,6 +37,12 @@ test "a damaged list is refused at its first unfit pattern" {
   }
 }
 
+test "a list that has lost a pattern, or changed its order, still rebuilds" {
+  expect Dictionary.of(3, 2, [0b111_111_100, flag]).pattern(1) == flag
+  expect Dictionary.of(3, 2, [flag]).pattern(0) == flag
+  expect Dictionary.of(3, 2, [flag, 0b111_111_100]).pattern(0) == flag
+}
+
 test "an unfit pattern is named in the message" {
   unfit = UnfitPattern { pattern: 0x1b, flaw: :too_close(4) }
   expect "{unfit}" == "pattern 0x1b is too much like marker 4"
