@@ -38,8 +38,8 @@ from the top left, is bit `r * side + c`.
 | Call | What it does |
 |-|-|
 | `Dictionary.new(side, distance)` | Starts an empty dictionary. Any two of its markers will differ in at least `distance` squares, however each is turned or mirrored, and so will any two forms of one marker. |
-| `grow_to(size, seed = 0, effort = 20_000)` | Designs markers until there are `size`. If its search gives up, it fails with `NoRoom`, and keeps those that it found. More effort or another seed may find more. |
-| `add(pattern)` | Adds a pattern of your own and returns its id, or fails with `UnfitPattern`. |
+| `grow_to(size, seed = 0, effort = 20_000, both_prints = false)` | Designs markers until there are `size`. If its search gives up, it fails with `NoRoom`, and keeps those that it found. More effort or another seed may find more. |
+| `add(pattern, both_prints = false)` | Adds a pattern of your own and returns its id, or fails with `UnfitPattern`. For `both_prints`, here and above, see [Negatives](#negatives). |
 | `size()`, `pattern(id)`, `patterns()` | Read the markers. Ids count from 0. |
 | `Dictionary.of(side, distance, patterns)` | Rebuilds a dictionary that you saved. It can't tell if a pattern has been lost or moved. See [Saving](#saving). |
 | `identify(Sample { dark, hidden })` | Returns the `id`, the clockwise `rotation`, the number of `wrong` squares and the `margin`. Or it fails with a `Refusal`: `:unknown`, `:mirrored`, `:too_hidden` or `:outside_grid`. |
@@ -99,7 +99,8 @@ wherever one may turn up, since `identify` and `read_wrapped` can take it for an
 import plant/markers { Dictionary, Sample }
 
 fn main() {
-  dictionary = Dictionary.of(side: 5, distance: 8, patterns: [0x197239c, 0x161823f])
+  var dictionary = Dictionary.of(side: 5, distance: 8, patterns: [0x197239c, 0x161823f])
+  dictionary.grow_to(50, both_prints: true)
 
   // The camera sees pallet 1 turned, and etched light on dark.
   found = dictionary.identify_either_print(Sample { dark: 0x067b985 }) catch refusal {
@@ -124,14 +125,32 @@ The limit is that of `identify`, and the first of these that applies is the answ
 | A form in each print is, even if one is a mirror image | `:ambiguous` |
 | Otherwise | The one form's `id`, `rotation`, `wrong`, `margin` and `is_negative` |
 
-**The distance doesn't keep markers apart from negatives, so this call never reads some markers.** A
-sample that fits in both prints could really be of either, and is refused even if one is nearer.
-Before you put a marker on a line with both prints, try its pattern as a sample, and leave it unused
-if that's `:ambiguous`. Try those in use again after you extend the dictionary, since a new marker can
-make an old one ambiguous. The margin is still what's left of the limit: damage within it never gets a
-wrong answer, but may get `:ambiguous`. Random squares match up to twice as often as with `identify`.
+A sample that fits in both prints could really be of either, and is refused even if one is nearer.
+Random squares match up to twice as often as with `identify`.
 
-These counts are from bench/negatives.stet, for grown markers and bench/plant.stet's mix of samples.
+**The margin is the most further squares that could be hidden, whichever they are, with the same id,
+rotation and print still given.** Each further wrong square uses up two. It's the least of what's left
+of the limit and, for every form in the other print, `2 * wrong + hidden - distance`. So even a clean
+marker can have a margin of 0, if it's just half the distance from a negative.
+
+**If your plant uses both prints, pass `both_prints: true` every time that you call `add` or
+`grow_to`.** The distance alone doesn't keep markers apart from negatives, so one call without it can
+make a printed pallet ambiguous for good, even when it's clean. Neither a dictionary nor its saved
+list remembers that you said so.
+
+With it, a pattern is also unfit if its negative differs from one of its own forms, or from a form of
+any marker, in less than half the distance. `add` refuses that as `:too_like_own_negative` or else
+`:too_like_negative(id)`, after every other flaw, and `grow_to` designs no such marker. A clean,
+uncovered marker that was read in either print is then still read, and each new one is read in both.
+That works on any dictionary, and usually leaves about as much room: 6 by 6 at distance 10 fits 1,689
+markers against 1,652, though 4 by 4 at distance 2 fits 1,904 against 3,890.
+
+**New markers can still lower an old one's margin,** even to 0, so a worn or covered pallet that's read
+today may be refused once the dictionary has grown. A marker that's already ambiguous stays so. To
+find those, try each pattern as a sample, and leave it unused if that's `:ambiguous`.
+
+These counts are from bench/negatives.stet, for markers that were grown without `both_prints`, and
+bench/plant.stet's mix of samples.
 
 | Grid | Distance | Markers | Markers that are ambiguous when clean | Ambiguous samples in 100,000 |
 |-|-:|-:|-:|-:|
@@ -270,30 +289,45 @@ bench/plant.stet times a plant's whole load, which takes about 2.2 s and 11 MB. 
 four dictionaries of 150 to 50,000 markers, and identifies ten million mixed samples in each, at 0.02
 to 0.06 µs a sample.
 
-`identify_either_print` takes as long as calling `identify` once for each print, which is 0.1 to 0.7 µs
-on that mix, for up to a million markers. One of its two searches usually finds no marker, which is the
-slowest kind, so that's two to four times as long as identifying a label.
+`identify_either_print` refuses a sample in 0.02 to 0.3 µs on that mix, for up to 200,000 markers. To
+give a margin, it compares one that it accepts with every marker. That takes a little less than a
+wrapped reading: 0.3 µs among 100 markers, 3 µs among 6,000 and 27 µs among 50,000.
 
 The tables can't serve heavy wrap, so `read_wrapped` looks at every marker. `wrapped_distance`
-compares every pair, and so do rebuilding and growing under a promise. Their time goes with the
-square of the number of markers, and is about 45 s for 100,000. These are from bench/wrapped.stet.
-Without AVX-512, a reading among 5,000 markers takes about 65 µs.
+compares every pair, and so does rebuilding under a promise. Their time goes with the square of the
+number of markers. These and the next times are from bench/wrapped.stet. Without AVX-512, they're up
+to about ten times as long, and a reading among 5,000 markers takes about 50 µs.
 
 | Grid | Distance | Markers | `read_wrapped` | `wrapped_distance` or `of_wrapped` |
 |-|-:|-:|-:|-:|
-| 6 by 6 | 12 | 100 | 2 µs | 0.4 ms |
-| 8 by 8 | 17 | 5,000 | 12 µs | 0.13 s |
-| 8 by 8 | 14 | 50,000 | 115 µs | 11 s |
+| 6 by 6 | 12 | 100 | 0.5 µs | 0.2 ms |
+| 8 by 8 | 17 | 5,000 | 4 µs | 0.05 s |
+| 8 by 8 | 14 | 50,000 | 40 µs | 4.3 s |
+
+Growing under a light promise takes about as long as rebuilding. **Under a tight one, the time rises
+much faster than the square,** since more and more patterns are tried for each that fits. These are
+for 8 by 8 at distance 14, with a promise for the bottom two rows.
+
+| Promised distance | 10,000 markers | 25,000 | 50,000 | 100,000 |
+|-:|-:|-:|-:|-:|
+| 5 | 0.2 s | 1.1 s | 4.3 s | 16 s |
+| 9 | 0.2 s | 1.5 s | 7.3 s | 40 s |
+| 10 | 0.3 s | 3.3 s | 31 s | Not measured |
+| 11 | 0.9 s | No room after 24,114, in 73 s | | |
+
+Growing one marker at a time takes about as long as at once. For that, a dictionary that was crowded
+as it grew keeps its search's working memory, which is about 0.15 KB a marker, or 1 to 2 KB under a
+promise. A copy has that too, and a rebuilt dictionary doesn't.
 
 ## What's proved, and what's tested
 
 A marker's *forms* are its four rotations and their mirror images. A sample is *within the limit* of a
 form if `2 * wrong + hidden < distance`, and *clean* if none of its visible squares is wrong.
 
-**Only the two rules on `identify_either_print` cover negatives.** The other calls can take a clean
-negative, or its reflection, for a real marker. Neither the distance nor a promise keeps markers apart
-from negatives. So `identify_either_print` may refuse even a clean marker as `:ambiguous`, including
-one that it read before the dictionary was extended.
+**Only the rules on `identify_either_print` and `both_prints` cover negatives.** The other calls can
+take a clean negative, or its reflection, for a real marker. Neither the distance nor a promise keeps
+markers apart from negatives. So if a dictionary was ever extended without `both_prints`,
+`identify_either_print` may refuse even a clean marker as `:ambiguous`.
 
 Proved, for every dictionary and whichever tables it uses:
 - **A sample within the limit is identified** by `identify`, with the right id and rotation, if it has
@@ -307,7 +341,13 @@ Proved, for every dictionary and whichever tables it uses:
   else `:too_hidden` if `distance` or more squares are hidden, or else `:mirrored` if a mirror image
   is within the limit, and `:unknown` if no form is. It never gives `:too_weak` or `:ambiguous`.
 - **`identify_either_print` gives the answer in the table under Negatives.** Its `wrong` is the true
-  count for the marker, rotation and print that it names, and `margin` is what's left of the limit.
+  count for the marker, rotation and print that it names, and `margin` is just the least that's
+  described there.
+- **Further damage within that margin never changes the id, rotation or print, or gets the pallet
+  refused.** Each newly hidden square counts as one, and each changed one as two.
+- **Extending with `both_prints` leaves each clean, uncovered marker just as readable as it was,** at
+  every rotation and in each print, and each new one is read as itself in both. That holds even if
+  the call fails. For `grow_to`, it rests on the check below.
 - **`identify_either_print` never mistakes a sample that's clean or within the limit,** in either
   print. A marker never gets another id, rotation or print, and a reflection is never accepted.
 - **A wrapped reading gives the answer in the table under Heavy wrap,** and its `wrong` and `margin`
@@ -322,33 +362,37 @@ Proved, for every dictionary and whichever tables it uses:
 - `identify`, `identify_either_print` and `read_wrapped` never panic, and always end.
 - **A dictionary keeps its distance and any wrap promise,** between any two forms of its markers. For
   `grow_to`, that rests on the check below.
-- `add` accepts a pattern just if it's on the grid, and the distance and any promise would still be
-  kept. It then gets the next id. Otherwise nothing changes, and the flaw that's named is one that the
-  pattern has. If it has several, `:too_symmetric_under_wrap` and then `:too_close_under_wrap` come
-  last.
-- `Dictionary.of` and `of_wrapped` accept a list on the same terms, and give each pattern its position
-  as its id. So they never refuse what `patterns()` returned, given the same side, distance and
-  promise. A failure names the first unfit pattern, and a flaw that it has.
+- `add` accepts a pattern just if it's on the grid, the distance and any promise would still be kept
+  and, with `both_prints`, its negative is far enough from its own forms and the markers'. It then
+  gets the next id. Otherwise nothing changes, and the flaw that's named is one that the pattern has.
+  If it has several, these come last, in order: `:too_symmetric_under_wrap`, `:too_close_under_wrap`,
+  `:too_like_own_negative` and `:too_like_negative`.
+- `Dictionary.of` and `of_wrapped` accept a list on the terms of `add` without `both_prints`, and give
+  each pattern its position as its id. So they never refuse what `patterns()` returned, given the same
+  side, distance and promise. A failure names the first unfit pattern, and a flaw that it has.
 - Extending a dictionary never changes a marker's pattern or id, the grid, the `distance` or the
   `promise`. If `grow_to` succeeds, the dictionary has the size that was asked for, unless it was
   already larger.
 - `grid.forms`, `grid.turn` and `grid.mirror` give a pattern's true rotations and mirror images,
   square by square. Those are the forms that all of the above is about.
 
-Checked on every call: `grow_to` tests each pattern that its search proposes, with the proved
-tests of the distance and the promise, before it keeps it. Nothing is proved about the walk that finds
-gaps in a crowded dictionary, so a bug there could cause a panic or a `NoRoom`, but not a bad marker.
+Checked on every call: `grow_to` tests each pattern that its search proposes, with the proved tests
+of the distance, the promise and any negatives, before it keeps it. Nothing is proved about the walk
+that finds gaps in a crowded dictionary, or the sieve that turns down patterns under a tight promise.
+A bug there could cause a panic, a `NoRoom` or other markers from a seed, but not a bad marker.
 
 Only tested:
 - That `add`, `Dictionary.of`, `of_wrapped` and `grow_to` don't panic. Their proofs are about calls
   that return or fail.
-- That a seed repeats its markers.
+- That a seed repeats its markers, whether they're grown at once or in steps.
+- That hiding one more square than the margin in either print can change the answer.
 - That `grow_to` finds the room that there is. It fills the small dictionaries in the tests, but in
   general it can miss the last few gaps.
 - `grid.square`, `grid.squares_where`, `grid.draw` and the wording of failures.
 
 Speed, memory, the counts of markers and the rates of misreads are only measured, by the programs in
-bench/.
+bench/. test/growing.sh fails if growing in steps takes over twice as long as at once, or if its tight
+promises take over eight times as long as light ones.
 
 The claims are in markers.stet and proved.stet, and the lemmas in proofs/. The tests also compare the
 package with a plain model that goes square by square, the tables with a look at every form, and the
@@ -357,4 +401,5 @@ a damaged sample of every form, in dictionaries of up to 20,000. It also fills t
 grids. test/outgrowing.stet checks samples on both sides of the change from folded tables to split
 ones, at 106,496 markers, and slow/outgrown.stet compares every pair in a dictionary that's past it.
 test/wrapped.stet measures, promises, grows and reads dictionaries of up to 8,000.
-test/negatives.stet compares answers in either print with a look at every form, for up to 10,000.
+test/negatives.stet compares answers in either print with a look at every form, for up to 10,000, and
+grows up to 1,800 for both prints.
