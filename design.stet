@@ -117,8 +117,8 @@ fn Search.find_with(
   }
 
   // Negatives rule out so few gaps that passing over those finds as many as steering clear of them.
-  found = walk(@grid, @distance, edit crowd, edit @wrapped, edit rng, max_steps, gap => {
-    parity.allows(gap) and (not both_prints or negatives.suits(taken, gap))
+  found = walk(@grid, @distance, parity, edit crowd, edit @wrapped, edit rng, max_steps, gap => {
+    both_prints and not negatives.suits(taken, gap)
   })
 
   @crowd = crowd
@@ -170,15 +170,16 @@ fn judge(taken: Lookup, promise: Promise?, both_prints: Bool, pattern: u64) -> V
 
 // A tabu search: each step flips the square that leaves the least crowding, even if that's more
 // than before. The square is then frozen for a few steps, so that the walk can't fall straight
-// back. It stops in the first gap that's wanted.
+// back. It passes over a gap that's barred.
 simd fn walk(
   grid: Grid,
   distance: Int,
+  parity: Parity,
   edit crowd: Crowd,
   edit wrapped: [WrappedCrowd],
   edit rng: random.Rng,
   max_steps: Size,
-  is_wanted: fn(u64) -> Bool,
+  is_barred: fn(u64) -> Bool,
 ) -> u64? {
   simd512.enable()
   var square_forms = [[u64(0); 64]; form_count]
@@ -206,13 +207,15 @@ simd fn walk(
       }
     }
 
-    if crowding.is_clear and is_wanted(pattern) { return pattern }
+    is_in_barred_gap = crowding.is_clear and is_barred(pattern)
+    if crowding.is_clear and not is_in_barred_gap and parity.allows(pattern) { return pattern }
 
     var free = masks.bitmask_x64(square => frozen_until[square] <= step) & grid.all_squares()
 
     // A square that's under wrap at every turn can't help with the promise. But it costs nothing to
-    // flip, so the walk would go round such squares for good.
-    if keeps_distance and free & ever_visible != 0 { free &= ever_visible }
+    // flip, so the walk would go round such squares for good. It can lead out of a barred gap,
+    // though.
+    if keeps_distance and not is_in_barred_gap and free & ever_visible != 0 { free &= ever_visible }
 
     best = best_square(crowding.after_flip, free, edit rng)
     for nth in 0..form_count { forms[nth] ^= square_forms[nth][best] }

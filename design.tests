@@ -13,7 +13,7 @@ test "a walk alone finds patterns that stay apart" (grid: Grid, parity: Parity, 
   for _ in 0..4 {
     taken = patterns.flat_map(pattern => model.forms(grid.side, pattern))
     var crowd = crowd_of(grid, distance, taken), wrapped = List<WrappedCrowd>()
-    found = walk(grid, distance, edit crowd, edit wrapped, edit rng, 20, gap => parity.allows(gap))
+    found = walk(grid, distance, parity, edit crowd, edit wrapped, edit rng, 20, _ => false)
     if found is some(pattern) { patterns.push(pattern) }
   }
 
@@ -98,7 +98,7 @@ fn expect_plain_steps(edit rng: random.Rng, grid: Grid, promise: Promise?, parit
 
   var crowd = crowd_of(grid, distance, taken), plain_rng = copy rng
   for _ in 0..2 {
-    expect walk(grid, distance, edit crowd, edit wrapped, edit rng, 8, gap => parity.allows(gap))
+    expect walk(grid, distance, parity, edit crowd, edit wrapped, edit rng, 8, _ => false)
       == plain_walk(grid, distance, promise, parity, taken, edit plain_rng, 8)
     expect rng.next() == plain_rng.next()
   }

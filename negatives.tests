@@ -159,7 +159,7 @@ test "a seed repeats its markers for both prints, even if they're saved and grow
   expect later.patterns() == at_once.patterns()
 }
 
-test "growing for both prints leaves no room on a 3 by 3 grid" (seed: u64) {
+fn expect_no_room_left(seed: u64) {
   var rng = random.new(seed), dictionary = empty_dictionary(edit rng, 3)
   for _ in 0..rng.below(10) {
     _ = dictionary.add(rng.next() & 0x1ff) catch _ { continue }
@@ -169,4 +169,13 @@ test "growing for both prints leaves no room on a 3 by 3 grid" (seed: u64) {
   for pattern in 0..=dictionary.grid.all_squares() {
     expect dictionary.add(pattern, both_prints: true) fails UnfitPattern { .. }
   }
+}
+
+test "growing for both prints leaves no room on a 3 by 3 grid" (seed: u64) {
+  expect_no_room_left(seed)
+}
+
+// Each of these zones hides the center, which has to be flipped to get clear of a negative.
+test "growing for both prints can flip a square that's under wrap at every turn" {
+  expect_no_room_left(each(274877907008, 174, 878))
 }
