@@ -1,5 +1,5 @@
 import ./model
-import ./plain { random_bits }
+import ./support/samples { random_bits }
 
 fn crowd_of(grid: Grid, distance: Int, forms: [u64]) -> Crowd {
   var crowd = Crowd.new(grid.area(), distance)
@@ -11,7 +11,7 @@ test "a walk alone finds patterns that stay apart" (grid: Grid, parity: Parity, 
   var rng = random.new(seed), patterns = List<u64>()
   distance = rng.between(1, grid.area() / 2)
   for _ in 0..4 {
-    taken = patterns.flat_map(pattern => model.forms(grid.side, pattern))
+    taken = model.all_forms(grid.side, patterns)
     var crowd = crowd_of(grid, distance, taken), wrapped = List<WrappedCrowd>()
     found = walk(grid, distance, parity, edit crowd, edit wrapped, edit rng, 20, _ => false)
     if found is some(pattern) { patterns.push(pattern) }

@@ -33,7 +33,7 @@ fn expect_right_answers(edit rng: random.Rng, patterns: [u64], rounds: Size) {
   var tables = Folded.new()
   for pattern in patterns { tables.push(pattern) }
 
-  forms = patterns.flat_map(pattern => model.forms(8, pattern))
+  forms = model.all_forms(8, patterns)
   for _ in 0..rounds {
     distance = rng.between(1, max_distance)
     form = forms[rng.below(forms.size)]

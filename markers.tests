@@ -1,6 +1,7 @@
 import random
 import ./model
-import ./plain { random_bits }
+import ./support/dictionaries { random_dictionary }
+import ./support/samples { random_bits, worn }
 
 // This is ##.
 //         ...
@@ -69,23 +70,6 @@ test "a pattern is added exactly when all the forms stay apart" (side: Side, see
   }
 }
 
-// Adds whichever of some random patterns fit, which leaves them at distances of all kinds.
-fn random_dictionary(edit rng: random.Rng, side: Side) -> Dictionary {
-  var dictionary = Dictionary.new(side, rng.between(1, side * side / 3))
-  for _ in 0..rng.between(1, 40) {
-    _ = dictionary.add(rng.next() & dictionary.grid.all_squares()) catch _ { continue }
-  }
-
-  dictionary
-}
-
-// Flips some squares, and hides others under random colors.
-fn damaged(edit rng: random.Rng, grid: Grid, form: u64, wrong: Size, hidden: Size) -> Sample {
-  squares = rng.sample(List.filled_by(grid.area(), bit => u64(1) << bit), wrong + hidden)
-  covered = squares[wrong..].sum()
-  Sample { dark: form ^ squares[..wrong].sum() ^ (rng.next() & covered), hidden: covered }
-}
-
 // A 6 by 6 dictionary with distance 11.
 const printed: List<u64> = [0x9_d2c5_680b, 0x9_2265_b1f5]
 
@@ -119,25 +103,25 @@ test "a refusal says why" {
 
 test "a marker is identified under any damage within the limit" (side: Side, seed: u64) {
   var rng = random.new(seed)
-  dictionary = random_dictionary(edit rng, side)
+  dictionary = random_dictionary(edit rng, side, most: 40)
   for id, pattern in dictionary.patterns() {
     rotation = Rotation.all[rng.below(4)]
     hidden = rng.below(dictionary.distance)
     most_wrong = (dictionary.distance - 1 - hidden) / 2
     wrong = if rng.chance(0.5) { most_wrong } else { rng.between(0, most_wrong) }
     form = model.forms(side, pattern)[rotation.degrees / 90]
-    expect dictionary.identify(damaged(edit rng, dictionary.grid, form, wrong, hidden))
+    expect dictionary.identify(worn(edit rng, dictionary.grid, form, wrong, hidden))
       == Match { id, rotation, wrong, margin: dictionary.distance - 1 - 2 * wrong - hidden }
   }
 }
 
 test "a clean reflection is refused, however much is hidden" (side: Side, seed: u64) {
   var rng = random.new(seed)
-  dictionary = random_dictionary(edit rng, side)
+  dictionary = random_dictionary(edit rng, side, most: 40)
   for pattern in dictionary.patterns() {
     reflection = model.forms(side, pattern)[rng.between(4, 7)]
     hidden = rng.between(0, dictionary.distance + 1)
-    sample = damaged(edit rng, dictionary.grid, reflection, 0, hidden)
+    sample = worn(edit rng, dictionary.grid, reflection, 0, hidden)
     if hidden < dictionary.distance {
       expect dictionary.identify(sample) fails :mirrored
     } else {
@@ -172,12 +156,12 @@ fn expect_plain_answer(dictionary: Dictionary, forms: [u64], sample: Sample) {
 
 test "damage on either side of the limit gets the plain answer" (side: Side, seed: u64) {
   var rng = random.new(seed)
-  dictionary = random_dictionary(edit rng, side)
-  forms = dictionary.patterns().flat_map(pattern => model.forms(side, pattern))
+  dictionary = random_dictionary(edit rng, side, most: 40)
+  forms = model.all_forms(side, dictionary.patterns())
   for _ in 0..4 {
     form = rng.choice(forms) else 0
     wrong = rng.between(0, dictionary.distance)
-    sample = damaged(edit rng, dictionary.grid, form, wrong, rng.between(0, dictionary.distance))
+    sample = worn(edit rng, dictionary.grid, form, wrong, rng.between(0, dictionary.distance))
     expect_plain_answer(dictionary, forms, sample)
   }
 }
@@ -247,11 +231,11 @@ test "a dictionary that's large enough for tables gets the plain answers" {
   (side, distance) = each((4, 3), (6, 9), (8, 13))
   var dictionary = Dictionary.new(side, distance), rng = random.new(side)
   dictionary.grow_to(130)
-  forms = dictionary.patterns().flat_map(pattern => model.forms(side, pattern))
+  forms = model.all_forms(side, dictionary.patterns())
   for _ in 0..10 {
     hidden = rng.below(distance)
     wrong = (distance - 1 - hidden) / 2 + rng.below(2)
-    sample = damaged(edit rng, dictionary.grid, forms[rng.below(forms.size)], wrong, hidden)
+    sample = worn(edit rng, dictionary.grid, forms[rng.below(forms.size)], wrong, hidden)
     expect_plain_answer(dictionary, forms, sample)
   }
 }
@@ -431,13 +415,13 @@ fn expect_plain_print(dictionary: Dictionary, looks: [Look], sample: Sample) {
 
 test "damage to either print gets the plain answer" (side: Side, seed: u64) {
   var rng = random.new(seed)
-  dictionary = random_dictionary(edit rng, side)
+  dictionary = random_dictionary(edit rng, side, most: 40)
   looks = all_looks(dictionary)
   for _ in 0..4 {
     hidden = rng.between(0, dictionary.distance)
     wrong = rng.between(0, (dictionary.distance + 1 - hidden) / 2)
     seen = rng.choice(looks)?.dark else 0
-    expect_plain_print(dictionary, looks, damaged(edit rng, dictionary.grid, seen, wrong, hidden))
+    expect_plain_print(dictionary, looks, worn(edit rng, dictionary.grid, seen, wrong, hidden))
   }
 }
 
@@ -477,11 +461,11 @@ fn Reader.read(self, dictionary: Dictionary, sample: Sample) -> ((Size, Rotation
 // The worst damage is in the squares that tell a sample from some look, so each look gets a turn.
 test "damage within any call's margin leaves its answer as it was" (side: Side, seed: u64) {
   var rng = random.new(seed)
-  dictionary = random_dictionary(edit rng, side)
+  dictionary = random_dictionary(edit rng, side, most: 40)
   looks = all_looks(dictionary)
   seen = rng.choice(looks.filter(look => look.nth < 4 and not look.is_negative))?.dark else 0
-  worn = dictionary.distance / 4
-  sample = damaged(edit rng, dictionary.grid, seen, rng.between(0, worn), rng.between(0, worn))
+  wear = dictionary.distance / 4
+  sample = worn(edit rng, dictionary.grid, seen, rng.between(0, wear), rng.between(0, wear))
   for reader in Reader.all {
     (answer, margin) = reader.read(dictionary, sample) else continue
     for look in looks {
@@ -498,7 +482,7 @@ test "the margin in either print is the most squares that could be hidden" (seed
   var rng = random.new(seed), dictionary = Dictionary.new(4, rng.between(1, 4))
   grow_briefly(edit dictionary, rng.between(1, 6), seed)
   seen = rng.choice(all_looks(dictionary).filter(look => look.nth < 4))?.dark else 0
-  sample = damaged(edit rng, dictionary.grid, seen, rng.below(2), rng.below(2))
+  sample = worn(edit rng, dictionary.grid, seen, rng.below(2), rng.below(2))
   (answer, margin) = Reader.either_print.read(dictionary, sample) else return
 
   var fewest = 16

@@ -45,6 +45,11 @@ pub fn forms(side: Int, pattern: u64) -> List<u64> {
   [rows, mirrored(rows)].flat_map(face => List.filled_by(4, turns => bits(turned(face, turns))))
 }
 
+// The forms of each pattern in turn.
+pub fn all_forms(side: Int, patterns: [u64]) -> List<u64> {
+  patterns.flat_map(pattern => forms(side, pattern))
+}
+
 // Counts the squares that differ, leaving out the hidden ones.
 pub fn wrong_squares(a: u64, b: u64, hidden: u64 = 0) -> Int {
   var count = 0
@@ -57,7 +62,7 @@ pub fn wrong_squares(a: u64, b: u64, hidden: u64 = 0) -> Int {
 
 // Compares every form of every pattern with every other.
 pub fn are_apart(side: Int, distance: Int, patterns: [u64]) -> Bool {
-  all = patterns.flat_map(pattern => forms(side, pattern))
+  all = all_forms(side, patterns)
   for i, form in all {
     if all[..i].any(earlier => wrong_squares(form, earlier) < distance) { return false }
   }
@@ -74,7 +79,7 @@ pub fn clearance(all: [u64], at: Int, hidden: u64) -> Int {
 
 // The fewest squares outside a zone in which any two forms differ.
 pub fn wrapped_distance(side: Int, patterns: [u64], zone: u64) -> Int? {
-  all = patterns.flat_map(pattern => forms(side, pattern))
+  all = all_forms(side, patterns)
   List.filled_by(all.size, at => clearance(all, at, zone)).min()
 }
 

@@ -1,9 +1,8 @@
 import random
-import ./markers {
-  Dictionary, Flaw, NoRoom, PrintMatch, Rotation, Sample, Side, UnfitPattern, WrapPromise,
-}
+import ./markers { Dictionary, Flaw, NoRoom, PrintMatch, Rotation, Sample, Side, UnfitPattern }
 import ./model
-import ./plain { random_bits }
+import ./support/dictionaries { add_random, checksum, empty_dictionary }
+import ./support/samples { random_bits }
 
 // A 5 by 5 dictionary with distance 8.
 const printed: List<u64> = [0x197239c, 0x161823f]
@@ -48,16 +47,6 @@ test "a flaw about negatives is named in the message" {
     == "pattern 0x67b985 is too like marker 1's negative"
 }
 
-// Half of them have a wrap promise.
-fn empty_dictionary(edit rng: random.Rng, side: Side) -> Dictionary {
-  grid = Grid { side }
-  distance = rng.between(1, grid.area() / 3)
-  if rng.chance(0.5) { return Dictionary.new(side, distance) }
-
-  zone = random_bits(edit rng, grid.all_squares(), rng.below(grid.area() / 2))
-  Dictionary.new_wrapped(side, distance, WrapPromise { zone, distance: rng.between(1, distance) })
-}
-
 // Is usually about half the distance from the negative of a marker's form.
 fn risky_pattern(edit rng: random.Rng, dictionary: Dictionary) -> u64 {
   (side, all) = (dictionary.grid.side, dictionary.grid.all_squares())
@@ -72,7 +61,7 @@ fn flaw_of(take dictionary: Dictionary, pattern: u64, both_prints: Bool) -> Flaw
 }
 
 test "both prints add just their two flaws, after all the others" (side: Side, seed: u64) {
-  var rng = random.new(seed), dictionary = empty_dictionary(edit rng, side)
+  var rng = random.new(seed), dictionary = empty_dictionary(edit rng, side, may_promise: true)
   distance = dictionary.distance
   for _ in 0..12 {
     pattern = risky_pattern(edit rng, dictionary)
@@ -126,15 +115,14 @@ test "growing for both prints keeps every marker readable" {
 }
 
 test "ordinary growing takes no notice of negatives" {
-  var dictionary = Dictionary.of(5, 8, printed), checksum: u64 = 0
+  var dictionary = Dictionary.of(5, 8, printed)
   dictionary.grow_to(50, seed: 5)
-  for pattern in dictionary.patterns() { checksum = checksum *% 31 +% pattern }
-  expect checksum == 0xa274_0d62_8b36_86c2
+  expect checksum(dictionary.patterns()) == 0xa274_0d62_8b36_86c2
   expect dictionary.identify_either_print(pallet) fails :ambiguous
 }
 
 test "extending for both prints leaves just the same markers unread" (side: Side, seed: u64) {
-  var rng = random.new(seed), dictionary = empty_dictionary(edit rng, side)
+  var rng = random.new(seed), dictionary = empty_dictionary(edit rng, side, may_promise: true)
   for _ in 0..rng.below(6) {
     _ = dictionary.add(risky_pattern(edit rng, dictionary)) catch _ { continue }
   }
@@ -160,11 +148,9 @@ test "a seed repeats its markers for both prints, even if they're saved and grow
 }
 
 fn expect_no_room_left(seed: u64) {
-  var rng = random.new(seed), dictionary = empty_dictionary(edit rng, 3)
-  for _ in 0..rng.below(10) {
-    _ = dictionary.add(rng.next() & 0x1ff) catch _ { continue }
-  }
-
+  var rng = random.new(seed), dictionary = empty_dictionary(edit rng, 3, may_promise: true)
+  tries = rng.below(10)
+  add_random(edit rng, edit dictionary, tries)
   expect dictionary.grow_to(100, seed, effort: 1000, both_prints: true) fails NoRoom { .. }
   for pattern in 0..=dictionary.grid.all_squares() {
     expect dictionary.add(pattern, both_prints: true) fails UnfitPattern { .. }

@@ -1,19 +1,13 @@
-// Helpers for comparing the lookup tables with a plain look at every word.
+// Draws the queries that are hardest for the lookup tables, and checks their answers by a plain
+// look at every word.
 
 import random
 import ./query { Found, Query }
-
-pub fn all_bits(width: Int) -> u64 { u64.max_value() >> (64 - width) }
-
-// Chooses `count` of the bits that are set, or all of them if there are fewer.
-pub fn random_bits(edit rng: random.Rng, among: u64, count: Size) -> u64 {
-  bits = List.filled_by(64, bit => u64(1) << bit).filter(bit => among & bit != 0)
-  rng.sample(bits, count).sum()
-}
+import ./support/samples { all_bits, random_bits, random_cover }
 
 // Flips `count` visible bits. Half the time it takes one from each part in turn, which is the
 // hardest way for the tables, since it leaves no key with few.
-pub fn worn(edit rng: random.Rng, word: u64, visible: u64, parts: [u64], count: Size) -> u64 {
+fn flipped(edit rng: random.Rng, word: u64, visible: u64, parts: [u64], count: Size) -> u64 {
   var flips: u64 = 0
   if rng.chance(0.5) {
     first = rng.below(parts.size)
@@ -35,14 +29,9 @@ pub fn borderline_query(
   parts: [u64],
 ) -> Query {
   count = rng.below(distance)
-  hidden = if rng.chance(0.5) {
-    ((u64(1) << count) - 1) << rng.below(width - count)
-  } else {
-    random_bits(edit rng, all_bits(width), count)
-  }
-
+  hidden = random_cover(edit rng, width, count)
   max_wrong = (distance - 1 - count) / 2
-  bits = worn(edit rng, word, all_bits(width) & ~hidden, parts, max_wrong + rng.below(2))
+  bits = flipped(edit rng, word, all_bits(width) & ~hidden, parts, max_wrong + rng.below(2))
   Query { bits: bits ^ (rng.next() & hidden), visible: ~hidden, max_wrong }
 }
 
@@ -54,7 +43,7 @@ pub fn far_query(
   distance: Int,
   parts: [u64],
 ) -> Query {
-  bits = worn(edit rng, word, all_bits(width), parts, distance - rng.below(2))
+  bits = flipped(edit rng, word, all_bits(width), parts, distance - rng.below(2))
   Query { bits, visible: u64.max_value(), max_wrong: distance - 1 }
 }
 

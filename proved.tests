@@ -1,24 +1,29 @@
 import random
 import ./markers { WrapPromise }
-import ./plain { borderline_query, random_bits }
+import ./support/samples { random_bits, random_cover, worn, worn_under }
+
+// Hides fewer squares than the distance. Half the time the rest are clean, and otherwise as many
+// are wrong as the limit allows.
+fn within_limit(edit rng: random.Rng, dictionary: Dictionary, form: u64) -> Sample {
+  covered = rng.below(dictionary.distance)
+  hidden = random_cover(edit rng, dictionary.grid.area(), covered)
+  wrong = if rng.chance(0.5) { (dictionary.distance - 1 - covered) / 2 } else { 0 }
+  worn_under(edit rng, dictionary.grid, form, wrong, hidden)
+}
 
 test "the laws hold of a dictionary that was grown" (seed: u64, rotation: Rotation) {
   var rng = random.new(seed), dictionary = Dictionary.new(6, 9)
   dictionary.grow_to(rng.between(1, 20), seed)
   id = rng.below(dictionary.size())
   forms = dictionary.grid.forms(dictionary.patterns()[id])
-  damage = borderline_query(edit rng, 0, 36, 9, [dictionary.grid.all_squares()])
-  hidden = ~damage.visible
-  flips = if damage.accepts(0) { damage.bits } else { 0 }
-  worn = Sample { dark: forms[Int(rotation)] ^ flips, hidden }
-  expect marker_is_identified(dictionary, id, rotation, worn)
-  expect marker_is_never_mistaken(dictionary, id, rotation, worn)
-  expect identified_sample_is_read(dictionary, worn)
+  sample = within_limit(edit rng, dictionary, forms[Int(rotation)])
+  expect marker_is_identified(dictionary, id, rotation, sample)
+  expect marker_is_never_mistaken(dictionary, id, rotation, sample)
+  expect identified_sample_is_read(dictionary, sample)
   expect saved_markers_keep_their_ids(dictionary)
-  expect reflection_is_refused(dictionary, id, rotation, Sample {
-    dark: forms[4 + Int(rotation)] ^ flips,
-    hidden,
-  })
+
+  reflection = within_limit(edit rng, dictionary, forms[4 + Int(rotation)])
+  expect reflection_is_refused(dictionary, id, rotation, reflection)
 }
 
 test "the laws hold of a dictionary that was grown under a promise" (
@@ -37,11 +42,12 @@ test "the laws hold of a dictionary that was grown under a promise" (
   wrong = rng.below(3)
   hidden = random_bits(edit rng, zone, rng.between(9, 12))
     | random_bits(edit rng, all & ~zone, 4 - 2 * wrong)
-  dark = forms[Int(rotation)] ^ random_bits(edit rng, all & ~hidden, wrong)
-  expect promised_marker_is_read(dictionary, id, rotation, Sample { dark, hidden })
+  sample = worn_under(edit rng, dictionary.grid, forms[Int(rotation)], wrong, hidden)
+  expect promised_marker_is_read(dictionary, id, rotation, sample)
 
   for nth, form in forms {
-    clean = Sample { dark: form, hidden: random_bits(edit rng, all, rng.between(0, 36)) }
+    covered = rng.between(0, 36)
+    clean = worn(edit rng, dictionary.grid, form, wrong: 0, covered)
     expect clean_form_is_never_misread(dictionary, id, nth, clean, 0)
   }
 }
@@ -53,15 +59,13 @@ test "the laws hold in either print" (seed: u64, rotation: Rotation, is_negative
   id = rng.below(dictionary.size())
   all = dictionary.grid.all_squares()
   forms = dictionary.grid.forms(dictionary.patterns()[id] ^ if is_negative { all } else { 0 })
-  damage = borderline_query(edit rng, 0, 16, 4, [all])
-  flips = if damage.accepts(0) { damage.bits } else { 0 }
-  samples = forms.map(form => Sample { dark: form ^ flips, hidden: ~damage.visible })
+  samples = forms.map(form => within_limit(edit rng, dictionary, form))
   for nth, sample in samples {
     expect neither_print_is_mistaken(dictionary, id, nth, is_negative, sample)
   }
 
-  worn = samples[Int(rotation)]
-  other_print = Sample { ..worn, dark: worn.dark ^ if is_negative { 0 } else { all } }
+  seen = samples[Int(rotation)]
+  other_print = Sample { ..seen, dark: seen.dark ^ if is_negative { 0 } else { all } }
   has_rival = {
     _ = dictionary.identify(other_print)
     true
@@ -69,7 +73,7 @@ test "the laws hold in either print" (seed: u64, rotation: Rotation, is_negative
     e == Refusal.mirrored
   }
 
-  expect only_a_rival_stops_a_marker(dictionary, id, rotation, is_negative, worn)
+  expect only_a_rival_stops_a_marker(dictionary, id, rotation, is_negative, seen)
     == if has_rival { Refusal.ambiguous } else { none }
 }
 

@@ -1,6 +1,6 @@
 import random
 import ./model
-import ./plain { random_bits }
+import ./support/samples { random_bits }
 
 test "a pattern is ruled out just if a form that agrees in a key is too close" (
   grid: Grid,
@@ -16,7 +16,7 @@ test "a pattern is ruled out just if a form that agrees in a key is too close" (
     sieve.catch_up(markers)
 
     // One of its forms is one square short of the promise from a marker's, or just keeps it.
-    taken = markers.flat_map(marker => model.forms(grid.side, marker))
+    taken = model.all_forms(grid.side, markers)
     flips =
       random_bits(edit rng, all & ~zone, promise.distance - rng.below(2)) | (rng.next() & zone)
     forms = model.forms(grid.side, taken[rng.below(taken.size)] ^ flips)

@@ -1,5 +1,6 @@
 import random
-import ./plain { all_bits, borderline_query, expect_right, far_query }
+import ./plain { borderline_query, expect_right, far_query }
+import ./support/samples { all_bits }
 
 type GridWidth = Int where 9 <= it <= 64
 

@@ -3,7 +3,8 @@ import ./markers {
   Dictionary, Match, NoRoom, Refusal, Rotation, Sample, Side, UnfitPattern, ZoneOutsideGrid,
 }
 import ./model
-import ./plain { random_bits }
+import ./support/dictionaries { add_random, random_dictionary }
+import ./support/samples { random_bits, worn_under }
 
 // A 4 by 4 dictionary with distance 6, and its bottom two rows.
 const printed: List<u64> = [0xf508, 0x51f2]
@@ -49,16 +50,6 @@ test "a wrapped reading's refusal says why" {
   expect Dictionary.new(4, 6).read_wrapped(covered, 0) fails :unknown
 }
 
-// Adds whichever of a few random patterns fit, which may be none.
-fn random_dictionary(edit rng: random.Rng, side: Side) -> Dictionary {
-  var dictionary = Dictionary.new(side, rng.between(1, side * side / 3))
-  for _ in 0..rng.between(1, 4) {
-    _ = dictionary.add(rng.next() & dictionary.grid.all_squares()) catch _ { continue }
-  }
-
-  dictionary
-}
-
 // Anything from none of the squares to all of them.
 fn random_zone(edit rng: random.Rng, grid: Grid) -> u64 {
   random_bits(edit rng, grid.all_squares(), rng.between(0, grid.area()))
@@ -83,12 +74,12 @@ fn plain_reading(forms: [u64], sample: Sample, least_margin: Int) -> Match fails
 
 test "a wrapped reading gets the plain answer, however much is hidden" (side: Side, seed: u64) {
   var rng = random.new(seed)
-  dictionary = random_dictionary(edit rng, side)
-  forms = dictionary.patterns().flat_map(pattern => model.forms(side, pattern))
+  dictionary = random_dictionary(edit rng, side, most: 4)
+  forms = model.all_forms(side, dictionary.patterns())
   for _ in 0..3 {
     hidden = random_zone(edit rng, dictionary.grid)
-    flips = random_bits(edit rng, dictionary.grid.all_squares() & ~hidden, rng.below(side))
-    sample = Sample { dark: (rng.choice(forms) else 0) ^ flips ^ (rng.next() & hidden), hidden }
+    (form, wrong) = (rng.choice(forms) else 0, rng.below(side))
+    sample = worn_under(edit rng, dictionary.grid, form, wrong, hidden)
     least_margin = rng.below(side)
     expected = plain_reading(forms, sample, least_margin) catch refusal {
       _ = dictionary.read_wrapped(sample, least_margin) catch given {
@@ -124,7 +115,7 @@ test "without a promise, a new marker can lower a clearance" {
 
 test "the wrapped distance is the plain one" (side: Side, seed: u64) {
   var rng = random.new(seed)
-  dictionary = random_dictionary(edit rng, side)
+  dictionary = random_dictionary(edit rng, side, most: 4)
   zone = random_zone(edit rng, dictionary.grid)
   expect dictionary.wrapped_distance(zone)
     == model.wrapped_distance(side, dictionary.patterns(), zone)
@@ -229,8 +220,9 @@ test "80 markers that are grown under a promise are read with any two squares wr
   // test/wrapped.stet tries every pair of squares.
   for id, pattern in patterns {
     for rotation in Rotation.all {
-      dark = dictionary.grid.turn(pattern, rotation) ^ random_bits(edit rng, 0xff_ffff, 2)
-      found = dictionary.read_wrapped(Sample { dark, hidden: two_rows.zone }, 0)
+      form = dictionary.grid.turn(pattern, rotation)
+      sample = worn_under(edit rng, dictionary.grid, form, wrong: 2, two_rows.zone)
+      found = dictionary.read_wrapped(sample, 0)
       expect (found.id, found.rotation, found.wrong) == (id, rotation, 2)
     }
   }
@@ -251,7 +243,7 @@ test "what's grown next doesn't depend on how the markers so far were made" (see
   promise = random_promise(edit rng, Grid { side })
   var dictionary = Dictionary.new_wrapped(side, distance, promise)
   for _ in 0..6 {
-    _ = dictionary.add(rng.next() & dictionary.grid.all_squares()) catch _ { 0 }
+    add_random(edit rng, edit dictionary, tries: 1)
     var rebuilt = Dictionary.of_wrapped(side, distance, dictionary.patterns(), promise)
     (size, next_seed, both_prints) = (dictionary.size() + rng.below(8), rng.next(), rng.chance(0.5))
     dictionary.grow_to(size, next_seed, effort: 20, both_prints) catch _ {}
