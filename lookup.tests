@@ -1,5 +1,6 @@
 import random
 import ./plain { borderline_query, expect_right, far_query }
+import ./support/forms { all_forms }
 
 // Adds whichever of some random patterns keep the distance. `kind` is what their numbers of dark
 // squares leave when they're halved, or none for a mix.
@@ -22,7 +23,7 @@ test "a form is found exactly when one is close enough, as the index grows" (
   var rng = random.new(seed)
   distance = rng.between(1, grid.area() / 3)
   lookup = random_lookup(edit rng, grid, distance, [some(0), some(1), none][rng.below(3)])
-  forms = lookup.patterns.flat_map(pattern => copy grid.forms(pattern)[..])
+  forms = all_forms(grid, lookup.patterns)
   for _ in 0..4 {
     form = rng.choice(forms) else 0
     query = borderline_query(edit rng, form, grid.area(), distance, [grid.all_squares()])

@@ -3,6 +3,8 @@
 
 import markers { Dictionary, Distance, Grid, Side, WrapPromise }
 import random
+import /support/dictionaries { checksum }
+import /support/samples { bottom_rows, random_bits }
 
 // `promised` is the distance outside the zone, which is the bottom two rows unless it's given.
 data Job {
@@ -17,7 +19,7 @@ data Job {
 
 fn Job.start(self) -> Dictionary {
   distance = @promised else return Dictionary.new(@side, @distance)
-  zone = @zone else Grid { side: @side }.squares_where((row, _) => row >= @side - 2)
+  zone = @zone else bottom_rows(Grid { side: @side }, 2)
   Dictionary.new_wrapped(@side, @distance, WrapPromise { zone, distance })
 }
 
@@ -69,11 +71,7 @@ fn check_tight(job: Job) -> u64 {
   for _ in 0..tries {
     (light, tight) = (Job { ..job, promised: 1 }.run(job.size), job.run(job.size))
     Console.print("{job}: {tight.time}, and {light.time} with a light promise")
-    if tight.time > light.time * 8 { continue }
-
-    var checksum: u64 = 0
-    for pattern in tight.patterns { checksum = checksum *% 31 +% pattern }
-    return checksum
+    if tight.time <= light.time * 8 { return checksum(tight.patterns) }
   }
 
   panic("a tight promise took over eight times as long")
@@ -85,7 +83,7 @@ fn random_tight_job(edit rng: random.Rng, shape: Int) -> Job {
   zone = match shape {
     0 => grid.squares_where((row, _) => first <= row < first + 3)
     1 => grid.squares_where((_, column) => first <= column < first + 3)
-    else => rng.sample(List.filled_by(64, bit => u64(1) << bit), 24).sum()
+    else => random_bits(edit rng, grid.all_squares(), 24)
   }
 
   // A zone with no symmetry is just as tight with half as many markers.
@@ -105,6 +103,6 @@ fn main() {
   for i in 0..6 { _ = check_tight(random_tight_job(edit rng, shape: i % 3)) }
 
   // The checksum is of what a search that compares each pattern with every marker grew.
-  checksum = check_tight(Job { distance: 14, promised: 10, size: 25_000 })
-  if checksum != 0x1c43_c5fd_c910_d483 { panic("the seed grew other markers") }
+  sum = check_tight(Job { distance: 14, promised: 10, size: 25_000 })
+  if sum != 0x1c43_c5fd_c910_d483 { panic("the seed grew other markers") }
 }

@@ -3,6 +3,7 @@
 import markers { Dictionary, Distance, Rotation, Sample, Side }
 import random
 import extra/timing
+import /support/samples { random_band, worn_under }
 
 data Case { side: Side, distance: Distance, size: Size }
 
@@ -19,14 +20,12 @@ const cases = [
 // Hides a run of squares, as a band of wrap would, and flips some of the others.
 fn worn_samples(dictionary: Dictionary, wrong: Size, hidden: Size) -> List<Sample> {
   grid = dictionary.grid
-  squares = List.filled_by(grid.area(), bit => u64(1) << bit)
   patterns = dictionary.patterns()
   var rng = random.new(1)
   List.filled_by(4096, _ => {
     seen = grid.turn(patterns[rng.below(patterns.size)], Rotation.all[rng.below(4)])
-    band = squares[rng.between(0, squares.size - hidden)..][..hidden].sum()
-    flips = rng.sample(squares.filter(square => square & band == 0), wrong).sum()
-    Sample { dark: (seen ^ flips) & ~band, hidden: band }
+    band = random_band(edit rng, grid.area(), hidden)
+    worn_under(edit rng, grid, seen, wrong, band)
   })
 }
 

@@ -4,6 +4,8 @@
 
 import markers { Dictionary, Distance, Rotation, Sample, Side }
 import random
+import /support/dictionaries { checksum, mixed }
+import /support/samples { random_band }
 
 data Case { side: Side, distance: Distance, size: Size }
 
@@ -18,7 +20,8 @@ const sample_count = 100_000
 const passes = 100
 
 // Eight samples in ten are a marker, one is a reflection and one is random squares. Seven in ten
-// have a band of wrap, and each has up to as many wrong squares as that leaves room for.
+// have a band of wrap, and each has up to as many wrong squares as that leaves room for. The
+// checksums of the answers depend on just these draws.
 fn random_sample(edit rng: random.Rng, dictionary: Dictionary) -> Sample {
   grid = dictionary.grid
   pattern = dictionary.pattern(rng.below(dictionary.size())) else panic("the id is in range")
@@ -30,7 +33,7 @@ fn random_sample(edit rng: random.Rng, dictionary: Dictionary) -> Sample {
   }
 
   run = if rng.below(10) < 7 { rng.below(dictionary.distance) } else { 0 }
-  hidden = ((u64(1) << run) - 1) << rng.below(min(grid.area() - run + 1, grid.area()))
+  hidden = random_band(edit rng, grid.area(), run)
   wrong = rng.between(0, (dictionary.distance - 1 - run) / 2)
   var flips: u64 = 0
   while flips.count_ones() < wrong { flips |= (u64(1) << rng.below(grid.area())) & ~hidden }
@@ -43,23 +46,21 @@ pub fn different_samples(dictionary: Dictionary) -> List<Sample> {
   samples.keys()
 }
 
-fn mixed(checksum: u64, number: u64) -> u64 { checksum *% 31 +% number }
-
 fn identify_all(dictionary: Dictionary, samples: [Sample]) -> u64 {
-  var checksum: u64 = 0
+  var sum: u64 = 0
   for _ in 0..passes {
     for sample in samples {
       found = dictionary.identify(sample) catch refusal {
-        checksum = mixed(checksum, u64(Int(refusal)))
+        sum = mixed(sum, u64(Int(refusal)))
         continue
       }
 
       answer = ((found.id * 4 + Int(found.rotation)) * 64 + found.wrong) * 64 + found.margin
-      checksum = mixed(checksum, u64(answer))
+      sum = mixed(sum, u64(answer))
     }
   }
 
-  checksum
+  sum
 }
 
 fn grown_patterns(case: Case) -> List<u64> {
@@ -81,9 +82,7 @@ fn main() {
     answers = identify_all(dictionary, samples)
     identifying = Clock.monotonic() - sampled
 
-    var patterns: u64 = 0
-    for pattern in saved { patterns = mixed(patterns, pattern) }
-    Console.print("{name}: patterns {patterns.hex(16)}, answers {answers.hex(16)}")
+    Console.print("{name}: patterns {checksum(saved).hex(16)}, answers {answers.hex(16)}")
     Log.line("  grow {grown - start}, rebuild {rebuilt - grown}, identify {identifying}")
   }
 }

@@ -3,10 +3,7 @@
 
 import markers { Dictionary, Distance, Grid, Rotation, Sample, Side, WrapPromise }
 import random
-
-fn bottom_rows(grid: Grid, count: Size) -> u64 {
-  grid.squares_where((row, _) => row >= grid.side - count)
-}
+import /support/samples { bottom_rows, random_bits }
 
 fn count_markers(side: Side, distance: Distance, rows: Size, wrapped_distances: [Distance]) {
   zone = bottom_rows(Grid { side }, rows)
@@ -29,14 +26,14 @@ const tries = 1_000_000
 fn count_misreads(dictionary: Dictionary, hidden: u64, wrong: Size?) {
   grid = dictionary.grid
   patterns = dictionary.patterns()
-  visible = List.filled_by(grid.area(), bit => u64(1) << bit).filter(square => square & hidden == 0)
+  visible = grid.all_squares() & ~hidden
   var line = if wrong is some(count) { "  {count} wrong:" } else { "  random:" }
   for least_margin in 0..3 {
     var rng = random.new(1), right = 0, misread = 0
     for _ in 0..tries {
       (id, rotation) = (rng.below(patterns.size), Rotation.all[rng.below(4)])
       dark = match wrong {
-        some(count) => grid.turn(patterns[id], rotation) ^ rng.sample(visible, count).sum()
+        some(count) => grid.turn(patterns[id], rotation) ^ random_bits(edit rng, visible, count)
         none => rng.next() & grid.all_squares()
       }
 

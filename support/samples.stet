@@ -5,14 +5,15 @@ import random
 
 pub fn all_bits(width: Int) -> u64 { u64.max_value() >> (64 - width) }
 
-// Returns a set for each of these squares, from the lowest bit up.
-pub fn single_squares(squares: u64) -> List<u64> {
-  List.filled_by(64, bit => u64(1) << bit).filter(square => squares & square != 0)
+pub fn bottom_rows(grid: Grid, count: Size) -> u64 {
+  grid.squares_where((row, _) => row >= grid.side - count)
 }
+
+const single_bits: List<u64> = List.filled_by(64, bit => u64(1) << bit)
 
 // Chooses `count` of the bits that are set, or all of them if there are fewer.
 pub fn random_bits(edit rng: random.Rng, among: u64, count: Size) -> u64 {
-  rng.sample(single_squares(among), count).sum()
+  rng.sample(single_bits.filter(bit => among & bit != 0), count).sum()
 }
 
 // Chooses a run of `count` bits among the first `width`, as a band of wrap would hide.

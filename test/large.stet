@@ -1,8 +1,11 @@
 // Checks the rules on dictionaries that are too large for the other tests, where the lookup tables
 // do nearly all of the searching.
 
-import markers { Dictionary, Distance, Match, Refusal, Rotation, Sample, Side }
+import markers { Dictionary, Distance, Match, Refusal, Rotation, Side }
 import random
+import /support/dictionaries { checksum }
+import /support/forms { all_forms, first_within }
+import /support/samples { random_band, random_bits, worn, worn_under }
 
 // Compares each pattern with every earlier form, without the tables.
 simd fn least_difference(forms: [u64]) -> Int {
@@ -17,14 +20,11 @@ simd fn least_difference(forms: [u64]) -> Int {
 
 // Shows each form with as many wrong squares as its hidden ones leave room for.
 fn check_samples(dictionary: Dictionary, forms: [u64]) {
-  squares = List.filled_by(dictionary.grid.area(), bit => u64(1) << bit)
   var rng = random.new(1)
   for at, form in forms {
     hidden = rng.below(dictionary.distance)
     wrong = (dictionary.distance - 1 - hidden) / 2
-    chosen = rng.sample(squares, wrong + hidden)
-    covered = chosen[wrong..].sum()
-    sample = Sample { dark: form ^ chosen[..wrong].sum() ^ (rng.next() & covered), hidden: covered }
+    sample = worn(edit rng, dictionary.grid, form, wrong, hidden)
     found = dictionary.identify(sample) catch refusal {
       if at % 8 >= 4 and refusal == Refusal.mirrored { continue }
       panic("form {at} was refused: {refusal}")
@@ -36,25 +36,14 @@ fn check_samples(dictionary: Dictionary, forms: [u64]) {
   }
 }
 
-// The position of the first form that's at most `most` squares from a sample, without the tables.
-pub simd fn first_within(forms: [u64], sample: Sample, most: Int) -> Size? {
-  for at, form in forms {
-    if ((form ^ sample.dark) & ~sample.hidden).count_ones() <= most { return at }
-  }
-
-  none
-}
-
 // Shows forms under a band of wrap with one wrong square too many, which may fit another form.
 fn check_refusals(dictionary: Dictionary, forms: [u64]) {
-  squares = List.filled_by(dictionary.grid.area(), bit => u64(1) << bit)
   var rng = random.new(2)
   for _ in 0..2000 {
     count = rng.below(dictionary.distance)
-    hidden = squares[rng.between(0, squares.size - count)..][..count].sum()
+    hidden = random_band(edit rng, dictionary.grid.area(), count)
     most = (dictionary.distance - 1 - count) / 2
-    flips = rng.sample(squares.filter(square => square & hidden == 0), most + 1).sum()
-    sample = Sample { dark: forms[rng.below(forms.size)] ^ flips, hidden }
+    sample = worn_under(edit rng, dictionary.grid, forms[rng.below(forms.size)], most + 1, hidden)
     at = first_within(forms, sample, most)
     found = dictionary.identify(sample) catch refusal {
       is_right = match at {
@@ -72,14 +61,11 @@ fn check_refusals(dictionary: Dictionary, forms: [u64]) {
 
 // A pattern that's one square short of the distance from a form can't be added.
 fn check_clashes(edit dictionary: Dictionary, forms: [u64]) {
-  squares = List.filled_by(dictionary.grid.area(), bit => u64(1) << bit)
   var rng = random.new(3)
   for i in 0..2000 {
     apart = dictionary.distance - 1 - i % 2
-    _ = dictionary.add(forms[rng.below(forms.size)] ^ rng.sample(squares, apart).sum()) catch _ {
-      continue
-    }
-
+    flips = random_bits(edit rng, dictionary.grid.all_squares(), apart)
+    _ = dictionary.add(forms[rng.below(forms.size)] ^ flips) catch _ { continue }
     panic("a pattern was added {apart} squares from a form")
   }
 }
@@ -97,7 +83,7 @@ pub fn check(side: Side, distance: Distance, size: Size) {
   dictionary.grow_to(size, seed: 1)
   if dictionary.patterns()[..printed.size] != printed { panic("a pattern changed") }
 
-  forms = dictionary.patterns().flat_map(pattern => copy dictionary.grid.forms(pattern)[..])
+  forms = all_forms(dictionary.grid, dictionary.patterns())
   if least_difference(forms) < distance { panic("two forms are too close") }
   check_samples(dictionary, forms)
   check_refusals(Dictionary.of(side, distance, dictionary.patterns()), forms)
@@ -115,7 +101,7 @@ fn check_filling(side: Side) {
   }
 
   if dictionary.size() * 8 != lopsided { panic("{dictionary.size()} markers filled the grid") }
-  check_samples(dictionary, dictionary.patterns().flat_map(pattern => copy grid.forms(pattern)[..]))
+  check_samples(dictionary, all_forms(grid, dictionary.patterns()))
 }
 
 // Extends a plant's own markers until the search gives up, and then offers every pattern. Some of
@@ -141,10 +127,11 @@ fn check_extending(side: Side, distance: Distance, even: Size, odd: Size) -> Siz
 
 // The checksums are of what the first, plain search grew with the default seed and effort.
 fn check_repeats(side: Side, distance: Distance, size: Size, expected: u64) {
-  var dictionary = Dictionary.new(side, distance), checksum: u64 = 0
+  var dictionary = Dictionary.new(side, distance)
   dictionary.grow_to(size)
-  for pattern in dictionary.patterns() { checksum = checksum *% 31 +% pattern }
-  if checksum != expected { panic("the seed grew other markers at distance {distance}") }
+  if checksum(dictionary.patterns()) != expected {
+    panic("the seed grew other markers at distance {distance}")
+  }
 }
 
 fn main() {

@@ -3,8 +3,8 @@
 
 import markers { Dictionary, Distance, PrintMatch, Refusal, Rotation, Sample, Side }
 import random
-import ./large { first_within }
-import ./wrapped { fewest_wrong }
+import /support/forms { all_forms, fewest_wrong, first_within }
+import /support/samples { worn }
 
 type Answer = found(PrintMatch) | refused(Refusal)
 
@@ -45,16 +45,14 @@ fn check(side: Side, distance: Distance, size: Size) {
   }
 
   dictionary.grow_to(size)
-  forms = dictionary.patterns().flat_map(pattern => copy grid.forms(pattern)[..])
+  forms = all_forms(grid, dictionary.patterns())
   prints = [forms, forms.map(form => grid.all_squares() - form)]
-  squares = List.filled_by(grid.area(), bit => u64(1) << bit)
   var refusals = Set<Refusal>()
   for _ in 0..2000 {
-    count = rng.below(distance)
-    chosen = rng.sample(squares, count + (distance - 1 - count) / 2 + rng.below(2))
-    hidden = chosen[..count].sum()
+    hidden = rng.below(distance)
+    wrong = (distance - 1 - hidden) / 2 + rng.below(2)
     seen = prints[rng.below(2)][rng.below(forms.size)]
-    sample = Sample { dark: seen ^ chosen[count..].sum() ^ (rng.next() & hidden), hidden }
+    sample = worn(edit rng, grid, seen, wrong, hidden)
     expected = plain_answer(prints, distance, sample)
     if answer(dictionary, sample) != expected { panic("{sample} should be {expected}") }
     if expected is :refused(refusal) { refusals.add(refusal) }

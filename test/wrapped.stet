@@ -2,16 +2,8 @@
 
 import markers { Dictionary, Distance, Match, Refusal, Rotation, Sample, Side, WrapPromise }
 import random
-
-fn all_forms(dictionary: Dictionary) -> List<u64> {
-  dictionary.patterns().flat_map(pattern => copy dictionary.grid.forms(pattern)[..])
-}
-
-pub simd fn fewest_wrong(forms: [u64], dark: u64, hidden: u64) -> Int {
-  var least = 64
-  for form in forms { least = min(least, ((form ^ dark) & ~hidden).count_ones()) }
-  least
-}
+import /support/forms { all_forms, fewest_wrong }
+import /support/samples { random_bits }
 
 fn plain_distance(forms: [u64], zone: u64) -> Int? {
   List.filled_by(forms.size, at => fewest_wrong(forms[..at], forms[at], zone)).min()
@@ -41,14 +33,15 @@ fn plain_answer(forms: [u64], sample: Sample, least_margin: Size) -> Answer {
   :refused(if agreeing >= 2 { :too_hidden } else { :unknown })
 }
 
-// Shows worn forms with anything up to all but eight of their squares hidden.
+// Shows worn forms with anything up to all but eight of their squares hidden. The wear falls
+// under the wrap too, so a sample with few visible squares has few wrong ones.
 fn check_readings(dictionary: Dictionary) {
-  forms = all_forms(dictionary)
-  squares = List.filled_by(dictionary.grid.area(), bit => u64(1) << bit)
+  grid = dictionary.grid
+  forms = all_forms(grid, dictionary.patterns())
   var rng = random.new(1)
   for _ in 0..1000 {
-    hidden = rng.sample(squares, rng.between(0, squares.size - 8)).sum()
-    flips = rng.sample(squares, rng.below(dictionary.distance)).sum()
+    hidden = random_bits(edit rng, grid.all_squares(), rng.between(0, grid.area() - 8))
+    flips = random_bits(edit rng, grid.all_squares(), rng.below(dictionary.distance))
     sample = Sample { dark: forms[rng.below(forms.size)] ^ flips, hidden }
     least_margin = rng.below(3)
     answer = Answer.read(dictionary.read_wrapped(sample, least_margin)) catch refusal {
@@ -66,7 +59,7 @@ fn check_plant(side: Side, distance: Distance, zone: u64, printed: Size, size: S
   var first = Dictionary.new(side, distance)
   first.grow_to(printed)
   measured = first.wrapped_distance(zone) else panic("there are markers")
-  if plain_distance(all_forms(first), zone) != measured {
+  if plain_distance(all_forms(first.grid, first.patterns()), zone) != measured {
     panic("{measured} isn't the wrapped distance")
   }
 
@@ -74,7 +67,10 @@ fn check_plant(side: Side, distance: Distance, zone: u64, printed: Size, size: S
   var later = Dictionary.of_wrapped(side, distance, first.patterns(), promise)
   later.grow_to(size)
   if later.patterns()[..printed] != first.patterns() { panic("a pattern changed") }
-  if plain_distance(all_forms(later), zone) != measured { panic("growing broke the promise") }
+  if plain_distance(all_forms(later.grid, later.patterns()), zone) != measured {
+    panic("growing broke the promise")
+  }
+
   check_readings(Dictionary.of_wrapped(side, distance, later.patterns(), promise))
 }
 
@@ -83,7 +79,7 @@ fn check_every_pair() {
   promise = WrapPromise { zone: 0xf_ff00_0000, distance: 5 }
   var dictionary = Dictionary.new_wrapped(6, 12, promise)
   dictionary.grow_to(80)
-  for at, form in all_forms(dictionary) {
+  for at, form in all_forms(dictionary.grid, dictionary.patterns()) {
     rotation = Rotation.all.get(at % 8) else continue
     for first in 0..24 {
       for second in 0..first {
