@@ -1,4 +1,5 @@
 import random
+import ./calls { Reader, grow_briefly }
 import ./model
 import ./support/dictionaries { random_dictionary }
 import ./support/samples { random_bits, worn }
@@ -71,11 +72,11 @@ test "a pattern is added exactly when all the forms stay apart" (side: Side, see
 }
 
 // A 6 by 6 dictionary with distance 11.
-const printed: List<u64> = [0x9_d2c5_680b, 0x9_2265_b1f5]
+const six_by_six: List<u64> = [0x9_d2c5_680b, 0x9_2265_b1f5]
 
 test "a worn and covered marker gives its id, rotation and margin" {
-  dictionary = Dictionary.of(6, 11, printed)
-  seen = dictionary.grid.turn(printed[1], :counterclockwise)
+  dictionary = Dictionary.of(6, 11, six_by_six)
+  seen = dictionary.grid.turn(six_by_six[1], :counterclockwise)
   expect dictionary.identify(Sample { dark: seen })
     == Match { id: 1, rotation: :counterclockwise, wrong: 0, margin: 10 }
 
@@ -87,13 +88,13 @@ test "a worn and covered marker gives its id, rotation and margin" {
 }
 
 test "a refusal says why" {
-  dictionary = Dictionary.of(6, 11, printed)
-  expect dictionary.identify(Sample { dark: dictionary.grid.mirror(printed[0]) }) fails :mirrored
-  expect dictionary.identify(Sample { dark: printed[0], hidden: 0x7ff }) fails :too_hidden
-  expect dictionary.identify(Sample { dark: printed[0] | (1 << 36) }) fails :outside_grid
-  expect dictionary.identify(Sample { dark: printed[0], hidden: 1 << 63 }) fails :outside_grid
+  dictionary = Dictionary.of(6, 11, six_by_six)
+  expect dictionary.identify(Sample { dark: dictionary.grid.mirror(six_by_six[0]) }) fails :mirrored
+  expect dictionary.identify(Sample { dark: six_by_six[0], hidden: 0x7ff }) fails :too_hidden
+  expect dictionary.identify(Sample { dark: six_by_six[0] | (1 << 36) }) fails :outside_grid
+  expect dictionary.identify(Sample { dark: six_by_six[0], hidden: 1 << 63 }) fails :outside_grid
   expect dictionary.identify(Sample { dark: each(0, 0xf_ffff_ffff) }) fails :unknown
-  expect Dictionary.new(6, 11).identify(Sample { dark: printed[0] }) fails :unknown
+  expect Dictionary.new(6, 11).identify(Sample { dark: six_by_six[0] }) fails :unknown
   expect "{Refusal.mirrored}" == "the sample is a marker's mirror image"
   expect "{Refusal.outside_grid}" == "the sample has a square outside the grid"
   expect "{Refusal.too_hidden}" == "too many squares are hidden to tell markers apart"
@@ -175,16 +176,6 @@ test "every sample of a 3 by 3 grid gets the plain answer" {
       expect_plain_answer(dictionary, forms, Sample { dark: u64(dark), hidden: u64(hidden) })
     }
   }
-}
-
-// Grows as far as a short search goes.
-fn grow_briefly(edit dictionary: Dictionary, size: Size, seed: u64) {
-  dictionary.grow_to(size, seed, effort: 50) catch e {
-    expect e.size == dictionary.size() and e.size < size
-    return
-  }
-
-  expect dictionary.size() >= size
 }
 
 test "growing keeps the old markers, and the distance" (side: Side, seed: u64) {
@@ -273,196 +264,11 @@ test "growing leaves no room on a 3 by 3 grid, whatever was added first" (seed: 
   }
 }
 
-// A 5 by 5 dictionary with distance 8.
-const etched: List<u64> = [0x197239c, 0x161823f]
-
-test "a marker has the same id and rotation in either print" {
-  dictionary = Dictionary.of(5, 8, etched)
-  labeled = PrintMatch { id: 1, rotation: :clockwise, wrong: 0, margin: 7, is_negative: false }
-  expect dictionary.identify_either_print(Sample { dark: 0x198467a }) == labeled
-  expect dictionary.identify_either_print(Sample { dark: 0x067b985 })
-    == PrintMatch { ..labeled, is_negative: true }
-  expect dictionary.identify(Sample { dark: 0x067b985 }) fails :unknown
-}
-
-test "a worn negative is identified up to the limit" {
-  dictionary = Dictionary.of(5, 8, etched)
-  expect dictionary.identify_either_print(Sample { dark: 0x18c762b })
-    == PrintMatch { id: 0, rotation: :upside_down, wrong: 3, margin: 1, is_negative: true }
-  expect dictionary.identify_either_print(Sample { dark: 0x18c7623 }) fails :unknown
-}
-
-test "a negative's hidden squares stay hidden, whatever the sample says of them" {
-  dictionary = Dictionary.of(5, 8, etched)
-  covered = Sample { dark: each(0x007b984, 0x1f7b984), hidden: 0x1f00000 }
-  expect dictionary.identify_either_print(covered)
-    == PrintMatch { id: 1, rotation: :clockwise, wrong: 1, margin: 0, is_negative: true }
-  expect dictionary.identify_either_print(Sample { dark: 0x0fbd000, hidden: 0x7f })
-    == PrintMatch { id: 0, rotation: :counterclockwise, wrong: 0, margin: 0, is_negative: true }
-  expect dictionary.identify_either_print(Sample {
-    dark: 0x0fbd000,
-    hidden: 0xff,
-  }) fails :too_hidden
-}
-
-test "a refusal in either print says why" {
-  dictionary = Dictionary.of(5, 8, etched)
-  stray = Sample { dark: 0x267b985, hidden: each(0, 0xff) }
-  expect dictionary.identify_either_print(stray) fails :outside_grid
-  expect dictionary.identify_either_print(Sample { dark: 0, hidden: 1 << 25 }) fails :outside_grid
-  expect dictionary.identify_either_print(Sample { dark: each(0, 0x1ffffff) }) fails :unknown
-  expect Dictionary.new(5, 8).identify_either_print(Sample { dark: 0x067b985 }) fails :unknown
-
-  reflection = dictionary.grid.mirror(each(0x198467a, 0x067b985))
-  expect dictionary.identify_either_print(Sample { dark: reflection }) fails :mirrored
-  expect "{Refusal.ambiguous}" == "the sample fits both as a negative and as an ordinary print"
-}
-
-test "a marker isn't told from another's negative or its reflection, even if it's nearer" {
-  // Marker 1 is up to three squares from the negative of one of marker 0's forms.
-  nth = each(0..8)
-  form = model.forms(5, etched[0])[nth]
-  rival = model.negative(5, model.forms(5, etched[0] ^ each(0, 0x1000, 0xb))[nth])
-  dictionary = Dictionary.of(5, 8, [etched[0], rival])
-  for dark in [form, rival, model.negative(5, form), model.negative(5, rival)] {
-    expect dictionary.identify_either_print(Sample { dark }) fails :ambiguous
-  }
-}
-
-test "a marker that's its own negative when it's upside down has no sure rotation" {
-  pattern: u64 = 0b0000_0001_0111_1111
-  expect model.forms(4, pattern)[2] == model.negative(4, pattern)
-  dictionary = Dictionary.of(4, 4, [pattern])
-  expect dictionary.identify_either_print(Sample { dark: pattern }) fails :ambiguous
-}
-
-test "a sample that's a reflection in both prints is refused as mirrored" {
-  dictionary = Dictionary.of(5, 8, [etched[0], model.negative(5, etched[0])])
-  reflection = Sample { dark: dictionary.grid.mirror(etched[0]) }
-  expect dictionary.identify_either_print(reflection) fails :mirrored
-}
-
-test "a marker that one hidden square makes ambiguous has no margin in either print" {
-  dictionary = Dictionary.of(6, 12, [0x6cb75f2b5, 0xda541af4])
-  clean = Sample { dark: 0x6cb75f2b5 }
-  labeled = PrintMatch { id: 0, rotation: :upright, wrong: 0, margin: 0, is_negative: false }
-  expect dictionary.identify_either_print(clean) == labeled
-  expect dictionary.identify_either_print(Sample { dark: 0x9348a0d4a })
-    == PrintMatch { ..labeled, is_negative: true }
-
-  covered = Sample { ..clean, hidden: 0x1 }
-  expect dictionary.identify_either_print(covered) fails :ambiguous
-  expect dictionary.identify(clean).margin == 11 and dictionary.identify(covered).margin == 10
-}
-
-test "a worn label that passes for an etched pallet has no margin" {
-  dictionary = Dictionary.of(6, 12, [0x563714eaf, 0x1e81f0395])
-  expect dictionary.identify_either_print(Sample { dark: 0x563f07e87 })
-    == PrintMatch { id: 1, rotation: :upside_down, wrong: 0, margin: 0, is_negative: true }
-}
-
-test "grown markers have margins in either print that go by the nearest negative" {
-  var dictionary = Dictionary.new(6, 12)
-  dictionary.grow_to(100)
-  margins =
-    dictionary.patterns().map(dark => dictionary.identify_either_print(Sample { dark }).margin)
-  expect [0, 4, 8].map(margin => margins.count(found => found == margin)) == [8, 64, 28]
-}
-
-// One of a marker's forms, in one print.
-data Look { id: Size, nth: Size, is_negative: Bool, dark: u64 }
-
-fn all_looks(dictionary: Dictionary) -> List<Look> {
-  side = dictionary.grid.side
-  var looks = List<Look>()
-  for id, pattern in dictionary.patterns() {
-    for nth, form in model.forms(side, pattern) {
-      looks.push(Look { id, nth, is_negative: false, dark: form })
-      looks.push(Look { id, nth, is_negative: true, dark: model.negative(side, form) })
-    }
-  }
-
-  looks
-}
-
-// Tries every form of every marker, in both prints.
-fn expect_plain_print(dictionary: Dictionary, looks: [Look], sample: Sample) {
-  hidden = model.wrong_squares(sample.hidden, 0)
-  near = looks.filter(look => {
-    2 * model.wrong_squares(look.dark, sample.dark, sample.hidden) + hidden < dictionary.distance
-  })
-
-  if hidden >= dictionary.distance {
-    expect dictionary.identify_either_print(sample) fails :too_hidden
-  } else if near.is_empty() {
-    expect dictionary.identify_either_print(sample) fails :unknown
-  } else if near.all(look => look.nth >= 4) {
-    expect dictionary.identify_either_print(sample) fails :mirrored
-  } else if near is [Look { id, nth, is_negative, dark }] {
-    wrong = model.wrong_squares(dark, sample.dark, sample.hidden)
-    var margin = dictionary.distance - 1 - 2 * wrong - hidden
-    for rival in looks.filter(look => look.is_negative != is_negative) {
-      rival_wrong = model.wrong_squares(rival.dark, sample.dark, sample.hidden)
-      margin = min(margin, 2 * rival_wrong + hidden - dictionary.distance)
-    }
-
-    expect dictionary.identify_either_print(sample)
-      == PrintMatch { id, rotation: Rotation.all[nth], wrong, margin, is_negative }
-  } else {
-    expect dictionary.identify_either_print(sample) fails :ambiguous
-  }
-}
-
-test "damage to either print gets the plain answer" (side: Side, seed: u64) {
-  var rng = random.new(seed)
-  dictionary = random_dictionary(edit rng, side, most: 40)
-  looks = all_looks(dictionary)
-  for _ in 0..4 {
-    hidden = rng.between(0, dictionary.distance)
-    wrong = rng.between(0, (dictionary.distance + 1 - hidden) / 2)
-    seen = rng.choice(looks)?.dark else 0
-    expect_plain_print(dictionary, looks, worn(edit rng, dictionary.grid, seen, wrong, hidden))
-  }
-}
-
-test "every sample of a 3 by 3 grid gets the plain answer in either print" {
-  // The second is the negative of the first.
-  dictionary = Dictionary.of(3, 2, [flag, 0b111_111_100, 0b000_101_011])
-  looks = all_looks(dictionary)
-  for dark in 0..512 {
-    for hidden in [0, 1, 2, 16, 3] {
-      expect_plain_print(dictionary, looks, Sample { dark: u64(dark), hidden: u64(hidden) })
-    }
-  }
-}
-
-type Reader = identify | either_print | wrapped
-
-// Returns which look a sample is taken for, as an id, a rotation and a print, and the margin.
-fn Reader.read(self, dictionary: Dictionary, sample: Sample) -> ((Size, Rotation, Bool), Size)? {
-  {
-    if self is :either_print {
-      found = dictionary.identify_either_print(sample)
-      return ((found.id, found.rotation, found.is_negative), found.margin)
-    }
-
-    plain = if self is :wrapped {
-      dictionary.read_wrapped(sample, 0)
-    } else {
-      dictionary.identify(sample)
-    }
-
-    some(((plain.id, plain.rotation, false), plain.margin))
-  } catch _ {
-    none
-  }
-}
-
 // The worst damage is in the squares that tell a sample from some look, so each look gets a turn.
 test "damage within any call's margin leaves its answer as it was" (side: Side, seed: u64) {
   var rng = random.new(seed)
   dictionary = random_dictionary(edit rng, side, most: 40)
-  looks = all_looks(dictionary)
+  looks = model.all_looks(dictionary.grid.side, dictionary.patterns())
   seen = rng.choice(looks.filter(look => look.nth < 4 and not look.is_negative))?.dark else 0
   wear = dictionary.distance / 4
   sample = worn(edit rng, dictionary.grid, seen, rng.between(0, wear), rng.between(0, wear))
@@ -476,21 +282,4 @@ test "damage within any call's margin leaves its answer as it was" (side: Side, 
       expect reader.read(dictionary, later)?.0 == answer
     }
   }
-}
-
-test "the margin in either print is the most squares that could be hidden" (seed: u64) {
-  var rng = random.new(seed), dictionary = Dictionary.new(4, rng.between(1, 4))
-  grow_briefly(edit dictionary, rng.between(1, 6), seed)
-  seen = rng.choice(all_looks(dictionary).filter(look => look.nth < 4))?.dark else 0
-  sample = worn(edit rng, dictionary.grid, seen, rng.below(2), rng.below(2))
-  (answer, margin) = Reader.either_print.read(dictionary, sample) else return
-
-  var fewest = 16
-  for covered in u64(1)..=0xffff {
-    if covered.count_ones() >= fewest { continue }
-    later = Sample { ..sample, hidden: sample.hidden | covered }
-    if Reader.either_print.read(dictionary, later)?.0 != answer { fewest = covered.count_ones() }
-  }
-
-  expect margin == fewest - 1
 }

@@ -50,6 +50,21 @@ pub fn all_forms(side: Int, patterns: [u64]) -> List<u64> {
   patterns.flat_map(pattern => forms(side, pattern))
 }
 
+// One of a marker's forms, in one print.
+pub data Look { id: Size, nth: Size, is_negative: Bool, dark: u64 }
+
+pub fn all_looks(side: Int, patterns: [u64]) -> List<Look> {
+  var looks = List<Look>()
+  for id, pattern in patterns {
+    for nth, form in forms(side, pattern) {
+      looks.push(Look { id, nth, is_negative: false, dark: form })
+      looks.push(Look { id, nth, is_negative: true, dark: negative(side, form) })
+    }
+  }
+
+  looks
+}
+
 // Counts the squares that differ, leaving out the hidden ones.
 pub fn wrong_squares(a: u64, b: u64, hidden: u64 = 0) -> Int {
   var count = 0

@@ -1,17 +1,186 @@
 import random
-import ./markers { Dictionary, Flaw, NoRoom, PrintMatch, Rotation, Sample, Side, UnfitPattern }
-import ./model
-import ./support/dictionaries { add_random, checksum, empty_dictionary }
-import ./support/samples { random_bits }
+import ./calls { Reader, grow_briefly }
+import ./markers {
+  Dictionary, Flaw, NoRoom, PrintMatch, Refusal, Rotation, Sample, Side, UnfitPattern,
+}
+import ./model { Look }
+import ./support/dictionaries { add_random, checksum, empty_dictionary, random_dictionary }
+import ./support/samples { random_bits, worn }
 
 // A 5 by 5 dictionary with distance 8.
-const printed: List<u64> = [0x197239c, 0x161823f]
+const five_by_five: List<u64> = [0x197239c, 0x161823f]
 
 // Marker 1 at 90 degrees, with no wear.
 const pallet = Sample { dark: 0x198467a }
 
+// Identifying in either print.
+
+test "a marker has the same id and rotation in either print" {
+  dictionary = Dictionary.of(5, 8, five_by_five)
+  labeled = PrintMatch { id: 1, rotation: :clockwise, wrong: 0, margin: 7, is_negative: false }
+  expect dictionary.identify_either_print(Sample { dark: 0x198467a }) == labeled
+  expect dictionary.identify_either_print(Sample { dark: 0x067b985 })
+    == PrintMatch { ..labeled, is_negative: true }
+  expect dictionary.identify(Sample { dark: 0x067b985 }) fails :unknown
+}
+
+test "a worn negative is identified up to the limit" {
+  dictionary = Dictionary.of(5, 8, five_by_five)
+  expect dictionary.identify_either_print(Sample { dark: 0x18c762b })
+    == PrintMatch { id: 0, rotation: :upside_down, wrong: 3, margin: 1, is_negative: true }
+  expect dictionary.identify_either_print(Sample { dark: 0x18c7623 }) fails :unknown
+}
+
+test "a negative's hidden squares stay hidden, whatever the sample says of them" {
+  dictionary = Dictionary.of(5, 8, five_by_five)
+  covered = Sample { dark: each(0x007b984, 0x1f7b984), hidden: 0x1f00000 }
+  expect dictionary.identify_either_print(covered)
+    == PrintMatch { id: 1, rotation: :clockwise, wrong: 1, margin: 0, is_negative: true }
+  expect dictionary.identify_either_print(Sample { dark: 0x0fbd000, hidden: 0x7f })
+    == PrintMatch { id: 0, rotation: :counterclockwise, wrong: 0, margin: 0, is_negative: true }
+  expect dictionary.identify_either_print(Sample {
+    dark: 0x0fbd000,
+    hidden: 0xff,
+  }) fails :too_hidden
+}
+
+test "a refusal in either print says why" {
+  dictionary = Dictionary.of(5, 8, five_by_five)
+  stray = Sample { dark: 0x267b985, hidden: each(0, 0xff) }
+  expect dictionary.identify_either_print(stray) fails :outside_grid
+  expect dictionary.identify_either_print(Sample { dark: 0, hidden: 1 << 25 }) fails :outside_grid
+  expect dictionary.identify_either_print(Sample { dark: each(0, 0x1ffffff) }) fails :unknown
+  expect Dictionary.new(5, 8).identify_either_print(Sample { dark: 0x067b985 }) fails :unknown
+
+  reflection = dictionary.grid.mirror(each(0x198467a, 0x067b985))
+  expect dictionary.identify_either_print(Sample { dark: reflection }) fails :mirrored
+  expect "{Refusal.ambiguous}" == "the sample fits both as a negative and as an ordinary print"
+}
+
+test "a marker isn't told from another's negative or its reflection, even if it's nearer" {
+  // Marker 1 is up to three squares from the negative of one of marker 0's forms.
+  nth = each(0..8)
+  form = model.forms(5, five_by_five[0])[nth]
+  rival = model.negative(5, model.forms(5, five_by_five[0] ^ each(0, 0x1000, 0xb))[nth])
+  dictionary = Dictionary.of(5, 8, [five_by_five[0], rival])
+  for dark in [form, rival, model.negative(5, form), model.negative(5, rival)] {
+    expect dictionary.identify_either_print(Sample { dark }) fails :ambiguous
+  }
+}
+
+test "a marker that's its own negative when it's upside down has no sure rotation" {
+  pattern: u64 = 0b0000_0001_0111_1111
+  expect model.forms(4, pattern)[2] == model.negative(4, pattern)
+  dictionary = Dictionary.of(4, 4, [pattern])
+  expect dictionary.identify_either_print(Sample { dark: pattern }) fails :ambiguous
+}
+
+test "a sample that's a reflection in both prints is refused as mirrored" {
+  dictionary = Dictionary.of(5, 8, [five_by_five[0], model.negative(5, five_by_five[0])])
+  reflection = Sample { dark: dictionary.grid.mirror(five_by_five[0]) }
+  expect dictionary.identify_either_print(reflection) fails :mirrored
+}
+
+test "a marker that one hidden square makes ambiguous has no margin in either print" {
+  dictionary = Dictionary.of(6, 12, [0x6cb75f2b5, 0xda541af4])
+  clean = Sample { dark: 0x6cb75f2b5 }
+  labeled = PrintMatch { id: 0, rotation: :upright, wrong: 0, margin: 0, is_negative: false }
+  expect dictionary.identify_either_print(clean) == labeled
+  expect dictionary.identify_either_print(Sample { dark: 0x9348a0d4a })
+    == PrintMatch { ..labeled, is_negative: true }
+
+  covered = Sample { ..clean, hidden: 0x1 }
+  expect dictionary.identify_either_print(covered) fails :ambiguous
+  expect dictionary.identify(clean).margin == 11 and dictionary.identify(covered).margin == 10
+}
+
+test "a worn label that passes for an etched pallet has no margin" {
+  dictionary = Dictionary.of(6, 12, [0x563714eaf, 0x1e81f0395])
+  expect dictionary.identify_either_print(Sample { dark: 0x563f07e87 })
+    == PrintMatch { id: 1, rotation: :upside_down, wrong: 0, margin: 0, is_negative: true }
+}
+
+test "grown markers have margins in either print that go by the nearest negative" {
+  var dictionary = Dictionary.new(6, 12)
+  dictionary.grow_to(100)
+  margins =
+    dictionary.patterns().map(dark => dictionary.identify_either_print(Sample { dark }).margin)
+  expect [0, 4, 8].map(margin => margins.count(found => found == margin)) == [8, 64, 28]
+}
+
+// Tries every form of every marker, in both prints.
+fn expect_plain_print(dictionary: Dictionary, looks: [Look], sample: Sample) {
+  hidden = model.wrong_squares(sample.hidden, 0)
+  near = looks.filter(look => {
+    2 * model.wrong_squares(look.dark, sample.dark, sample.hidden) + hidden < dictionary.distance
+  })
+
+  if hidden >= dictionary.distance {
+    expect dictionary.identify_either_print(sample) fails :too_hidden
+  } else if near.is_empty() {
+    expect dictionary.identify_either_print(sample) fails :unknown
+  } else if near.all(look => look.nth >= 4) {
+    expect dictionary.identify_either_print(sample) fails :mirrored
+  } else if near is [Look { id, nth, is_negative, dark }] {
+    wrong = model.wrong_squares(dark, sample.dark, sample.hidden)
+    var margin = dictionary.distance - 1 - 2 * wrong - hidden
+    for rival in looks.filter(look => look.is_negative != is_negative) {
+      rival_wrong = model.wrong_squares(rival.dark, sample.dark, sample.hidden)
+      margin = min(margin, 2 * rival_wrong + hidden - dictionary.distance)
+    }
+
+    expect dictionary.identify_either_print(sample)
+      == PrintMatch { id, rotation: Rotation.all[nth], wrong, margin, is_negative }
+  } else {
+    expect dictionary.identify_either_print(sample) fails :ambiguous
+  }
+}
+
+test "damage to either print gets the plain answer" (side: Side, seed: u64) {
+  var rng = random.new(seed)
+  dictionary = random_dictionary(edit rng, side, most: 40)
+  looks = model.all_looks(dictionary.grid.side, dictionary.patterns())
+  for _ in 0..4 {
+    hidden = rng.between(0, dictionary.distance)
+    wrong = rng.between(0, (dictionary.distance + 1 - hidden) / 2)
+    seen = rng.choice(looks)?.dark else 0
+    expect_plain_print(dictionary, looks, worn(edit rng, dictionary.grid, seen, wrong, hidden))
+  }
+}
+
+test "every sample of a 3 by 3 grid gets the plain answer in either print" {
+  // The second is the negative of the first.
+  dictionary = Dictionary.of(3, 2, [0b000_000_011, 0b111_111_100, 0b000_101_011])
+  looks = model.all_looks(dictionary.grid.side, dictionary.patterns())
+  for dark in 0..512 {
+    for hidden in [0, 1, 2, 16, 3] {
+      expect_plain_print(dictionary, looks, Sample { dark: u64(dark), hidden: u64(hidden) })
+    }
+  }
+}
+
+test "the margin in either print is the most squares that could be hidden" (seed: u64) {
+  var rng = random.new(seed), dictionary = Dictionary.new(4, rng.between(1, 4))
+  grow_briefly(edit dictionary, rng.between(1, 6), seed)
+  looks = model.all_looks(4, dictionary.patterns())
+  seen = rng.choice(looks.filter(look => look.nth < 4))?.dark else 0
+  sample = worn(edit rng, dictionary.grid, seen, rng.below(2), rng.below(2))
+  (answer, margin) = Reader.either_print.read(dictionary, sample) else return
+
+  var fewest = 16
+  for covered in u64(1)..=0xffff {
+    if covered.count_ones() >= fewest { continue }
+    later = Sample { ..sample, hidden: sample.hidden | covered }
+    if Reader.either_print.read(dictionary, later)?.0 != answer { fewest = covered.count_ones() }
+  }
+
+  expect margin == fewest - 1
+}
+
+// Extending for both prints.
+
 test "adding for both prints refuses a pattern that's too like a negative, and changes nothing" {
-  var dictionary = Dictionary.of(5, 8, printed)
+  var dictionary = Dictionary.of(5, 8, five_by_five)
   (pattern, flaw) = each<(u64, Flaw)>(
     (0x067b985, :too_like_negative(1)),
     (0x1689ce3, :too_like_negative(0)),
@@ -20,20 +189,20 @@ test "adding for both prints refuses a pattern that's too like a negative, and c
   )
 
   expect dictionary.add(pattern, both_prints: true) fails UnfitPattern { pattern, flaw }
-  expect dictionary.patterns() == printed
+  expect dictionary.patterns() == five_by_five
   expect dictionary.identify_either_print(pallet)
     == PrintMatch { id: 1, rotation: :clockwise, wrong: 0, margin: 7, is_negative: false }
 }
 
 test "ordinary adding and rebuilding take no notice of negatives" {
-  var dictionary = Dictionary.of(5, 8, printed)
+  var dictionary = Dictionary.of(5, 8, five_by_five)
   expect dictionary.add(0x067b985) == 2
-  expect Dictionary.of(5, 8, dictionary.patterns()).patterns() == printed + [0x067b985]
+  expect Dictionary.of(5, 8, dictionary.patterns()).patterns() == five_by_five + [0x067b985]
 }
 
 test "a negative that's just half the distance from a form is far enough, but leaves no margin" {
-  var dictionary = Dictionary.of(5, 8, printed)
-  clean = Sample { dark: printed[0] }
+  var dictionary = Dictionary.of(5, 8, five_by_five)
+  clean = Sample { dark: five_by_five[0] }
   before = PrintMatch { id: 0, rotation: :upright, wrong: 0, margin: 7, is_negative: false }
   expect dictionary.identify_either_print(clean) == before
   expect dictionary.add(0x0319646, both_prints: true) == 2
@@ -108,14 +277,14 @@ fn unread_ids(dictionary: Dictionary) -> List<Int> {
 }
 
 test "growing for both prints keeps every marker readable" {
-  var dictionary = Dictionary.of(5, 8, printed)
+  var dictionary = Dictionary.of(5, 8, five_by_five)
   dictionary.grow_to(50, seed: 5, both_prints: true)
   expect dictionary.identify_either_print(pallet) is PrintMatch { id: 1, rotation: :clockwise, .. }
   expect dictionary.size() == 50 and unread_ids(dictionary).is_empty()
 }
 
 test "ordinary growing takes no notice of negatives" {
-  var dictionary = Dictionary.of(5, 8, printed)
+  var dictionary = Dictionary.of(5, 8, five_by_five)
   dictionary.grow_to(50, seed: 5)
   expect checksum(dictionary.patterns()) == 0xa274_0d62_8b36_86c2
   expect dictionary.identify_either_print(pallet) fails :ambiguous

@@ -7,7 +7,7 @@ import ./support/dictionaries { add_random, random_dictionary }
 import ./support/samples { random_bits, worn_under }
 
 // A 4 by 4 dictionary with distance 6, and its bottom two rows.
-const printed: List<u64> = [0xf508, 0x51f2]
+const four_by_four: List<u64> = [0xf508, 0x51f2]
 const bottom: u64 = 0xff00
 
 // Marker 1 at 90 degrees, with no wear.
@@ -18,14 +18,14 @@ fn as_pallet(wrong: Size, margin: Size) -> Match {
 }
 
 test "a pallet that's too hidden to identify is read, if it has the least margin" {
-  dictionary = Dictionary.of(4, 6, printed)
+  dictionary = Dictionary.of(4, 6, four_by_four)
   expect dictionary.read_wrapped(pallet, each(0, 2)) == as_pallet(wrong: 0, margin: 2)
   expect dictionary.read_wrapped(pallet, 3) fails :too_weak
   expect dictionary.identify(pallet) fails :too_hidden
 }
 
 test "a wrapped reading's margin comes from the form's own clearance" {
-  dictionary = Dictionary.of(4, 6, printed)
+  dictionary = Dictionary.of(4, 6, four_by_four)
   worn = Sample { dark: 0x00c6, hidden: bottom }
   expect dictionary.read_wrapped(worn, 0) == as_pallet(wrong: 1, margin: 0)
 
@@ -35,7 +35,7 @@ test "a wrapped reading's margin comes from the form's own clearance" {
 }
 
 test "a wrapped reading's refusal says why" {
-  dictionary = Dictionary.of(4, 6, printed)
+  dictionary = Dictionary.of(4, 6, four_by_four)
   expect dictionary.read_wrapped(
     Sample { dark: 0x0039, hidden: bottom },
     each(0, 9),
@@ -96,18 +96,18 @@ test "a wrapped reading gets the plain answer, however much is hidden" (side: Si
 
 test "the wrapped distance falls as the zone grows" {
   (zone, distance) = each((0, 6), (0xf000, 3), (0xff00, 2), (0xfff0, 0))
-  expect Dictionary.of(4, 6, printed).wrapped_distance(u64(zone)) == distance
+  expect Dictionary.of(4, 6, four_by_four).wrapped_distance(u64(zone)) == distance
   expect Dictionary.new(4, 6).wrapped_distance(u64(zone)) is none
 }
 
 test "a zone beyond the grid can't be measured" {
-  dictionary = Dictionary.of(4, 6, printed[..each(0, 2)])
+  dictionary = Dictionary.of(4, 6, four_by_four[..each(0, 2)])
   expect dictionary.wrapped_distance(0x10000) fails ZoneOutsideGrid { zone: 0x10000 }
   expect "{ZoneOutsideGrid { zone: 0x10000 }}" == "zone 0x10000 has a square outside the grid"
 }
 
 test "without a promise, a new marker can lower a clearance" {
-  var dictionary = Dictionary.of(4, 6, printed)
+  var dictionary = Dictionary.of(4, 6, four_by_four)
   expect dictionary.add(0x057c) == 2
   expect dictionary.wrapped_distance(bottom) == 1
   expect dictionary.read_wrapped(pallet, 0) == as_pallet(wrong: 0, margin: 1)
@@ -123,23 +123,23 @@ test "the wrapped distance is the plain one" (side: Side, seed: u64) {
 
 test "a promise refuses the patterns that would break it, after the other flaws" {
   promise = Promise { zone: bottom, distance: 2 }
-  var dictionary = Dictionary.of_wrapped(4, 6, printed, promise)
+  var dictionary = Dictionary.of_wrapped(4, 6, four_by_four, promise)
   expect dictionary.add(0x057c) fails UnfitPattern { flaw: :too_close_under_wrap(1), .. }
   expect dictionary.add(0x03fc) fails UnfitPattern { flaw: :too_symmetric_under_wrap, .. }
   expect dictionary.add(0x51f2) fails UnfitPattern { flaw: :too_close(1), .. }
   expect dictionary.add(0) fails UnfitPattern { flaw: :too_symmetric, .. }
   expect dictionary.add(0x10000) fails UnfitPattern { flaw: :outside_grid, .. }
   expect dictionary.add(0x02b1) == 2
-  expect dictionary.promise == promise and Dictionary.of(4, 6, printed).promise is none
+  expect dictionary.promise == promise and Dictionary.of(4, 6, four_by_four).promise is none
 }
 
 test "rebuilding names the first pattern that breaks the promise" {
-  expect Dictionary.of_wrapped(4, 6, printed, Promise {
+  expect Dictionary.of_wrapped(4, 6, four_by_four, Promise {
     zone: bottom,
     distance: 3,
   }) fails UnfitPattern { pattern: 0xf508, flaw: :too_symmetric_under_wrap }
 
-  expect Dictionary.of_wrapped(4, 6, printed + [0x057c, 0], Promise {
+  expect Dictionary.of_wrapped(4, 6, four_by_four + [0x057c, 0], Promise {
     zone: bottom,
     distance: 2,
   }) fails UnfitPattern { pattern: 0x057c, flaw: :too_close_under_wrap(1) }
