@@ -1,7 +1,7 @@
 import random
 import ./calls { Reader, grow_briefly }
 import ./model
-import ./support/dictionaries { random_dictionary }
+import ./support/dictionaries { checksum, grown_dictionary, random_dictionary }
 import ./support/samples { random_bits, worn }
 
 // This is ##.
@@ -204,6 +204,29 @@ test "a dictionary that's saved and grown later is the same as one grown at once
 
   other.grow_to(1, seed: 8)
   expect other.pattern(0) != at_once.pattern(0)
+}
+
+test "growing on after too little effort gives the same markers as growing at once" {
+  var dictionary = Dictionary.new(6, 12)
+  expect dictionary.grow_to(100, effort: 0) fails NoRoom { size: 14 }
+  dictionary.grow_to(100)
+  expect checksum(dictionary.patterns()) == 0xce0c_cbac_1af6_9f20
+  expect dictionary.patterns() == grown_dictionary(6, 12, size: 100).patterns()
+}
+
+test "a dictionary and its copy grow apart, each as a rebuilt one would" {
+  var original = grown_dictionary(6, 12, size: 150), copied = copy original
+  saved = original.patterns()
+  original.grow_to(170, seed: 1)
+  copied.grow_to(170, seed: 2)
+  expect checksum(original.patterns()) == 0x8b33_7a5d_2aed_7167
+  expect checksum(copied.patterns()) == 0xcd95_0499_490b_d506
+
+  for (seed, expected) in [(u64(1), original.patterns()), (u64(2), copied.patterns())] {
+    var rebuilt = Dictionary.of(6, 12, saved)
+    rebuilt.grow_to(170, seed)
+    expect rebuilt.patterns() == expected
+  }
 }
 
 test "a full dictionary says so, and keeps what it found" {

@@ -1,10 +1,12 @@
 import random
 import ./calls { Reader, grow_briefly }
 import ./markers {
-  Dictionary, Flaw, NoRoom, PrintMatch, Refusal, Rotation, Sample, Side, UnfitPattern,
+  Dictionary, Flaw, NoRoom, PrintMatch, Refusal, Rotation, Sample, Side, UnfitPattern, WrapPromise,
 }
 import ./model { Look }
-import ./support/dictionaries { add_random, checksum, empty_dictionary, random_dictionary }
+import ./support/dictionaries {
+  add_random, checksum, empty_dictionary, grown_dictionary, random_dictionary,
+}
 import ./support/samples { random_bits, worn }
 
 // A 5 by 5 dictionary with distance 8.
@@ -101,11 +103,21 @@ test "a worn label that passes for an etched pallet has no margin" {
 }
 
 test "grown markers have margins in either print that go by the nearest negative" {
-  var dictionary = Dictionary.new(6, 12)
-  dictionary.grow_to(100)
+  dictionary = grown_dictionary(6, 12, size: 100)
   margins =
     dictionary.patterns().map(dark => dictionary.identify_either_print(Sample { dark }).margin)
   expect [0, 4, 8].map(margin => margins.count(found => found == margin)) == [8, 64, 28]
+}
+
+test "a dictionary that lacks the newest markers can take one for an old one's negative" {
+  original = grown_dictionary(6, 12, size: 100)
+  var extended = copy original
+  extended.grow_to(150, seed: 14)
+  sample = Sample { dark: 0xb_2d90_c209 }
+  expect extended.pattern(139) == sample.dark
+  expect original.identify_either_print(sample)
+    == PrintMatch { id: 47, rotation: :upright, wrong: 4, margin: 3, is_negative: true }
+  expect original.identify(sample) fails :unknown
 }
 
 // Tries every form of every marker, in both prints.
@@ -192,6 +204,22 @@ test "adding for both prints refuses a pattern that's too like a negative, and c
   expect dictionary.patterns() == five_by_five
   expect dictionary.identify_either_print(pallet)
     == PrintMatch { id: 1, rotation: :clockwise, wrong: 0, margin: 7, is_negative: false }
+}
+
+test "a pattern that's too close to its own forms and a marker's is too symmetric, for any print" {
+  var dictionary = Dictionary.of(5, 8, five_by_five)
+  both_prints = each(false, true)
+  expect dictionary.add(0x223d10, both_prints) fails UnfitPattern { flaw: :too_symmetric, .. }
+}
+
+test "a flaw under wrap is named before one about negatives" {
+  (pattern, under_wrap) =
+    each<(u64, Flaw)>((0x1d639e6, :too_symmetric_under_wrap), (0x0cf3914, :too_close_under_wrap(0)))
+
+  unwrapped = Dictionary.of(5, 8, five_by_five)
+  wrapped = Dictionary.of_wrapped(5, 8, five_by_five, WrapPromise { zone: 0x1f08421, distance: 3 })
+  expect flaw_of(unwrapped, pattern, both_prints: true) == Flaw.too_like_negative(1)
+  expect flaw_of(wrapped, pattern, both_prints: true) == under_wrap
 }
 
 test "ordinary adding and rebuilding take no notice of negatives" {
@@ -281,6 +309,7 @@ test "growing for both prints keeps every marker readable" {
   dictionary.grow_to(50, seed: 5, both_prints: true)
   expect dictionary.identify_either_print(pallet) is PrintMatch { id: 1, rotation: :clockwise, .. }
   expect dictionary.size() == 50 and unread_ids(dictionary).is_empty()
+  expect checksum(dictionary.patterns()) == 0x4247_379c_95f7_e53b
 }
 
 test "ordinary growing takes no notice of negatives" {

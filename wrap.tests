@@ -3,7 +3,7 @@ import ./markers {
   Dictionary, Match, NoRoom, Refusal, Rotation, Sample, Side, UnfitPattern, ZoneOutsideGrid,
 }
 import ./model
-import ./support/dictionaries { add_random, random_dictionary }
+import ./support/dictionaries { add_random, checksum, grown_dictionary, random_dictionary }
 import ./support/samples { random_bits, worn_under }
 
 // A 4 by 4 dictionary with distance 6, and its bottom two rows.
@@ -48,6 +48,28 @@ test "a wrapped reading's refusal says why" {
   covered = Sample { dark: 0, hidden: 0xffff }
   expect dictionary.read_wrapped(covered, 0) fails :too_hidden
   expect Dictionary.new(4, 6).read_wrapped(covered, 0) fails :unknown
+}
+
+test "a dictionary that lacks the newest markers can take a wrapped one for an old one" {
+  original = grown_dictionary(6, 12, size: 100)
+  var extended = copy original
+  extended.grow_to(150, seed: 43)
+  sample = Sample { dark: 0x7_a9d8_7cd4, hidden: 0xf_ff00_0000 }
+  expect extended.grid.turn(extended.patterns()[145], :upside_down) == sample.dark
+  expect extended.read_wrapped(sample, 0)
+    == Match { id: 145, rotation: :upside_down, wrong: 0, margin: 1 }
+  expect original.read_wrapped(sample, 0)
+    == Match { id: 59, rotation: :upright, wrong: 2, margin: 1 }
+  expect original.identify(Sample { dark: sample.dark }) fails :unknown
+}
+
+test "a blank label under wrap can be read as a pallet, at a least margin of 0" {
+  dictionary = grown_dictionary(6, 12, size: 100)
+  blank = Sample { dark: 0, hidden: 0x7ffe }
+  expect dictionary.read_wrapped(blank, 0)
+    == Match { id: 75, rotation: :upside_down, wrong: 2, margin: 0 }
+  expect dictionary.read_wrapped(blank, 1) fails :too_weak
+  expect dictionary.identify(blank) fails :too_hidden
 }
 
 // Anything from none of the squares to all of them.
@@ -250,6 +272,15 @@ test "what's grown next doesn't depend on how the markers so far were made" (see
     rebuilt.grow_to(size, next_seed, effort: 20, both_prints) catch _ {}
     expect dictionary.patterns() == rebuilt.patterns()
   }
+}
+
+test "the default seed fills a dictionary under a promise with the markers that it always has" {
+  (both_prints, size, sum) =
+    each<(Bool, Size, u64)>((false, 123, 0x49d6_7e25_af2b_87a8), (true, 119, 0x056a_8c94_e529_10f5))
+
+  var dictionary = Dictionary.new_wrapped(6, 12, Promise { ..two_rows, distance: 6 })
+  expect dictionary.grow_to(1000, both_prints: both_prints) fails NoRoom { size }
+  expect dictionary.size() == size and checksum(dictionary.patterns()) == sum
 }
 
 test "a promise that no pattern can keep gives no markers" {

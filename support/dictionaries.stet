@@ -1,8 +1,15 @@
 // Draws dictionaries and sums them up, for the tests and benchmarks.
 
-import markers { Dictionary, Grid, Side, WrapPromise }
+import markers { Dictionary, Distance, Grid, Side, WrapPromise }
 import random
 import ./samples { random_bits }
+
+// Grows from none, with the default seed and effort.
+pub fn grown_dictionary(side: Side, distance: Distance, size: Size) -> Dictionary {
+  var dictionary = Dictionary.new(side, distance)
+  dictionary.grow_to(size)
+  dictionary
+}
 
 // Has a random distance, and no markers. With `may_promise`, half of them have a wrap promise.
 //
