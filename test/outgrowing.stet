@@ -5,10 +5,12 @@ import markers { Dictionary }
 import /support/forms { all_forms }
 import ./large
 
+fn grow_and_check(edit dictionary: Dictionary, size: Size) {
+  dictionary.grow_to(size)
+  large.check_answers(edit dictionary, all_forms(dictionary.grid, dictionary.patterns()))
+}
+
 fn main() {
   var dictionary = Dictionary.new(side: 8, distance: 10)
-  for size in [106_496, 106_497, 106_600] {
-    dictionary.grow_to(size)
-    large.check_answers(edit dictionary, all_forms(dictionary.grid, dictionary.patterns()))
-  }
+  for size in [106_496, 106_497, 106_600] { grow_and_check(edit dictionary, size) }
 }
