@@ -7,33 +7,17 @@ import masks
 import random
 import cpu/simd512
 import ./crowd { Crowd, Crowding, WrappedCrowd, penalty }
-import ./grid { Grid, difference, form_count }
+import ./grid { Grid, form_count }
 import ./lookup { Lookup }
-import ./negatives
+import ./rules { Rules }
 import ./sieve { Sieve }
 import ./wrap { Promise }
 
-// Whether each of a pattern's other forms is at least `distance` from it.
-pub fn is_lopsided(grid: Grid, distance: Int, pattern: u64) -> Bool {
-  claim result == grid.is_lopsided(distance, pattern)
-
-  grid.forms(pattern)[1..].all(form => difference(form, pattern) >= distance)
-}
-
 // What the search for one marker leaves ready for the next. It's filled in when it's first needed,
 // so a dictionary with plenty of room never pays for it.
-pub type Search {
-  grid: Grid,
-  distance: Int,
-  pub readonly promise: Promise?,
-  crowd: Crowd? = none,
-  wrapped: List<WrappedCrowd> = [],
-  sieve: Sieve? = none,
-}
+pub type Search { crowd: Crowd? = none, wrapped: List<WrappedCrowd> = [], sieve: Sieve? = none }
 
-pub fn Search.new(grid: Grid, distance: Int, promise: Promise?) -> Search {
-  Search { grid, distance, promise }
-}
+pub fn Search.new() -> Search { Search {} }
 
 // Whether a new pattern's number of dark squares has to be even or odd.
 type Parity = even | odd | either
@@ -50,30 +34,29 @@ fn Parity.allows(self, pattern: u64) -> Bool {
 pub fn Search.find_pattern(
   edit self,
   taken: Lookup,
-  both_prints: Bool,
+  rules: Rules,
   edit rng: random.Rng,
   max_steps: Size,
 ) -> u64? {
-  claim if result is some(pattern) { taken.grid.fits(taken.distance, taken.patterns, pattern) }
-  claim if result is some(pattern) { wrap.allows(@promise, taken.grid, taken.patterns, pattern) }
-  claim if both_prints and result is some(pattern) {
-    negatives.allows(taken.grid, taken.distance, taken.patterns, pattern)
+  proved require wrap.is_kept(rules.promise, taken.grid, taken.patterns)
+  claim if result is some(pattern) {
+    rules.allows(taken.grid, taken.distance, taken.patterns, pattern)
   }
 
-  if @distance % 2 == 1 {
-    return @find_with(:either, taken, both_prints, edit rng, max_steps)
+  if taken.distance % 2 == 1 {
+    return @find_with(:either, taken, rules, edit rng, max_steps)
   }
 
   // Patterns of one parity always differ by an even number, so two of them never miss an even
   // distance by just one. Keeping to one parity fits up to three quarters more markers.
   [even, odd] = taken.parity_counts
-  found = @find_with(if odd > even { :odd } else { :even }, taken, both_prints, edit rng, max_steps)
+  found = @find_with(if odd > even { :odd } else { :even }, taken, rules, edit rng, max_steps)
   if found is not none { return found }
 
   // Markers of the rarer parity can leave gaps that only their own kind fits, and so can wrap and
   // negatives.
-  if (even == 0 or odd == 0) and @promise is none and not both_prints { return none }
-  @find_with(:either, taken, both_prints, edit rng, max_steps)
+  if (even == 0 or odd == 0) and rules.promise is none and not rules.both_prints { return none }
+  @find_with(:either, taken, rules, edit rng, max_steps)
 }
 
 // A random pattern is the cheapest to try while there's plenty of room. When few of those fit, a
@@ -82,59 +65,68 @@ fn Search.find_with(
   edit self,
   parity: Parity,
   taken: Lookup,
-  both_prints: Bool,
+  rules: Rules,
   edit rng: random.Rng,
   max_steps: Size,
 ) -> u64? {
-  claim if result is some(pattern) { taken.grid.fits(taken.distance, taken.patterns, pattern) }
-  claim if result is some(pattern) { wrap.allows(@promise, taken.grid, taken.patterns, pattern) }
-  claim if both_prints and result is some(pattern) {
-    negatives.allows(taken.grid, taken.distance, taken.patterns, pattern)
+  proved require wrap.is_kept(rules.promise, taken.grid, taken.patterns)
+  claim if result is some(pattern) {
+    rules.allows(taken.grid, taken.distance, taken.patterns, pattern)
   }
 
   // A step of the walk counts for every form, so a larger dictionary is worth more draws first.
   var wrap_streak = 0
   for _ in 0..16 + taken.patterns.size / 64 {
-    var pattern = rng.next() & @grid.all_squares()
+    var pattern = rng.next() & taken.grid.all_squares()
     if not parity.allows(pattern) { pattern ^= 1 }
 
     // The sieve only saves time while it's the promise that turns down one draw after another.
-    if wrap_streak >= 2 and @sifts_out(taken.patterns, pattern) { continue }
-    match judge(taken, @promise, both_prints, pattern) {
-      :fits => return pattern
-      :too_close_under_wrap => wrap_streak += 1
-      :otherwise_unfit => wrap_streak = 0
+    if wrap_streak >= 2 and @sifts_out(taken, rules, pattern) { continue }
+    match rules.flaw(:quickest, taken, pattern) {
+      none => return pattern
+      some(:too_close_under_wrap(_)) => wrap_streak += 1
+      some(_) => wrap_streak = 0
     }
   }
 
-  if @crowd is none and @promise is some(promise) { @wrapped = wrapped_crowds(@grid, promise) }
-  var crowd = @crowd.take() else Crowd.new(@grid.area(), @distance)
+  if @crowd is none and rules.promise is some(promise) {
+    @wrapped = wrapped_crowds(taken.grid, promise)
+  }
+
+  var crowd = @crowd.take() else Crowd.new(taken.grid.area(), taken.distance)
   for pattern in taken.patterns[crowd.forms.size / form_count..] {
-    for form in @grid.forms(pattern) {
+    for form in taken.grid.forms(pattern) {
       crowd.push(form)
       for edit wrapped in @wrapped { wrapped.push(form) }
     }
   }
 
   // Negatives rule out so few gaps that passing over those finds as many as steering clear of them.
-  found = walk(@grid, @distance, parity, edit crowd, edit @wrapped, edit rng, max_steps, gap => {
-    both_prints and not negatives.suits(taken, gap)
-  })
+  found = walk(
+    taken.grid,
+    taken.distance,
+    parity,
+    edit crowd,
+    edit @wrapped,
+    edit rng,
+    max_steps,
+    gap => { rules.negative_flaw(taken, gap) is not none },
+  )
 
   @crowd = crowd
 
   // Nothing is proved about the walk or its counters, so what it finds is checked.
-  if found is some(pattern) and judge(taken, @promise, both_prints, pattern) != :fits {
+  if found is some(pattern) and rules.flaw(:quickest, taken, pattern) is not none {
     panic("a walk only stops in a gap")
   }
 
   found
 }
 
-fn Search.sifts_out(edit self, markers: [u64], pattern: u64) -> Bool {
-  if @sieve is none and @promise is some(promise) { @sieve = Sieve.new(@grid, promise) }
+fn Search.sifts_out(edit self, taken: Lookup, rules: Rules, pattern: u64) -> Bool {
+  if @sieve is none and rules.promise is some(promise) { @sieve = Sieve.new(taken.grid, promise) }
   edit sieve = @sieve else return false
-  sieve.catch_up(markers)
+  sieve.catch_up(taken.patterns)
   sieve.rules_out(pattern)
 }
 
@@ -143,29 +135,6 @@ fn Search.sifts_out(edit self, markers: [u64], pattern: u64) -> Bool {
 fn wrapped_crowds(grid: Grid, promise: Promise) -> List<WrappedCrowd> {
   Set.of(grid.forms(promise.zone))
     .map(zone => WrappedCrowd.new(grid.area(), promise.distance, zone))
-}
-
-type Verdict = fits | too_close_under_wrap | otherwise_unfit
-
-fn judge(taken: Lookup, promise: Promise?, both_prints: Bool, pattern: u64) -> Verdict {
-  require taken.grid.holds(pattern)
-  claim (result == :fits)
-    == (taken.grid.fits(taken.distance, taken.patterns, pattern)
-      and wrap.allows(promise, taken.grid, taken.patterns, pattern)
-      and (not both_prints
-        or negatives.allows(taken.grid, taken.distance, taken.patterns, pattern)))
-
-  if taken.find_clash(pattern) is not none { return :otherwise_unfit }
-  if not is_lopsided(taken.grid, taken.distance, pattern) { return :otherwise_unfit }
-  if both_prints and not negatives.suits(taken, pattern) { return :otherwise_unfit }
-
-  kept = promise else return :fits
-  if not kept.suits_own_forms(taken.grid, pattern) { return :otherwise_unfit }
-  if kept.find_clash(taken.grid, taken.patterns, pattern) is none {
-    :fits
-  } else {
-    :too_close_under_wrap
-  }
 }
 
 // A tabu search: each step flips the square that leaves the least crowding, even if that's more

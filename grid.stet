@@ -182,7 +182,7 @@ pub spec fn Grid.is_lopsided(self, distance: Int, pattern: u64) -> Bool {
 }
 
 // What the code tests of a new pattern. `one_more_pattern` shows that it's just what's needed.
-pub spec fn Grid.fits(self, distance: Int, patterns: [u64], pattern: u64) -> Bool {
+pub spec fn Grid.allows(self, distance: Int, patterns: [u64], pattern: u64) -> Bool {
   @holds(pattern)
     and @is_lopsided(distance, pattern)
     and every at in 0..patterns.size * form_count {

@@ -34,10 +34,9 @@ pub fn Lookup.new(grid: Grid, distance: Int) -> Lookup { Lookup { grid, distance
 
 pub fn Lookup.push(edit self, pattern: u64) {
   require @grid.holds(pattern)
-  proved require @grid.fits(@distance, @patterns, pattern)
+  proved require @grid.are_apart(@distance, @patterns + [pattern])
   claim @patterns == old @patterns + [pattern]
 
-  proof grid.one_more_pattern(@grid, @distance, @patterns, pattern)
   @patterns.push(pattern)
   @parity_counts[pattern.count_ones() % 2] += 1
   if @patterns.size <= @index.capacity() {

@@ -13,12 +13,14 @@ import ./lookup { Lookup }
 import ./negatives
 import ./proofs/bits
 import ./query { Found, Query }
+import ./rules { Rules }
 import ./wrap
 
 pub type Side = geometry.Side
 pub type Grid = geometry.Grid
 pub type Rotation = geometry.Rotation
 pub type WrapPromise = wrap.Promise
+pub type Flaw = rules.Flaw
 
 // A number of squares that differ. No grid has more than 64.
 pub type Distance = Int where 1 <= it <= 64
@@ -33,9 +35,9 @@ pub type Dictionary {
   lookup: Lookup,
   // It's kept between calls of `grow_to`, since setting it up takes far longer than one marker
   // does.
-  search: Search,
+  search: Search = Search.new(),
 }
-  claim @lookup.grid == @grid and @lookup.distance == @distance and @search.promise == @promise
+  claim @lookup.grid == @grid and @lookup.distance == @distance
   claim @is_apart()
   claim if @promise is some(promise) { @grid.holds(promise.zone) }
   claim wrap.is_kept(@promise, @grid, @lookup.patterns)
@@ -46,18 +48,6 @@ pub type Dictionary {
       and @promise == old @promise
       and every id in 0..(old self).size() { @pattern(id) == (old self).pattern(id) }
   }
-
-// Why a pattern can't be a marker. One that's too close has the id of a marker that it's too much
-// like. Two would break the wrap promise, and the last two only count if both prints are in use.
-// Those four are only given if no earlier one applies.
-pub type Flaw =
-  | outside_grid
-  | too_symmetric
-  | too_close(Size)
-  | too_symmetric_under_wrap
-  | too_close_under_wrap(Size)
-  | too_like_own_negative
-  | too_like_negative(Size)
 
 pub data UnfitPattern { pattern: u64, flaw: Flaw }
 
@@ -125,12 +115,7 @@ pub fn Dictionary.new(side: Side, distance: Distance) -> Dictionary {
   claim result.promise is none
 
   grid = Grid { side }
-  Dictionary {
-    grid,
-    distance,
-    lookup: Lookup.new(grid, distance),
-    search: Search.new(grid, distance, none),
-  }
+  Dictionary { grid, distance, lookup: Lookup.new(grid, distance) }
 }
 
 // Rebuilds a dictionary from what `patterns` returned, and checks that they keep the distance. Each
@@ -152,7 +137,7 @@ pub fn Dictionary.of(side: Side, distance: Distance, patterns: [u64]) -> Diction
     any id in 0..patterns.size {
       unfit.pattern == patterns[id]
         and grid.are_apart(distance, patterns[..id])
-        and unfit.is_justified(grid, distance, none, false, patterns[..id])
+        and Rules {}.justifies(unfit.flaw, grid, distance, patterns[..id], patterns[id])
     }
   }
 
@@ -180,13 +165,7 @@ pub fn Dictionary.new_wrapped(side: Side, distance: Distance, promise: WrapPromi
 
   grid = Grid { side }
   if not grid.holds(promise.zone) { fail ZoneOutsideGrid { zone: promise.zone } }
-  Dictionary {
-    grid,
-    distance,
-    promise,
-    lookup: Lookup.new(grid, distance),
-    search: Search.new(grid, distance, promise),
-  }
+  Dictionary { grid, distance, promise, lookup: Lookup.new(grid, distance) }
 }
 
 // Like `of`, but it checks a wrap promise too, which the dictionary then keeps.
@@ -215,7 +194,7 @@ pub fn Dictionary.of_wrapped(
       unfit.pattern == patterns[id]
         and grid.are_apart(distance, patterns[..id])
         and wrap.is_kept(promise, grid, patterns[..id])
-        and unfit.is_justified(grid, distance, promise, false, patterns[..id])
+        and Rules { promise }.justifies(unfit.flaw, grid, distance, patterns[..id], patterns[id])
     }
   }
 
@@ -253,49 +232,27 @@ pub fn Dictionary.patterns(self) -> List<u64> {
 // its own forms or a marker's. A plant that uses both prints has to say so every time.
 pub fn Dictionary.add(edit self, pattern: u64, both_prints: Bool = false) -> Size
     fails UnfitPattern {
-  spec with_it = (old self).patterns() + [pattern]
-  claim succeeds
-    == (@grid.are_apart(@distance, with_it)
-      and wrap.is_kept(@promise, @grid, with_it)
-      and (not both_prints or negatives.allows(@grid, @distance, (old self).patterns(), pattern)))
+  spec before = (old self).patterns()
+  claim succeeds == @rules(both_prints).allows(@grid, @distance, before, pattern)
   claim if succeeds {
-    result == (old self).size() and @patterns() == with_it and @pattern(result) == pattern
+    result == (old self).size()
+      and @patterns() == before + [pattern]
+      and @pattern(result) == pattern
   } else {
     identical(self, old self)
   }
 
   claim if fails unfit {
-    unfit.pattern == pattern and @has_flaw(pattern, both_prints, unfit.flaw)
+    unfit.pattern == pattern
+      and @rules(both_prints).justifies(unfit.flaw, @grid, @distance, before, pattern)
   }
 
-  proof geometry.one_more_pattern(@grid, @distance, @lookup.patterns, pattern)
-  proof wrap.one_more_pattern(@promise, @grid, @lookup.patterns, pattern)
-  if @flaw(pattern, both_prints) is some(flaw) { fail UnfitPattern { pattern, flaw } }
+  if @rules(both_prints).flaw(:first, @lookup, pattern) is some(flaw) {
+    fail UnfitPattern { pattern, flaw }
+  }
+
   @lookup.push(pattern)
   @size() - 1
-}
-
-fn Dictionary.flaw(self, pattern: u64, both_prints: Bool) -> Flaw? {
-  claim (result is none)
-    == (@grid.fits(@distance, @lookup.patterns, pattern)
-      and wrap.allows(@promise, @grid, @lookup.patterns, pattern)
-      and (not both_prints or negatives.allows(@grid, @distance, @lookup.patterns, pattern)))
-  claim if result is some(flaw) { @has_flaw(pattern, both_prints, flaw) }
-
-  if not @grid.holds(pattern) { return :outside_grid }
-  if not design.is_lopsided(@grid, @distance, pattern) { return :too_symmetric }
-  if @lookup.find_clash(pattern) is some(at) { return :too_close(at / form_count) }
-
-  if @promise is some(promise) {
-    if not promise.suits_own_forms(@grid, pattern) { return :too_symmetric_under_wrap }
-    if promise.find_clash(@grid, @lookup.patterns, pattern) is some(id) {
-      return :too_close_under_wrap(id)
-    }
-  }
-
-  if not both_prints { return none }
-  if not negatives.suits_own_forms(@grid, @distance, pattern) { return :too_like_own_negative }
-  :too_like_negative(try negatives.find_clash(@lookup, pattern))
 }
 
 // Designs new markers until there are at least `size`. If it fails, it keeps those that it found.
@@ -319,12 +276,17 @@ pub fn Dictionary.grow_to(
 
   while @size() < size {
     var rng = random.stream(seed, @size())
-    pattern = @search.find_pattern(@lookup, both_prints, edit rng, effort)
+    pattern = @search.find_pattern(@lookup, @rules(both_prints), edit rng, effort)
       else fail NoRoom { size: @size() }
 
-    proof wrap.one_more_pattern(@promise, @grid, @lookup.patterns, pattern)
     @lookup.push(pattern)
   }
+}
+
+fn Dictionary.rules(self, both_prints: Bool) -> Rules {
+  claim result.promise == @promise and result.both_prints == both_prints
+
+  Rules { promise: @promise, both_prints }
 }
 
 // Finds the marker and rotation for which twice the wrong squares plus the hidden ones is less than
@@ -584,46 +546,6 @@ pub spec fn Dictionary.is_ambiguous(self, sample: Sample) -> Bool {
         and sample.wrong_squares(@lookup.form(i)) == 0
         and sample.wrong_squares(@lookup.form(j)) == 0
     }
-  }
-}
-
-pub spec fn Dictionary.has_flaw(self, pattern: u64, both_prints: Bool, flaw: Flaw) -> Bool {
-  unfit = UnfitPattern { pattern, flaw }
-  unfit.is_justified(@grid, @distance, @promise, both_prints, @lookup.patterns)
-}
-
-// Whether the pattern really has the flaw, beside these markers.
-pub spec fn UnfitPattern.is_justified(
-  self,
-  grid: Grid,
-  distance: Int,
-  promise: WrapPromise?,
-  both_prints: Bool,
-  markers: [u64],
-) -> Bool {
-  negatives_decide = both_prints
-    and grid.fits(distance, markers, @pattern)
-    and wrap.allows(promise, grid, markers, @pattern)
-  match @flaw {
-    :outside_grid => not grid.holds(@pattern)
-    :too_symmetric => grid.holds(@pattern) and not grid.is_lopsided(distance, @pattern)
-    :too_close(id) => id < markers.size and any at in id * form_count..(id + 1) * form_count {
-      difference(grid.form_at(markers, at), @pattern) < distance
-    }
-    :too_symmetric_under_wrap => grid.fits(distance, markers, @pattern)
-      and promise is some(made)
-      and not made.is_lopsided(grid, @pattern)
-    :too_close_under_wrap(id) => grid.fits(distance, markers, @pattern)
-      and promise is some(made)
-      and made.is_lopsided(grid, @pattern)
-      and id < markers.size
-      and not made.separates(grid, markers[id], @pattern)
-    :too_like_own_negative =>
-      negatives_decide and not negatives.separates(grid, distance, @pattern, @pattern)
-    :too_like_negative(id) => negatives_decide
-      and negatives.separates(grid, distance, @pattern, @pattern)
-      and id < markers.size
-      and not negatives.separates(grid, distance, markers[id], @pattern)
   }
 }
 

@@ -43,13 +43,6 @@ pub simd fn find_clash(taken: Lookup, pattern: u64) -> Size? {
   taken.find(query).map(found => found.at / form_count)
 }
 
-// Whether a new pattern passes both of those tests.
-pub fn suits(taken: Lookup, pattern: u64) -> Bool {
-  claim result == allows(taken.grid, taken.distance, taken.patterns, pattern)
-
-  suits_own_forms(taken.grid, taken.distance, pattern) and find_clash(taken, pattern) is none
-}
-
 // The claims are written in these terms.
 
 // Whether each form of one pattern is at least half the distance from another's negative.

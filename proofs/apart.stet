@@ -6,11 +6,11 @@ pub proof fn one_more_pattern(grid: Grid, distance: Int, patterns: [u64], patter
   require grid.are_apart(distance, patterns)
 
   spec all = patterns + [pattern]
-  claim grid.are_apart(distance, all) == grid.fits(distance, patterns, pattern)
+  claim grid.are_apart(distance, all) == grid.allows(distance, patterns, pattern)
 
   size = patterns.size * form_count
   prove every at in 0..size { grid.form_at(all, at) == grid.form_at(patterns, at) }
-  if grid.fits(distance, patterns, pattern) {
+  if grid.allows(distance, patterns, pattern) {
     prove every i in 0..size + form_count {
       every j in size..size + form_count {
         i == j
@@ -43,7 +43,7 @@ proof fn new_form_is_apart(
   spec all = patterns + [pattern]
 
   require every other in patterns { grid.holds(other) }
-  require grid.fits(distance, patterns, pattern)
+  require grid.allows(distance, patterns, pattern)
   require 0 <= i < all.size * form_count, patterns.size * form_count <= j < all.size * form_count
 
   claim i == j or difference(grid.form_at(all, i), grid.form_at(all, j)) >= distance
