@@ -26,11 +26,11 @@ type Counters = [Plane; counter_bits]
 const max_counted_distance = 30
 
 pub type Crowd {
-  distance: Int,
+  pub readonly distance: Int,
   // For each difference, how much more it costs to flip a square that differs than one that agrees.
   gains: [u16; 65],
   anchor: u64,
-  pub readonly forms: List<u64> = [],
+  forms: List<u64> = [],
   // For each square, which forms have it dark.
   squares: List<List<Plane>>,
   counters: List<Counters> = [],

@@ -1,10 +1,10 @@
 import ./model
 import ./support/samples { random_bits }
 
-fn crowd_of(grid: Grid, distance: Int, forms: [u64]) -> Crowd {
-  var crowd = Crowd.new(grid.area(), distance)
-  for form in forms { crowd.push(form) }
-  crowd
+fn walker_among(forms: [u64], grid: Grid, distance: Int, promise: Promise?) -> Walker {
+  var walker = Walker.new(grid, distance, promise)
+  for form in forms { walker.push(form) }
+  walker
 }
 
 test "a walk alone finds patterns that stay apart" (grid: Grid, parity: Parity, seed: u64) {
@@ -12,8 +12,8 @@ test "a walk alone finds patterns that stay apart" (grid: Grid, parity: Parity, 
   distance = rng.between(1, grid.area() / 2)
   for _ in 0..4 {
     taken = model.all_forms(grid.side, patterns)
-    var crowd = crowd_of(grid, distance, taken), wrapped = List<WrappedCrowd>()
-    found = walk(grid, distance, parity, edit crowd, edit wrapped, edit rng, 20, _ => false)
+    var walker = walker_among(taken, grid, distance, none)
+    found = walker.find_gap(parity, edit rng, 20, _ => false)
     if found is some(pattern) { patterns.push(pattern) }
   }
 
@@ -86,19 +86,9 @@ fn plain_walk(
 fn expect_plain_steps(edit rng: random.Rng, grid: Grid, promise: Promise?, parity: Parity) {
   distance = rng.between(1, grid.area() / 2 + 2)
   taken = List.filled_by(rng.below(30), _ => rng.next() & grid.all_squares())
-  var wrapped: List<WrappedCrowd> = if promise is some(made) {
-    wrapped_crowds(grid, made)
-  } else {
-    []
-  }
-
-  for edit view in wrapped {
-    for form in taken { view.push(form) }
-  }
-
-  var crowd = crowd_of(grid, distance, taken), plain_rng = copy rng
+  var walker = walker_among(taken, grid, distance, promise), plain_rng = copy rng
   for _ in 0..2 {
-    expect walk(grid, distance, parity, edit crowd, edit wrapped, edit rng, 8, _ => false)
+    expect walker.find_gap(parity, edit rng, 8, _ => false)
       == plain_walk(grid, distance, promise, parity, taken, edit plain_rng, 8)
     expect rng.next() == plain_rng.next()
   }
