@@ -7,7 +7,7 @@ part proofs/markers
 
 import random
 import cpu/simd512
-import ./design { Search }
+import ./design { Designer }
 import ./grid as geometry { difference, form_count }
 import ./lookup { Lookup }
 import ./negatives
@@ -35,7 +35,7 @@ pub type Dictionary {
   lookup: Lookup,
   // It's kept between calls of `grow_to`, since setting it up takes far longer than one marker
   // does.
-  search: Search = Search.new(),
+  designer: Designer = Designer.new(),
 }
   claim @lookup.grid == @grid and @lookup.distance == @distance
   claim @is_apart()
@@ -276,7 +276,7 @@ pub fn Dictionary.grow_to(
 
   while @size() < size {
     var rng = random.stream(seed, @size())
-    pattern = @search.find_pattern(@lookup, @rules(both_prints), edit rng, effort)
+    pattern = @designer.find_pattern(@lookup, @rules(both_prints), edit rng, effort)
       else fail NoRoom { size: @size() }
 
     @lookup.push(pattern)
