@@ -1,0 +1,78 @@
+// The terms that markers.stet's claims and proved.stet's laws are written in.
+
+part of markers
+
+// A marker's nth form, in the order of Grid.forms.
+pub spec fn Dictionary.form(self, id: Int, nth: Int) -> u64 { @lookup.form(id * form_count + nth) }
+
+pub spec fn Sample.wrong_squares(self, form: u64) -> Int {
+  ((form ^ @dark) & ~@hidden).count_ones()
+}
+
+// The spec's limit: twice the wrong squares plus the hidden ones is less than the distance.
+pub spec fn Dictionary.is_within_limit(self, id: Int, nth: Int, sample: Sample) -> Bool {
+  2 * sample.wrong_squares(@form(id, nth)) + sample.hidden.count_ones() < @distance
+}
+
+// A marker's nth form in one print. A negative is dark in just the squares where the form is light.
+pub spec fn Dictionary.printed_form(self, id: Int, nth: Int, is_negative: Bool) -> u64 {
+  if is_negative { @form(id, nth) ^ @grid.all_squares() } else { @form(id, nth) }
+}
+
+// Like `is_within_limit`, for a form in one print.
+pub spec fn Dictionary.is_near(self, id: Int, nth: Int, is_negative: Bool, sample: Sample) -> Bool {
+  wrong = sample.wrong_squares(@printed_form(id, nth, is_negative))
+  2 * wrong + sample.hidden.count_ones() < @distance
+}
+
+// Whether that holds for one of the first `count` forms of any marker. The first 4 are real.
+pub spec fn Dictionary.has_form_near(self, sample: Sample, is_negative: Bool, count: Int) -> Bool {
+  any at in 0..@size() * form_count {
+    at % form_count < count and @is_near(at / form_count, at % form_count, is_negative, sample)
+  }
+}
+
+// Whether every form in one print is past the limit, with at least this much to spare.
+pub spec fn Dictionary.is_beyond_limit_by(
+  self,
+  sample: Sample,
+  is_negative: Bool,
+  spare: Int,
+) -> Bool {
+  every at in 0..@size() * form_count {
+    wrong = sample.wrong_squares(@printed_form(at / form_count, at % form_count, is_negative))
+    2 * wrong + sample.hidden.count_ones() - @distance >= spare
+  }
+}
+
+// Whether a form fits a wrapped reading with at least this margin. Its position `at` is its
+// marker's id times form_count, plus its place in Grid.forms.
+pub spec fn Dictionary.fits(self, at: Int, sample: Sample, margin: Int) -> Bool {
+  wrong = sample.wrong_squares(@lookup.form(at))
+  wrap.is_clear_by(@grid, @lookup.patterns, at, sample.hidden, margin + 1 + 2 * wrong)
+}
+
+// Whether two forms agree with every visible square.
+pub spec fn Dictionary.is_ambiguous(self, sample: Sample) -> Bool {
+  any i in 0..@size() * form_count {
+    any j in 0..@size() * form_count {
+      i != j
+        and sample.wrong_squares(@lookup.form(i)) == 0
+        and sample.wrong_squares(@lookup.form(j)) == 0
+    }
+  }
+}
+
+// Whether the dictionary keeps its promised distance.
+pub spec fn Dictionary.is_apart(self) -> Bool {
+  every i in 0..@size() * form_count {
+    every j in 0..@size() * form_count {
+      i == j or difference(@lookup.form(i), @lookup.form(j)) >= @distance
+    }
+  }
+}
+
+// Whether any two forms differ in at least this many squares outside the zone.
+pub spec fn Dictionary.is_apart_outside(self, zone: u64, distance: Int) -> Bool {
+  wrap.are_apart_outside(@grid, @lookup.patterns, zone, distance)
+}
