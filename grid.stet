@@ -4,6 +4,9 @@ part proofs/apart, proofs/grid
 
 pub type Side = Int where 3 <= it <= 8
 
+// A number of squares that differ. No grid has more than 64.
+pub type Distance = Int where 1 <= it <= 64
+
 // A set of squares, such as a marker's dark ones, is a u64. The square in row r and column c,
 // counted from the top left, is bit r * side + c.
 pub data Grid { side: Side }

@@ -5,7 +5,7 @@ part proofs/lookup
 
 import cpu/simd512
 import ./folded { Folded }
-import ./grid { Grid, difference, form_count }
+import ./grid { Distance, Grid, difference, form_count }
 import ./proofs/bits
 import ./query { Found, Query }
 import ./search { Tables }
@@ -17,7 +17,7 @@ const max_scanned = 16
 
 pub type Lookup {
   pub readonly grid: Grid,
-  pub readonly distance: Int where 1 <= it <= 64,
+  pub readonly distance: Distance,
   pub readonly patterns: List<u64> = [],
   // How many patterns have an even number of dark squares, and how many an odd number.
   pub readonly parity_counts: [Size; 2] = [0, 0],
@@ -30,7 +30,7 @@ pub type Lookup {
   }
   claim @index.stands_for(@grid, @distance, @patterns)
 
-pub fn Lookup.new(grid: Grid, distance: Int) -> Lookup { Lookup { grid, distance } }
+pub fn Lookup.new(grid: Grid, distance: Distance) -> Lookup { Lookup { grid, distance } }
 
 pub fn Lookup.push(edit self, pattern: u64) {
   require @grid.holds(pattern)

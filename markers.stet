@@ -17,13 +17,11 @@ import ./rules { Rules }
 import ./wrap
 
 pub type Side = geometry.Side
+pub type Distance = geometry.Distance
 pub type Grid = geometry.Grid
 pub type Rotation = geometry.Rotation
 pub type WrapPromise = wrap.Promise
 pub type Flaw = rules.Flaw
-
-// A number of squares that differ. No grid has more than 64.
-pub type Distance = Int where 1 <= it <= 64
 
 // A list of markers. Any two of them differ in at least `distance` squares, however each is turned
 // or mirrored, and so do any two forms of one marker. A marker's id is its position in the list.
@@ -114,8 +112,7 @@ pub fn Dictionary.new(side: Side, distance: Distance) -> Dictionary {
   claim result.grid.side == side and result.distance == distance and result.size() == 0
   claim result.promise is none
 
-  grid = Grid { side }
-  Dictionary { grid, distance, lookup: Lookup.new(grid, distance) }
+  Dictionary.empty(Grid { side }, distance, none)
 }
 
 // Rebuilds a dictionary from what `patterns` returned, and checks that they keep the distance. Each
@@ -132,23 +129,10 @@ pub fn Dictionary.of(side: Side, distance: Distance, patterns: [u64]) -> Diction
       and every id, pattern in patterns { result.pattern(id) == pattern }
   }
 
-  // A failure names the first pattern that's unfit.
-  claim if fails unfit {
-    any id in 0..patterns.size {
-      unfit.pattern == patterns[id]
-        and grid.are_apart(distance, patterns[..id])
-        and Rules {}.justifies(unfit.flaw, grid, distance, patterns[..id], patterns[id])
-    }
-  }
+  claim if fails unfit { unfit.is_first_in(patterns, grid, distance, none) }
 
   var dictionary = Dictionary.new(side, distance)
-  for id, pattern in patterns {
-    invariant dictionary.patterns() == patterns[..id]
-
-    proof geometry.first_patterns_are_apart(grid, distance, patterns, id + 1)
-    _ = dictionary.add(pattern)
-  }
-
+  dictionary.load(patterns)
   dictionary
 }
 
@@ -165,7 +149,7 @@ pub fn Dictionary.new_wrapped(side: Side, distance: Distance, promise: WrapPromi
 
   grid = Grid { side }
   if not grid.holds(promise.zone) { fail ZoneOutsideGrid { zone: promise.zone } }
-  Dictionary { grid, distance, promise, lookup: Lookup.new(grid, distance) }
+  Dictionary.empty(grid, distance, promise)
 }
 
 // Like `of`, but it checks a wrap promise too, which the dictionary then keeps.
@@ -188,26 +172,34 @@ pub fn Dictionary.of_wrapped(
       and result.patterns() == patterns
   }
 
-  // A failure names the first pattern that's unfit.
-  claim if fails UnfitPattern(unfit) {
-    any id in 0..patterns.size {
-      unfit.pattern == patterns[id]
-        and grid.are_apart(distance, patterns[..id])
-        and wrap.is_kept(promise, grid, patterns[..id])
-        and Rules { promise }.justifies(unfit.flaw, grid, distance, patterns[..id], patterns[id])
-    }
-  }
+  claim if fails UnfitPattern(unfit) { unfit.is_first_in(patterns, grid, distance, promise) }
 
   var dictionary = Dictionary.new_wrapped(side, distance, promise)
-  for id, pattern in patterns {
-    invariant dictionary.patterns() == patterns[..id]
-
-    proof geometry.first_patterns_are_apart(grid, distance, patterns, id + 1)
-    proof wrap.first_patterns_keep_it(promise, grid, patterns, id + 1)
-    _ = dictionary.add(pattern)
-  }
-
+  dictionary.load(patterns)
   dictionary
+}
+
+fn Dictionary.empty(grid: Grid, distance: Distance, promise: WrapPromise?) -> Dictionary {
+  proved require if promise is some(made) { grid.holds(made.zone) }
+
+  Dictionary { grid, distance, promise, lookup: Lookup.new(grid, distance) }
+}
+
+// Adds each pattern in turn to an empty dictionary.
+fn Dictionary.load(edit self, patterns: [u64]) fails UnfitPattern {
+  proved require @size() == 0
+  claim succeeds
+    == (@grid.are_apart(@distance, patterns) and wrap.is_kept(@promise, @grid, patterns))
+  claim if succeeds { @patterns() == patterns }
+  claim if fails unfit { unfit.is_first_in(patterns, @grid, @distance, @promise) }
+
+  for id, pattern in patterns {
+    invariant @patterns() == patterns[..id]
+
+    proof geometry.first_patterns_are_apart(@grid, @distance, patterns, id + 1)
+    proof wrap.first_patterns_keep_it(@promise, @grid, patterns, id + 1)
+    _ = @add(pattern)
+  }
 }
 
 pub fn Dictionary.size(self) -> Size { @lookup.patterns.size }

@@ -63,6 +63,22 @@ pub spec fn Dictionary.is_ambiguous(self, sample: Sample) -> Bool {
   }
 }
 
+// Whether this names the first pattern in a list that's unfit, and a flaw that it really has.
+pub spec fn UnfitPattern.is_first_in(
+  self,
+  patterns: [u64],
+  grid: Grid,
+  distance: Int,
+  promise: WrapPromise?,
+) -> Bool {
+  any id in 0..patterns.size {
+    @pattern == patterns[id]
+      and grid.are_apart(distance, patterns[..id])
+      and wrap.is_kept(promise, grid, patterns[..id])
+      and Rules { promise }.justifies(@flaw, grid, distance, patterns[..id], @pattern)
+  }
+}
+
 // Whether the dictionary keeps its promised distance.
 pub spec fn Dictionary.is_apart(self) -> Bool {
   every i in 0..@size() * form_count {

@@ -7,7 +7,7 @@
 part proofs/wrap
 
 import cpu/simd512
-import ./grid as geometry { Grid, difference_outside, form_count, undoing }
+import ./grid as geometry { Distance, Grid, difference_outside, form_count, undoing }
 import ./query { BitCount, Found, Query }
 
 // Returns a form that has the fewest wrong squares, unless there are no patterns.
@@ -158,7 +158,7 @@ pub fn distance_outside(grid: Grid, patterns: [u64], zone: u64) -> BitCount? {
 
 // Says that any two forms differ in at least `distance` squares outside `zone`. That's the squares
 // that wrap covers, as the camera sees them.
-pub data Promise { zone: u64, distance: Int where 1 <= it <= 64 }
+pub data Promise { zone: u64, distance: Distance }
 
 // Whether a pattern's own forms keep the promise among themselves.
 pub fn Promise.suits_own_forms(self, grid: Grid, pattern: u64) -> Bool {
