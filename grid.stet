@@ -22,6 +22,9 @@ pub table Rotation | degrees: Int {
 // A pattern has a form for each rotation, and as many again for its mirror image.
 pub const form_count = 8
 
+// The forms that a real marker can show come first, and the rest are mirror images.
+pub const real_form_count = 4
+
 pub fn Grid.area(self) -> Int { @side * @side }
 
 pub fn Grid.all_squares(self) -> u64 { u64.max_value() >> (64 - @area()) }
@@ -85,7 +88,7 @@ pub fn Grid.forms(self, pattern: u64) -> [u64; form_count] {
   require @holds(pattern)
   claim every form in result { @holds(form) }
   claim result[0] == pattern
-  claim is_mirror_image(@side, pattern, result[4])
+  claim is_mirror_image(@side, pattern, result[real_form_count])
   claim every i in 1..4 {
     is_quarter_turn(@side, result[i - 1], result[i])
       and is_quarter_turn(@side, result[i + 3], result[i + 4])
@@ -96,7 +99,7 @@ pub fn Grid.forms(self, pattern: u64) -> [u64; form_count] {
     forms[turns] = @from_board(board)
 
     // Mirroring a pattern that's turned one way gives its mirror image turned the other way.
-    forms[4 + (4 - turns) % 4] = @from_board(@mirror_board(board))
+    forms[real_form_count + (4 - turns) % 4] = @from_board(@mirror_board(board))
     board = @mirror_board(transpose(board))
   }
 
@@ -107,7 +110,7 @@ pub fn Grid.forms(self, pattern: u64) -> [u64; form_count] {
 pub inline fn undoing(nth: Int) -> Int {
   require 0 <= nth < form_count
 
-  if nth < 4 { (4 - nth) % 4 } else { nth }
+  if nth < real_form_count { (4 - nth) % 4 } else { nth }
 }
 
 // Counts the squares that are in just one of two sets.

@@ -8,7 +8,7 @@ part terms, proofs/markers
 import random
 import cpu/simd512
 import ./design { Designer }
-import ./grid as geometry { difference, form_count }
+import ./grid as geometry { difference, form_count, real_form_count }
 import ./lookup { Lookup }
 import ./negatives
 import ./proofs/bits
@@ -36,7 +36,7 @@ pub type Dictionary {
   designer: Designer = Designer.new(),
 }
   claim @lookup.grid == @grid and @lookup.distance == @distance
-  claim @is_apart()
+  claim @grid.are_apart(@distance, @lookup.patterns)
   claim if @promise is some(promise) { @grid.holds(promise.zone) }
   claim wrap.is_kept(@promise, @grid, @lookup.patterns)
   // What's already printed keeps working, whichever method is called.
@@ -303,13 +303,14 @@ pub simd fn Dictionary.identify(self, sample: Sample) -> Match fails Refusal {
   claim (fails :too_hidden) == (is_inside and sample.hidden.count_ones() >= @distance)
   claim if fails :mirrored {
     any at in 0..@size() * form_count {
-      at % form_count >= 4 and @is_within_limit(at / form_count, at % form_count, sample)
+      at % form_count >= real_form_count
+        and @is_within_limit(at / form_count, at % form_count, is_negative: false, sample)
     }
   }
 
   claim if fails :unknown {
     every id in 0..@size() {
-      every nth in 0..form_count { not @is_within_limit(id, nth, sample) }
+      every nth in 0..form_count { not @is_within_limit(id, nth, is_negative: false, sample) }
     }
   }
 
@@ -352,9 +353,10 @@ pub simd fn Dictionary.identify_either_print(self, sample: Sample) -> PrintMatch
 
   // Each refusal is given just when it should be.
   spec is_inside = @grid.holds(sample.dark | sample.hidden)
-  spec as_ordinary = @has_form_near(sample, false, form_count)
-  spec as_negative = @has_form_near(sample, true, form_count)
-  spec is_real = @has_form_near(sample, false, 4) or @has_form_near(sample, true, 4)
+  spec as_ordinary = @has_form_within_limit(sample, false, form_count)
+  spec as_negative = @has_form_within_limit(sample, true, form_count)
+  spec is_real = @has_form_within_limit(sample, false, real_form_count)
+    or @has_form_within_limit(sample, true, real_form_count)
   claim never (fails :too_weak)
   claim (fails :outside_grid) == not is_inside
   claim (fails :too_hidden) == (is_inside and sample.hidden.count_ones() >= @distance)
@@ -371,7 +373,9 @@ pub simd fn Dictionary.identify_either_print(self, sample: Sample) -> PrintMatch
   proof search_settles_a_print(self, sample, false, query, ordinary)
   proof search_settles_a_print(self, sample, true, swapped, negative)
   if ordinary is some(one) and negative is some(other) {
-    if one.at % form_count < 4 or other.at % form_count < 4 { fail :ambiguous }
+    if one.at % form_count < real_form_count or other.at % form_count < real_form_count {
+      fail :ambiguous
+    }
   }
 
   found = ordinary else negative else fail :unknown
@@ -426,18 +430,20 @@ pub fn Dictionary.read_wrapped(self, sample: Sample, least_margin: Size) -> Matc
   claim never (fails :ambiguous)
   claim (fails :outside_grid) == not @grid.holds(sample.dark | sample.hidden)
   claim if fails :mirrored {
-    any at in 0..count { at % form_count >= 4 and @fits(at, sample, 0) }
+    any at in 0..count { at % form_count >= real_form_count and @fits(at, sample, 0) }
   }
 
   claim if fails :too_weak {
     any at in 0..count {
-      at % form_count < 4 and @fits(at, sample, 0) and not @fits(at, sample, least_margin)
+      at % form_count < real_form_count
+        and @fits(at, sample, 0)
+        and not @fits(at, sample, least_margin)
     }
   }
 
   spec none_fits = every at in 0..count { not @fits(at, sample, 0) }
-  claim if fails :too_hidden { none_fits and @is_ambiguous(sample) }
-  claim if fails :unknown { none_fits and not @is_ambiguous(sample) }
+  claim if fails :too_hidden { none_fits and @has_two_clean_forms(sample) }
+  claim if fails :unknown { none_fits and not @has_two_clean_forms(sample) }
 
   if not @grid.holds(sample.dark | sample.hidden) { fail :outside_grid }
 
@@ -471,7 +477,8 @@ pub fn Dictionary.wrapped_distance(self, zone: u64) -> Size? fails ZoneOutsideGr
   claim fails == not @grid.holds(zone)
   claim if succeeds { (result is none) == (@size() == 0) }
   claim if succeeds and result is some(distance) {
-    @is_apart_outside(zone, distance) and not @is_apart_outside(zone, distance + 1)
+    wrap.are_apart_outside(@grid, @lookup.patterns, zone, distance)
+      and not wrap.are_apart_outside(@grid, @lookup.patterns, zone, distance + 1)
   }
 
   if not @grid.holds(zone) { fail ZoneOutsideGrid { zone } }

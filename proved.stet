@@ -1,6 +1,6 @@
 // The spec's promises, for every dictionary and sample.
 
-import ./grid { difference, form_count }
+import ./grid { difference, form_count, real_form_count }
 import ./markers { Dictionary, Refusal, Rotation, Sample }
 import ./negatives
 import ./proofs/bits
@@ -23,23 +23,34 @@ pub proof fn angles_are_exact(rotation: Rotation) {
   }
 }
 
-pub proof fn no_sample_fits_two_forms(dictionary: Dictionary, sample: Sample, id: Size, nth: Int) {
-  require id < dictionary.size(), 0 <= nth < form_count, dictionary.is_within_limit(id, nth, sample)
+// If a form is within the limit of a sample, no other in the same print is.
+pub proof fn one_form_is_within_limit(
+  dictionary: Dictionary,
+  sample: Sample,
+  id: Size,
+  nth: Int,
+  is_negative: Bool,
+) {
+  require id < dictionary.size(), 0 <= nth < form_count
+  require dictionary.is_within_limit(id, nth, is_negative, sample)
+  claim dictionary.has_form_within_limit(sample, is_negative, nth + 1)
   claim every at in 0..dictionary.size() * form_count {
     at == id * form_count + nth
-      or not dictionary.is_within_limit(at / form_count, at % form_count, sample)
+      or not dictionary.is_within_limit(at / form_count, at % form_count, is_negative, sample)
   } by {
-    sample_joins_forms(
-      dictionary.form(id, nth),
-      dictionary.form(at / form_count, at % form_count),
-      sample,
-    )
+    swapped = if is_negative { dictionary.grid.all_squares() } else { 0 }
+    other = dictionary.form(at / form_count, at % form_count)
+    sample_joins_forms(dictionary.form(id, nth), other, swapped, sample)
   }
 }
 
-proof fn sample_joins_forms(a: u64, b: u64, sample: Sample) {
+// Two forms differ only where a sample is hidden, or wrong for one of them. That still holds with
+// the same squares swapped in both.
+proof fn sample_joins_forms(a: u64, b: u64, swapped: u64, sample: Sample) {
   claim difference(a, b)
-    <= sample.wrong_squares(a) + sample.wrong_squares(b) + sample.hidden.count_ones()
+    <= sample.wrong_squares(a ^ swapped)
+      + sample.wrong_squares(b ^ swapped)
+      + sample.hidden.count_ones()
 }
 
 pub fn marker_is_identified(
@@ -49,10 +60,10 @@ pub fn marker_is_identified(
   sample: Sample,
 ) -> Bool {
   proved require id < dictionary.size() and dictionary.grid.holds(sample.dark | sample.hidden)
-  proved require dictionary.is_within_limit(id, rotation.degrees / 90, sample)
+  proved require dictionary.is_within_limit(id, rotation.degrees / 90, is_negative: false, sample)
   claim result
 
-  proof no_sample_fits_two_forms(dictionary, sample, id, Int(rotation))
+  proof one_form_is_within_limit(dictionary, sample, id, Int(rotation), is_negative: false)
   found = dictionary.identify(sample) catch _ { return false }
   found.id == id and found.rotation == rotation
 }
@@ -64,10 +75,11 @@ pub fn marker_is_never_mistaken(
   rotation: Rotation,
   sample: Sample,
 ) -> Bool {
-  proved require id < dictionary.size() and dictionary.is_within_limit(id, Int(rotation), sample)
+  proved require id < dictionary.size()
+    and dictionary.is_within_limit(id, Int(rotation), is_negative: false, sample)
   claim result
 
-  proof no_sample_fits_two_forms(dictionary, sample, id, Int(rotation))
+  proof one_form_is_within_limit(dictionary, sample, id, Int(rotation), is_negative: false)
   found = dictionary.identify(sample) catch _ { return true }
   found.id == id and found.rotation == rotation
 }
@@ -80,14 +92,14 @@ pub fn reflection_is_refused(
   rotation: Rotation,
   sample: Sample,
 ) -> Bool {
-  spec nth = 4 + Int(rotation)
+  spec nth = real_form_count + Int(rotation)
   proved require id < dictionary.size()
   proved require sample.wrong_squares(dictionary.form(id, nth)) == 0
-    or dictionary.is_within_limit(id, nth, sample)
+    or dictionary.is_within_limit(id, nth, is_negative: false, sample)
   claim result
 
-  proof if dictionary.is_within_limit(id, nth, sample) {
-    no_sample_fits_two_forms(dictionary, sample, id, nth)
+  proof if dictionary.is_within_limit(id, nth, is_negative: false, sample) {
+    one_form_is_within_limit(dictionary, sample, id, nth, is_negative: false)
   }
 
   _ = dictionary.identify(sample) catch refusal { return refusal != Refusal.unknown }
@@ -155,8 +167,8 @@ pub fn promised_marker_is_read(
   found.id == id and found.rotation == rotation
 }
 
-// However much is hidden, a clean form is either refused or read as itself. So a clean reflection,
-// whose `nth` is 4 or more, is always refused.
+// However much is hidden, a clean form is either refused or read as itself. So a clean reflection
+// is always refused.
 pub fn clean_form_is_never_misread(
   dictionary: Dictionary,
   id: Size,
@@ -170,7 +182,7 @@ pub fn clean_form_is_never_misread(
 
   proof no_wrapped_sample_fits_two_forms(dictionary, sample, id * form_count + nth)
   found = dictionary.read_wrapped(sample, least_margin) catch _ { return true }
-  nth < 4 and found.id == id and found.rotation.degrees == 90 * nth
+  nth < real_form_count and found.id == id and found.rotation.degrees == 90 * nth
 }
 
 pub fn identified_sample_is_read(dictionary: Dictionary, sample: Sample) -> Bool {
@@ -190,7 +202,7 @@ pub fn identified_sample_is_read(dictionary: Dictionary, sample: Sample) -> Bool
 }
 
 // A form in either print is refused or identified as itself, whether it's clean with any number of
-// squares hidden, or worn within the limit. So a reflection, whose `nth` is 4 or more, is refused.
+// squares hidden, or worn within the limit. So a reflection is refused.
 pub fn neither_print_is_mistaken(
   dictionary: Dictionary,
   id: Size,
@@ -200,12 +212,13 @@ pub fn neither_print_is_mistaken(
 ) -> Bool {
   proved require id < dictionary.size() and 0 <= nth < form_count
   proved require sample.wrong_squares(dictionary.printed_form(id, nth, is_negative)) == 0
-    or dictionary.is_near(id, nth, is_negative, sample)
+    or dictionary.is_within_limit(id, nth, is_negative, sample)
   claim result
 
   found = dictionary.identify_either_print(sample) catch _ { return true }
-  proof one_form_is_near_in_a_print(dictionary, sample, id, nth, is_negative)
-  nth < 4 and (found.id, found.rotation.degrees, found.is_negative) == (id, 90 * nth, is_negative)
+  proof one_form_is_within_limit(dictionary, sample, id, nth, is_negative)
+  nth < real_form_count
+    and (found.id, found.rotation.degrees, found.is_negative) == (id, 90 * nth, is_negative)
 }
 
 // A marker within the limit is only refused if a form in the other print is within it too.
@@ -217,32 +230,13 @@ pub fn only_a_rival_stops_a_marker(
   sample: Sample,
 ) -> Refusal? {
   proved require id < dictionary.size() and dictionary.grid.holds(sample.dark | sample.hidden)
-  proved require dictionary.is_near(id, rotation.degrees / 90, is_negative, sample)
-  spec has_rival = dictionary.has_form_near(sample, not is_negative, form_count)
+  proved require dictionary.is_within_limit(id, rotation.degrees / 90, is_negative, sample)
+  spec has_rival = dictionary.has_form_within_limit(sample, not is_negative, form_count)
   claim if has_rival { result == Refusal.ambiguous } else { result is none }
 
-  proof one_form_is_near_in_a_print(dictionary, sample, id, Int(rotation), is_negative)
+  proof one_form_is_within_limit(dictionary, sample, id, Int(rotation), is_negative)
   _ = dictionary.identify_either_print(sample) catch refusal { return refusal }
   none
-}
-
-proof fn one_form_is_near_in_a_print(
-  dictionary: Dictionary,
-  sample: Sample,
-  id: Size,
-  nth: Int,
-  is_negative: Bool,
-) {
-  require id < dictionary.size(), 0 <= nth < form_count
-  require dictionary.is_near(id, nth, is_negative, sample)
-  claim dictionary.has_form_near(sample, is_negative, nth + 1)
-  claim every at in 0..dictionary.size() * form_count {
-    at == id * form_count + nth
-      or not dictionary.is_near(at / form_count, at % form_count, is_negative, sample)
-  }
-
-  swapped = Sample { ..sample, dark: sample.dark ^ dictionary.grid.all_squares() }
-  no_sample_fits_two_forms(dictionary, if is_negative { swapped } else { sample }, id, nth)
 }
 
 // Further damage within the margin, with each changed square counting as two, leaves the id,
@@ -262,9 +256,9 @@ pub fn margin_is_really_there(dictionary: Dictionary, sample: Sample, later: Sam
     sample,
     later,
   )
-  proof one_form_is_near_in_a_print(dictionary, later, found.id, nth, found.is_negative)
+  proof one_form_is_within_limit(dictionary, later, found.id, nth, found.is_negative)
   prove every at in 0..dictionary.size() * form_count {
-    not dictionary.is_near(at / form_count, at % form_count, not found.is_negative, later)
+    not dictionary.is_within_limit(at / form_count, at % form_count, not found.is_negative, later)
   } by {
     rival = dictionary.printed_form(at / form_count, at % form_count, not found.is_negative)
     damage_moves_a_form(rival, sample, later)
@@ -385,7 +379,7 @@ fn is_read(dictionary: Dictionary, id: Size, rotation: Rotation, is_negative: Bo
   prove grid.holds(form)
   prove grid.holds(sample.dark | sample.hidden)
   prove every at in 0..dictionary.size() * form_count {
-    dictionary.is_near(at / form_count, at % form_count, not is_negative, sample)
+    dictionary.is_within_limit(at / form_count, at % form_count, not is_negative, sample)
       == is_like_negative(dictionary, id, Int(rotation), at)
   } by {
     bits.either_side_can_be_swapped(
@@ -395,7 +389,7 @@ fn is_read(dictionary: Dictionary, id: Size, rotation: Rotation, is_negative: Bo
     )
   }
 
-  proof one_form_is_near_in_a_print(dictionary, sample, id, Int(rotation), is_negative)
+  proof one_form_is_within_limit(dictionary, sample, id, Int(rotation), is_negative)
   found = dictionary.identify_either_print(sample) catch _ { return false }
   (found.id, found.rotation, found.is_negative) == (id, rotation, is_negative)
 }

@@ -22,7 +22,7 @@ test "the laws hold of a dictionary that was grown" (seed: u64, rotation: Rotati
   expect identified_sample_is_read(dictionary, sample)
   expect saved_markers_keep_their_ids(dictionary)
 
-  reflection = within_limit(edit rng, dictionary, forms[4 + Int(rotation)])
+  reflection = within_limit(edit rng, dictionary, forms[real_form_count + Int(rotation)])
   expect reflection_is_refused(dictionary, id, rotation, reflection)
 }
 

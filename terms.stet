@@ -9,26 +9,33 @@ pub spec fn Sample.wrong_squares(self, form: u64) -> Int {
   ((form ^ @dark) & ~@hidden).count_ones()
 }
 
-// The spec's limit: twice the wrong squares plus the hidden ones is less than the distance.
-pub spec fn Dictionary.is_within_limit(self, id: Int, nth: Int, sample: Sample) -> Bool {
-  2 * sample.wrong_squares(@form(id, nth)) + sample.hidden.count_ones() < @distance
-}
-
 // A marker's nth form in one print. A negative is dark in just the squares where the form is light.
 pub spec fn Dictionary.printed_form(self, id: Int, nth: Int, is_negative: Bool) -> u64 {
   if is_negative { @form(id, nth) ^ @grid.all_squares() } else { @form(id, nth) }
 }
 
-// Like `is_within_limit`, for a form in one print.
-pub spec fn Dictionary.is_near(self, id: Int, nth: Int, is_negative: Bool, sample: Sample) -> Bool {
+// The spec's limit: twice the wrong squares plus the hidden ones is less than the distance.
+pub spec fn Dictionary.is_within_limit(
+  self,
+  id: Int,
+  nth: Int,
+  is_negative: Bool,
+  sample: Sample,
+) -> Bool {
   wrong = sample.wrong_squares(@printed_form(id, nth, is_negative))
   2 * wrong + sample.hidden.count_ones() < @distance
 }
 
-// Whether that holds for one of the first `count` forms of any marker. The first 4 are real.
-pub spec fn Dictionary.has_form_near(self, sample: Sample, is_negative: Bool, count: Int) -> Bool {
+// Whether that holds for one of the first `count` forms of any marker.
+pub spec fn Dictionary.has_form_within_limit(
+  self,
+  sample: Sample,
+  is_negative: Bool,
+  count: Int,
+) -> Bool {
   any at in 0..@size() * form_count {
-    at % form_count < count and @is_near(at / form_count, at % form_count, is_negative, sample)
+    at % form_count < count
+      and @is_within_limit(at / form_count, at % form_count, is_negative, sample)
   }
 }
 
@@ -52,8 +59,8 @@ pub spec fn Dictionary.fits(self, at: Int, sample: Sample, margin: Int) -> Bool 
   wrap.is_clear_by(@grid, @lookup.patterns, at, sample.hidden, margin + 1 + 2 * wrong)
 }
 
-// Whether two forms agree with every visible square.
-pub spec fn Dictionary.is_ambiguous(self, sample: Sample) -> Bool {
+// Whether two forms agree with every visible square, which makes a wrapped reading too hidden.
+pub spec fn Dictionary.has_two_clean_forms(self, sample: Sample) -> Bool {
   any i in 0..@size() * form_count {
     any j in 0..@size() * form_count {
       i != j
@@ -77,18 +84,4 @@ pub spec fn UnfitPattern.is_first_in(
       and wrap.is_kept(promise, grid, patterns[..id])
       and Rules { promise }.justifies(@flaw, grid, distance, patterns[..id], @pattern)
   }
-}
-
-// Whether the dictionary keeps its promised distance.
-pub spec fn Dictionary.is_apart(self) -> Bool {
-  every i in 0..@size() * form_count {
-    every j in 0..@size() * form_count {
-      i == j or difference(@lookup.form(i), @lookup.form(j)) >= @distance
-    }
-  }
-}
-
-// Whether any two forms differ in at least this many squares outside the zone.
-pub spec fn Dictionary.is_apart_outside(self, zone: u64, distance: Int) -> Bool {
-  wrap.are_apart_outside(@grid, @lookup.patterns, zone, distance)
 }

@@ -13,7 +13,8 @@ internal proof fn distant_form_fits(
 ) {
   spec wrong = sample.wrong_squares(dictionary.form(at / form_count, at % form_count))
 
-  require 0 <= at < dictionary.size() * form_count, dictionary.is_apart_outside(zone, distance)
+  require 0 <= at < dictionary.size() * form_count
+  require wrap.are_apart_outside(dictionary.grid, dictionary.lookup.patterns, zone, distance)
   require margin + 2 * wrong + (sample.hidden & ~zone).count_ones() < distance
 
   claim dictionary.fits(at, sample, margin)
@@ -42,9 +43,9 @@ proof fn search_settles_a_print(
     every at in 0..lookup.size() { not query.accepts(lookup.form(at)) }
   }
 
-  claim dictionary.has_form_near(sample, is_negative, form_count) == (outcome is not none)
-  claim dictionary.has_form_near(sample, is_negative, 4)
-    == (outcome is some(found) and found.at % form_count < 4)
+  claim dictionary.has_form_within_limit(sample, is_negative, form_count) == (outcome is not none)
+  claim dictionary.has_form_within_limit(sample, is_negative, real_form_count)
+    == (outcome is some(found) and found.at % form_count < real_form_count)
   claim if outcome is some(found) {
     form = dictionary.printed_form(found.at / form_count, found.at % form_count, is_negative)
     found.wrong == sample.wrong_squares(form)
