@@ -1,5 +1,7 @@
 // The spec's promises, for every dictionary and sample.
 
+part proofs/proved
+
 import ./grid { difference, form_count, real_form_count }
 import ./markers { Dictionary, Refusal, Rotation, Sample }
 import ./negatives
@@ -42,15 +44,6 @@ pub proof fn one_form_is_within_limit(
     other = dictionary.form(at / form_count, at % form_count)
     sample_joins_forms(dictionary.form(id, nth), other, swapped, sample)
   }
-}
-
-// Two forms differ only where a sample is hidden, or wrong for one of them. That still holds with
-// the same squares swapped in both.
-proof fn sample_joins_forms(a: u64, b: u64, swapped: u64, sample: Sample) {
-  claim difference(a, b)
-    <= sample.wrong_squares(a ^ swapped)
-      + sample.wrong_squares(b ^ swapped)
-      + sample.hidden.count_ones()
 }
 
 pub fn marker_is_identified(
@@ -268,21 +261,6 @@ pub fn margin_is_really_there(dictionary: Dictionary, sample: Sample, later: Sam
   (again.id, again.rotation, again.is_negative) == (found.id, found.rotation, found.is_negative)
 }
 
-// A changed square adds or takes away one wrong square, and a hidden one can only take one away.
-proof fn damage_moves_a_form(form: u64, sample: Sample, later: Sample) {
-  require sample.hidden & ~later.hidden == 0
-
-  spec changed = ((sample.dark ^ later.dark) & ~later.hidden).count_ones()
-  spec covered = (later.hidden & ~sample.hidden).count_ones()
-  claim later.hidden.count_ones() == sample.hidden.count_ones() + covered
-  claim later.wrong_squares(form) <= sample.wrong_squares(form) + changed
-  claim later.wrong_squares(form) >= sample.wrong_squares(form) - changed - covered
-
-  bits.sample_joins_visible_squares(form, later.dark, sample.dark, later.hidden)
-  bits.sample_joins_visible_squares(form, sample.dark, later.dark, later.hidden)
-  bits.hiding_takes_one_each(form ^ sample.dark, sample.hidden, later.hidden)
-}
-
 // Growing for both prints leaves each clean marker just as readable as it was, and each new one is
 // read. That holds even if it runs out of room.
 pub fn growing_keeps_both_prints(
@@ -298,7 +276,11 @@ pub fn growing_keeps_both_prints(
 
   var after = copy before
   after.grow_to(size, seed, effort, both_prints: true) catch _ {}
-  is_as_readable(before, after, id, rotation, is_negative)
+  if id >= after.size() { return true }
+
+  proof extending_adds_no_rival(before, after, id, Int(rotation))
+  is_read(after, id, rotation, is_negative)
+    == (id >= before.size() or is_read(before, id, rotation, is_negative))
 }
 
 // The same goes for adding a pattern.
@@ -313,54 +295,9 @@ pub fn adding_keeps_both_prints(
 
   var after = copy before
   _ = after.add(pattern, both_prints: true) catch _ { 0 }
-  is_as_readable(before, after, id, rotation, is_negative)
-}
-
-fn is_as_readable(
-  before: Dictionary,
-  after: Dictionary,
-  id: Size,
-  rotation: Rotation,
-  is_negative: Bool,
-) -> Bool {
-  proved require after.grid == before.grid and after.distance == before.distance
-  proved require before.size() <= after.size()
-  proved require every kept in 0..before.size() { after.pattern(kept) == before.pattern(kept) }
-  proved require negatives.allows_from(before.size(), after.grid, after.distance, after.patterns())
-  claim result
-
   if id >= after.size() { return true }
 
-  spec nth = Int(rotation)
-  prove every at in 0..after.size() * form_count {
-    is_like_negative(after, id, nth, at)
-      == (id < before.size()
-        and at < before.size() * form_count
-        and is_like_negative(before, id, nth, at))
-  } by {
-    other = at / form_count
-    (mine, theirs) = (after.patterns()[id], after.patterns()[other])
-    if other >= max(id, before.size()) {
-      negatives.every_form_is_separated(
-        after.grid,
-        after.distance,
-        mine,
-        theirs,
-        nth,
-        at % form_count,
-      )
-    } else if id >= before.size() {
-      negatives.every_form_is_separated(
-        after.grid,
-        after.distance,
-        theirs,
-        mine,
-        at % form_count,
-        nth,
-      )
-    }
-  }
-
+  proof extending_adds_no_rival(before, after, id, Int(rotation))
   is_read(after, id, rotation, is_negative)
     == (id >= before.size() or is_read(before, id, rotation, is_negative))
 }
@@ -375,27 +312,8 @@ fn is_read(dictionary: Dictionary, id: Size, rotation: Rotation, is_negative: Bo
   grid = dictionary.grid
   form = grid.turn(dictionary.patterns()[id], rotation)
   sample = Sample { dark: if is_negative { form ^ grid.all_squares() } else { form } }
-  prove form == dictionary.form(id, Int(rotation))
-  prove grid.holds(form)
-  prove grid.holds(sample.dark | sample.hidden)
-  prove every at in 0..dictionary.size() * form_count {
-    dictionary.is_within_limit(at / form_count, at % form_count, not is_negative, sample)
-      == is_like_negative(dictionary, id, Int(rotation), at)
-  } by {
-    bits.either_side_can_be_swapped(
-      dictionary.form(at / form_count, at % form_count),
-      form,
-      grid.all_squares(),
-    )
-  }
-
+  proof rivals_of_a_clean_form(dictionary, sample, id, Int(rotation), is_negative)
   proof one_form_is_within_limit(dictionary, sample, id, Int(rotation), is_negative)
   found = dictionary.identify_either_print(sample) catch _ { return false }
   (found.id, found.rotation, found.is_negative) == (id, rotation, is_negative)
-}
-
-// Whether the negative of a marker's nth form is within the limit of the form at a position.
-spec fn is_like_negative(dictionary: Dictionary, id: Int, nth: Int, at: Int) -> Bool {
-  other = dictionary.form(at / form_count, at % form_count)
-  2 * difference(other, dictionary.printed_form(id, nth, true)) < dictionary.distance
 }
