@@ -13,9 +13,9 @@
    mirrored, and so do any two forms of one marker. Under a wrap promise, they also differ in at
    least its distance outside its zone. Both hold however the dictionary is extended.
 5. The robot is never told more than is known: an answer fits the visible squares within the limit,
-   and its margin is exactly what's left. Further damage within the margin, with each wrong square
-   counting as two, never changes the id, rotation or print, or gets the pallet refused. For a
-   wrapped reading, the limit is the form's clearance.
+   and its margin is exactly what's left. For a wrapped reading, the limit is the form's clearance.
+   In either print, further damage within the margin, with each wrong square counting as two, never
+   changes the id, rotation or print, or gets the pallet refused.
 6. At a least margin of 0, a wrapped reading accepts whatever identifying does, with the same id,
    rotation and wrong squares, and no less margin. Under a wrap promise, it also gives a pallet its
    own id and rotation whenever twice its wrong squares, plus its hidden ones outside the zone, is
