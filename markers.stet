@@ -1,5 +1,5 @@
 // Designs square markers that stay far apart however they're turned or mirrored, and identifies
-// them when they're partly covered. The terms that the claims use are defined in terms.stet.
+// them when they're partly covered. Most of the claims' terms are defined in terms.stet.
 
 pub module
 

@@ -1,5 +1,5 @@
-// Measures what README.md says about negatives: how many markers and samples are ambiguous, how
-// long identifying in either print takes, and how many markers fit for both prints.
+// Measures what MEASUREMENTS.md says about negatives: how many markers and samples are ambiguous,
+// how long identifying in either print takes, and how many markers fit for both prints.
 
 import markers { Dictionary, Distance, Refusal, Sample, Side }
 import ./plant

@@ -1,5 +1,5 @@
-// Measures what README.md says about wrap: how many markers fit under a promise, how often samples
-// are misread, and how long the calls take.
+// Measures what MEASUREMENTS.md says about wrap: how many markers fit under a promise, how often
+// samples are misread, and how long the calls take.
 
 import markers { Dictionary, Distance, Grid, Rotation, Sample, Side, WrapPromise }
 import random
