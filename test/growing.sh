@@ -2,5 +2,5 @@
 # Scripts in Stet aren't optimized, so the checks on time need a build of their own.
 set -e
 mkdir -p tmp
-stet build test/timed/growing.stet -o tmp/growing
+stet build timed/growing.stet -o tmp/growing
 tmp/growing

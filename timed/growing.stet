@@ -1,5 +1,5 @@
 // Checks how long growing takes, by comparing one way of growing with another on the same machine.
-// test/growing.sh builds and runs it. Directly in test/, it would also be run unoptimized.
+// test/growing.sh builds and runs it. In test/, it would also be run unoptimized.
 
 import markers { Dictionary, Distance, Grid, Side, WrapPromise }
 import random
